@@ -1,0 +1,15 @@
+# Notes
+
+## Open questions about the spec
+- **What does "by position or by key" mean?** It's read as an item's place in the list, or a number that the caller works out for it. A position may also have several coordinates, since a picture has two and a sweep has one for each parameter.
+- **How does importance count?** An item's distance is multiplied by it. The worst remaining distance stays a plain distance, without importance.
+- **Where does the order start when nothing is finished?** Every item is then infinitely far away, so the tie goes to the lowest position. The order starts at one end, and not in the middle.
+- **What is a round?** It's read as the next picks, one for each worker.
+
+## Rules that must always hold
+1. Every unfinished item appears exactly once, and a finished item never does.
+2. Without importance, each pick is as far as possible from the earlier picks and the finished items, and a tie goes to the lowest position.
+3. The distance reported after a pick is the true worst remaining distance.
+4. The worst remaining distance never grows.
+5. Asking for fewer picks gives a prefix.
+6. Grouping picks into rounds loses none, repeats none and keeps their order.

@@ -1,0 +1,2 @@
+# coarse
+Reorders a list so that stopping at any point leaves an evenly spread selection.

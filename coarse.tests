@@ -1,0 +1,63 @@
+fn on_line(keys: [F64]) -> List<Item> { keys.map(key => Item { position: [key] }) }
+
+fn indexes(picks: [Pick]) -> List<Int> { picks.map(pick => Int(pick.index)) }
+
+fn distances(picks: [Pick]) -> List<F64> { picks.map(pick => pick.worst_distance) }
+
+test "an even line is covered from its ends, by halves" {
+  picks = order(on_line([0.0, 1.0, 2.0, 3.0, 4.0, 5.0, 6.0, 7.0, 8.0]))
+  expect indexes(picks) == [0, 8, 4, 2, 6, 1, 3, 5, 7]
+  expect distances(picks) == [8.0, 4.0, 2.0, 2.0, 1.0, 1.0, 1.0, 1.0, 0.0]
+}
+
+test "a tie goes to the lowest position, wherever that is in the list" {
+  expect indexes(order(on_line([3.0, 4.0, 2.0, 0.0, 1.0]))) == [3, 1, 2, 4, 0]
+}
+
+test "items at one position all appear, in the list's order" {
+  picks = order(on_line([5.0, 0.0, 5.0, -0.0, 0.0]))
+  expect indexes(picks) == [1, 0, 3, 4, 2]
+  expect distances(picks) == [5.0, 0.0, 0.0, 0.0, 0.0]
+}
+
+test "distances in a plane are straight lines" {
+  corners: List<List<F64>> = [[3.0, 0.0], [3.0, 4.0], [0.0, 4.0], [0.0, 0.0]]
+  picks = order(corners.map(position => Item { position }))
+  expect indexes(picks) == [3, 1, 2, 0]
+  expect distances(picks) == [5.0, 3.0, 3.0, 0.0]
+}
+
+test "a limit cuts the order short, and still counts the items that it leaves out" {
+  items = on_line([0.0, 1.0, 2.0])
+  expect order(items, limit: 0).is_empty()
+  expect order(items, limit: 1) == [Pick { index: 0, worst_distance: 2.0 }]
+  expect order(items, limit: 99) == order(items)
+}
+
+test "lists with nothing to spread" {
+  expect order([]).is_empty()
+  expect order(on_line([7.0])) == [Pick { index: 0, worst_distance: 0.0 }]
+  expect indexes(order([Item { position: [] }, Item { position: [] }])) == [0, 1]
+}
+
+test "the largest and the smallest coordinates are told apart" {
+  tiny = 1e-130
+  next = tiny.nextafter(1.0)
+  picks = order(on_line([-1e130, 1e130, tiny, next, 0.0]))
+  expect indexes(picks) == [0, 1, 4, 3, 2]
+  expect distances(picks) == [2e130, 1e130, next, next - tiny, 0.0]
+}
+
+test "a position that can't be measured is refused" {
+  bad = each(F64.nan(), F64.infinity(), -F64.infinity(), 2e130, -2e130, 1e-131, -1e-131)
+  expect order(on_line([0.0, bad]), limit: 0) fails :bad_position(1)
+}
+
+test "positions need the same number of coordinates" {
+  expect order([Item { position: [0.0] }, Item { position: [0.0, 1.0] }]) fails :mixed_dimensions(1)
+}
+
+test "a problem names its item" {
+  expect "{Problem.mixed_dimensions(2)}" == "item 2 doesn't have as many coordinates as item 0"
+  expect "{Problem.bad_position(2)}".starts_with("item 2 has a coordinate")
+}

@@ -8,6 +8,9 @@ import ./geometry { is_coordinate, squared_distance }
 pub data Item {
   // One number for each dimension. Distances are straight lines, so scale the dimensions to match.
   position: List<F64>,
+
+  // A finished item isn't picked, but it covers its surroundings as a pick does.
+  is_finished: Bool = false,
 }
 
 pub data Pick {
@@ -32,24 +35,23 @@ Problem is Shown {
   }
 }
 
-// Returns the items from coarse to fine, or only the first `limit` of them. A tie goes to the
-// lowest position, comparing the first coordinate first, and then to the lowest index.
+// Returns the unfinished items from coarse to fine, or only the first `limit` of them. A tie goes
+// to the lowest position, comparing the first coordinate first, and then to the lowest index.
 pub fn order(items: [Item], limit: Size? = none) -> List<Pick> fails Problem {
   check_items(items)
 
   var candidates = List.filled_by(items.size, index => Candidate { index })
+  candidates.retain(candidate => not items[candidate.index].is_finished)
   candidates.sort_by(candidate => items[candidate.index].position[..])
+  for item in items {
+    if item.is_finished { cover(edit candidates, items, item.position) }
+  }
 
   var picks = List<Pick>()
   while picks.size != limit and candidates.find_max_by(candidate => candidate.squared) is some(at) {
     index = candidates.remove(at).index
-    var worst = 0.0
-    for edit candidate in candidates {
-      squared = squared_distance(items[candidate.index].position, items[index].position)
-      candidate.squared = min(candidate.squared, squared)
-      worst = max(worst, candidate.squared)
-    }
-
+    cover(edit candidates, items, items[index].position)
+    worst = candidates.map(candidate => candidate.squared).max() else 0.0
     picks.push(Pick { index, worst_distance: worst.sqrt() })
   }
 
@@ -58,6 +60,13 @@ pub fn order(items: [Item], limit: Size? = none) -> List<Pick> fails Problem {
 
 // An item that's waiting to be picked, with its squared distance from the nearest chosen item.
 data Candidate { index: Size, squared: F64 = F64.infinity() }
+
+fn cover(edit candidates: [Candidate], items: [Item], chosen: [F64]) {
+  for edit candidate in candidates {
+    squared = squared_distance(items[candidate.index].position, chosen)
+    candidate.squared = min(candidate.squared, squared)
+  }
+}
 
 fn check_items(items: [Item]) fails Problem {
   for index, item in items {

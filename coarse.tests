@@ -40,6 +40,19 @@ test "lists with nothing to spread" {
   expect indexes(order([Item { position: [] }, Item { position: [] }])) == [0, 1]
 }
 
+test "finished items aren't picked, and push the picks away" {
+  var items = on_line([0.0, 1.0, 2.0, 3.0, 4.0, 5.0, 6.0])
+  items[1].is_finished = true
+  items[2].is_finished = true
+  picks = order(items)
+  expect indexes(picks) == [6, 4, 0, 3, 5]
+  expect distances(picks) == [2.0, 1.0, 1.0, 1.0, 0.0]
+}
+
+test "nothing is left when every item is finished" {
+  expect order([Item { position: [1.0], is_finished: true }]).is_empty()
+}
+
 test "the largest and the smallest coordinates are told apart" {
   tiny = 1e-130
   next = tiny.nextafter(1.0)

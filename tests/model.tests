@@ -1,0 +1,91 @@
+// Compares the package with a slow model that's written from the spec. The model works on whole
+// numbers, so its distances and ties are exact.
+import coarse { Item, Pick }
+
+// The range is small, so that ties and repeated positions are common.
+type Coordinate = Int where -6 <= it <= 6
+type Dimensions = Int where 1 <= it <= 3
+
+data Sample { coordinates: [Coordinate; 3], is_finished: Bool }
+data Point { position: List<Int>, is_finished: Bool }
+
+// Stands for the distance of an item when nothing has been chosen.
+const unreached = 1 << 40
+
+fn points_of(samples: [Sample], dimensions: Dimensions) -> List<Point> {
+  samples.map(sample => Point {
+    position: sample.coordinates[..dimensions].map(x => Int(x)),
+    is_finished: sample.is_finished,
+  })
+}
+
+fn items_of(points: [Point]) -> List<Item> {
+  points.map(point => Item {
+    position: point.position.map(x => F64(x)),
+    is_finished: point.is_finished,
+  })
+}
+
+fn squared_to_nearest(points: [Point], index: Int) -> Int {
+  var nearest = unreached
+  for other in points {
+    if not other.is_finished { continue }
+    var squared = 0
+    for axis, x in other.position { squared += (x - points[index].position[axis]).pow(2) }
+    nearest = min(nearest, squared)
+  }
+
+  nearest
+}
+
+fn unfinished(points: [Point]) -> List<Size> {
+  List.filled_by(points.size, index => Size(index)).filter(index => not points[index].is_finished)
+}
+
+fn model_order(take points: List<Point>) -> List<Pick> {
+  var picks = List<Pick>()
+  loop {
+    best = unfinished(points).min_by(index => {
+      (-squared_to_nearest(points, index), points[index].position[..], index)
+    })
+
+    index = best else return picks
+    points[index].is_finished = true
+    worst = unfinished(points).map(other => squared_to_nearest(points, other)).max() else 0
+    picks.push(Pick { index, worst_distance: F64(worst).sqrt() })
+  }
+}
+
+test "the order matches the model" (samples: List<Sample>, dimensions: Dimensions) {
+  points = points_of(samples, dimensions)
+  expect coarse.order(items_of(points)) == model_order(points)
+}
+
+test "every unfinished item appears exactly once" (samples: List<Sample>, dimensions: Dimensions) {
+  points = points_of(samples, dimensions)
+  expect coarse.order(items_of(points)).map(pick => pick.index).sorted() == unfinished(points)
+}
+
+test "the worst distance never grows" (samples: List<Sample>, dimensions: Dimensions) {
+  picks = coarse.order(items_of(points_of(samples, dimensions)))
+  for at in 1..picks.size {
+    expect picks[at].worst_distance <= picks[at - 1].worst_distance
+  }
+}
+
+test "fewer picks are a prefix" (samples: List<Sample>, dimensions: Dimensions, limit: u8) {
+  items = items_of(points_of(samples, dimensions))
+  expect coarse.order(items, Size(limit)) == coarse.order(items).first_items(limit)
+}
+
+test "a run that's stopped and resumed does the rest in the same order" (
+  samples: List<Sample>,
+  dimensions: Dimensions,
+  stop: u8,
+) {
+  var items = items_of(points_of(samples, dimensions))
+  whole = coarse.order(items)
+  done = whole.first_items(stop)
+  for pick in done { items[pick.index].is_finished = true }
+  expect coarse.order(items) == whole[done.size..]
+}

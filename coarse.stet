@@ -3,11 +3,16 @@
 
 pub module
 
+import ./candidate { Candidate }
 import ./geometry { is_coordinate, squared_distance }
 
 pub data Item {
   // One number for each dimension. Distances are straight lines, so scale the dimensions to match.
   position: List<F64>,
+
+  // Multiplies the item's distance when picks are compared, so an area that's twice as important is
+  // covered twice as closely. Items with 0 wait for the others.
+  importance: F64 = 1.0,
 
   // A finished item isn't picked, but it covers its surroundings as a pick does.
   is_finished: Bool = false,
@@ -23,7 +28,7 @@ pub data Pick {
 }
 
 // Each case holds the index that's at fault.
-pub type Problem = mixed_dimensions(Int) | bad_position(Int)
+pub type Problem = mixed_dimensions(Int) | bad_position(Int) | bad_importance(Int)
 
 Problem is Shown {
   fn text(self) -> Text {
@@ -31,6 +36,7 @@ Problem is Shown {
       :mixed_dimensions(index) => "item {index} doesn't have as many coordinates as item 0"
       :bad_position(index) =>
         "item {index} has a coordinate that isn't 0 or between 1e-130 and 1e130 in size"
+      :bad_importance(index) => "item {index} has an importance that isn't between 0 and 1e130"
     }
   }
 }
@@ -40,16 +46,19 @@ Problem is Shown {
 pub fn order(items: [Item], limit: Size? = none) -> List<Pick> fails Problem {
   check_items(items)
 
-  var candidates = List.filled_by(items.size, index => Candidate { index })
-  candidates.retain(candidate => not items[candidate.index].is_finished)
-  candidates.sort_by(candidate => items[candidate.index].position[..])
+  var candidates = candidates_of(items)
   for item in items {
     if item.is_finished { cover(edit candidates, items, item.position) }
   }
 
   var picks = List<Pick>()
-  while picks.size != limit and candidates.find_max_by(candidate => candidate.squared) is some(at) {
-    index = candidates.remove(at).index
+  while picks.size != limit and not candidates.is_empty() {
+    var best: Size = 0
+    for at, candidate in candidates {
+      if candidate.goes_before(candidates[best]) { best = at }
+    }
+
+    index = candidates.swap_remove(best).index
     cover(edit candidates, items, items[index].position)
     worst = candidates.map(candidate => candidate.squared).max() else 0.0
     picks.push(Pick { index, worst_distance: worst.sqrt() })
@@ -58,8 +67,19 @@ pub fn order(items: [Item], limit: Size? = none) -> List<Pick> fails Problem {
   picks
 }
 
-// An item that's waiting to be picked, with its squared distance from the nearest chosen item.
-data Candidate { index: Size, squared: F64 = F64.infinity() }
+fn candidates_of(items: [Item]) -> List<Candidate> {
+  var ranked = List.filled_by(items.size, index => Size(index))
+  ranked.sort_by(index => items[index].position[..])
+
+  var candidates = List<Candidate>()
+  for rank, index in ranked {
+    if items[index].is_finished { continue }
+    importance = items[index].importance
+    candidates.push(Candidate { index, rank, importance, squared: F64.infinity() })
+  }
+
+  candidates
+}
 
 fn cover(edit candidates: [Candidate], items: [Item], chosen: [F64]) {
   for edit candidate in candidates {
@@ -72,5 +92,8 @@ fn check_items(items: [Item]) fails Problem {
   for index, item in items {
     if item.position.size != items[0].position.size { fail :mixed_dimensions(index) }
     if not item.position.all(is_coordinate) { fail :bad_position(index) }
+
+    // The upper limit keeps an importance times a distance from overflowing.
+    if not (0.0 <= item.importance <= 1e130) { fail :bad_importance(index) }
   }
 }

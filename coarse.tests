@@ -53,6 +53,33 @@ test "nothing is left when every item is finished" {
   expect order([Item { position: [1.0], is_finished: true }]).is_empty()
 }
 
+fn weighted(pairs: [(F64, F64)]) -> List<Item> {
+  pairs.map(((key, importance)) => Item { position: [key], importance })
+}
+
+test "importance multiplies an item's distance, but not the worst distance" {
+  var items = weighted([(0.0, 1.0), (4.0, 3.0), (10.0, 1.0), (-3.0, 3.0)])
+  items[0].is_finished = true
+  picks = order(items)
+  expect indexes(picks) == [1, 3, 2]
+  expect distances(picks) == [6.0, 6.0, 0.0]
+}
+
+test "with nothing finished, the most important item starts" {
+  expect indexes(order(weighted([(0.0, 1.0), (1.0, 1.5), (9.0, 1.0)]))) == [1, 2, 0]
+}
+
+test "items with no importance come last, and are still spread out" {
+  picks = order(weighted([(0.0, 0.0), (1.0, 0.0), (2.0, 1e-300), (9.0, 0.0), (2.0, 1e130)]))
+  expect indexes(picks) == [4, 2, 3, 0, 1]
+  expect indexes(order(weighted([(0.0, 0.0), (1.0, 0.0), (2.0, 0.0)]))) == [0, 2, 1]
+}
+
+test "an importance that can't be compared is refused" {
+  bad = each(F64.nan(), F64.infinity(), -1.0, 2e130)
+  expect order(weighted([(0.0, 1.0), (1.0, bad)])) fails :bad_importance(1)
+}
+
 test "the largest and the smallest coordinates are told apart" {
   tiny = 1e-130
   next = tiny.nextafter(1.0)
@@ -73,4 +100,5 @@ test "positions need the same number of coordinates" {
 test "a problem names its item" {
   expect "{Problem.mixed_dimensions(2)}" == "item 2 doesn't have as many coordinates as item 0"
   expect "{Problem.bad_position(2)}".starts_with("item 2 has a coordinate")
+  expect "{Problem.bad_importance(2)}".starts_with("item 2 has an importance")
 }

@@ -6,8 +6,16 @@ import coarse { Item, Pick }
 type Coordinate = Int where -6 <= it <= 6
 type Dimensions = Int where 1 <= it <= 3
 
-data Sample { coordinates: [Coordinate; 3], is_finished: Bool }
-data Point { position: List<Int>, is_finished: Bool }
+// Multiplying a float by one of these doesn't round, so the package's ties are exact too.
+table Importance | factor: Int {
+  plain          | 1
+  double         | 2
+  quadruple      | 4
+  zero           | 0
+}
+
+data Sample { coordinates: [Coordinate; 3], importance: Importance, is_finished: Bool }
+data Point { position: List<Int>, importance: Int, is_finished: Bool }
 
 // Stands for the distance of an item when nothing has been chosen.
 const unreached = 1 << 40
@@ -15,6 +23,7 @@ const unreached = 1 << 40
 fn points_of(samples: [Sample], dimensions: Dimensions) -> List<Point> {
   samples.map(sample => Point {
     position: sample.coordinates[..dimensions].map(x => Int(x)),
+    importance: sample.importance.factor,
     is_finished: sample.is_finished,
   })
 }
@@ -22,6 +31,7 @@ fn points_of(samples: [Sample], dimensions: Dimensions) -> List<Point> {
 fn items_of(points: [Point]) -> List<Item> {
   points.map(point => Item {
     position: point.position.map(x => F64(x)),
+    importance: F64(point.importance),
     is_finished: point.is_finished,
   })
 }
@@ -46,7 +56,9 @@ fn model_order(take points: List<Point>) -> List<Pick> {
   var picks = List<Pick>()
   loop {
     best = unfinished(points).min_by(index => {
-      (-squared_to_nearest(points, index), points[index].position[..], index)
+      squared = squared_to_nearest(points, index)
+      importance = points[index].importance
+      (-squared * importance * importance, -importance, -squared, points[index].position[..], index)
     })
 
     index = best else return picks
@@ -58,6 +70,14 @@ fn model_order(take points: List<Point>) -> List<Pick> {
 
 test "the order matches the model" (samples: List<Sample>, dimensions: Dimensions) {
   points = points_of(samples, dimensions)
+  expect coarse.order(items_of(points)) == model_order(points)
+}
+
+test "without importance, the order matches the model" (
+  samples: List<Sample>,
+  dimensions: Dimensions,
+) {
+  points = points_of(samples.map(sample => Sample { ..sample, importance: :plain }), dimensions)
   expect coarse.order(items_of(points)) == model_order(points)
 }
 

@@ -18,3 +18,4 @@
 - When importance times distance is equal, the more important item goes first, then the farther one, and only then the lower position.
 - Distances are rounded as F64s are, so gaps that are only equal in decimal, such as 0.3 - 0.2 and 0.2 - 0.1, don't tie.
 - Every item is checked, even if it's finished or the limit is 0, and the first bad one is reported.
+- Listing an index as finished twice is the same as listing it once.

@@ -27,8 +27,13 @@ pub data Pick {
   worst_distance: F64,
 }
 
-// Each case holds the index that's at fault.
-pub type Problem = mixed_dimensions(Int) | bad_position(Int) | bad_importance(Int)
+// Each number is the index that's at fault.
+pub type Problem =
+  | mixed_dimensions(Int)
+  | bad_position(Int)
+  | bad_importance(Int)
+  | no_such_item(Int)
+  | wrong_importance_count
 
 Problem is Shown {
   fn text(self) -> Text {
@@ -37,6 +42,8 @@ Problem is Shown {
       :bad_position(index) =>
         "item {index} has a coordinate that isn't 0 or between 1e-130 and 1e130 in size"
       :bad_importance(index) => "item {index} has an importance that isn't between 0 and 1e130"
+      :no_such_item(index) => "item {index} is listed as finished, but there's no such item"
+      :wrong_importance_count => "there isn't exactly one importance for each item"
     }
   }
 }
@@ -65,6 +72,38 @@ pub fn order(items: [Item], limit: Size? = none) -> List<Pick> fails Problem {
   }
 
   picks
+}
+
+// Orders a list by a number for each of its items. `finished` has the indexes of those that are
+// done, in any order, and `importance` has a number for every item.
+pub fn order_by_key(
+  keys: [F64],
+  finished: [Int] = [],
+  importance: [F64]? = none,
+  limit: Size? = none,
+) -> List<Pick> fails Problem {
+  var items = keys.map(key => Item { position: [key] })
+  for index in finished {
+    edit item = items.get(index) else fail :no_such_item(index)
+    item.is_finished = true
+  }
+
+  if importance is some(weights) {
+    if weights.size != items.size { fail :wrong_importance_count }
+    for index, weight in weights { items[index].importance = weight }
+  }
+
+  order(items, limit)
+}
+
+// Orders a list of `count` items by their places in it.
+pub fn order_by_index(
+  count: Size,
+  finished: [Int] = [],
+  importance: [F64]? = none,
+  limit: Size? = none,
+) -> List<Pick> fails Problem {
+  order_by_key(List.filled_by(count, index => F64(index)), finished, importance, limit)
 }
 
 fn candidates_of(items: [Item]) -> List<Candidate> {

@@ -97,8 +97,29 @@ test "positions need the same number of coordinates" {
   expect order([Item { position: [0.0] }, Item { position: [0.0, 1.0] }]) fails :mixed_dimensions(1)
 }
 
+test "a list is ordered by its indexes" {
+  expect indexes(order_by_index(9)) == [0, 8, 4, 2, 6, 1, 3, 5, 7]
+  expect indexes(order_by_index(7, finished: [2, 1, 2], limit: 3)) == [6, 4, 0]
+  expect indexes(order_by_index(3, importance: [1.0, 2.0, 1.0])) == [1, 0, 2]
+  expect order_by_index(0).is_empty()
+}
+
+test "a list is ordered by its keys, however they're bunched" {
+  keys = [100.0, 1.0, 2.0, 3.0, 50.0]
+  expect indexes(order_by_key(keys)) == [1, 0, 4, 3, 2]
+  expect distances(order_by_key(keys, finished: [4], limit: 2)) == [49.0, 2.0]
+}
+
+test "finished indexes and importances have to fit the list" {
+  expect order_by_index(3, finished: [0, 3]) fails :no_such_item(3)
+  expect order_by_index(3, finished: [-1]) fails :no_such_item(-1)
+  wrong = List.filled(each(0, 2, 4), 1.0)
+  expect order_by_index(3, importance: wrong) fails :wrong_importance_count
+}
+
 test "a problem names its item" {
   expect "{Problem.mixed_dimensions(2)}" == "item 2 doesn't have as many coordinates as item 0"
   expect "{Problem.bad_position(2)}".starts_with("item 2 has a coordinate")
   expect "{Problem.bad_importance(2)}".starts_with("item 2 has an importance")
+  expect "{Problem.no_such_item(2)}".starts_with("item 2 is listed as finished")
 }

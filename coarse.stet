@@ -27,6 +27,16 @@ pub data Pick {
   worst_distance: F64,
 }
 
+// Items to work on at the same time.
+pub data Round {
+  indexes: List<Size>,
+
+  // The worst distance once this round and those before it are done.
+  worst_distance: F64,
+}
+
+pub type RoundSize = Int where it >= 1
+
 // Each number is the index that's at fault.
 pub type Problem =
   | mixed_dimensions(Int)
@@ -104,6 +114,14 @@ pub fn order_by_index(
   limit: Size? = none,
 ) -> List<Pick> fails Problem {
   order_by_key(List.filled_by(count, index => F64(index)), finished, importance, limit)
+}
+
+// Groups picks into rounds of `size`, in their order. The last round may be smaller.
+pub fn rounds(picks: [Pick], size: RoundSize) -> List<Round> {
+  picks.chunks(size).map(chunk => Round {
+    indexes: chunk.map(pick => pick.index),
+    worst_distance: chunk[chunk.size - 1].worst_distance,
+  })
 }
 
 fn candidates_of(items: [Item]) -> List<Candidate> {

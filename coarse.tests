@@ -117,6 +117,22 @@ test "finished indexes and importances have to fit the list" {
   expect order_by_index(3, importance: wrong) fails :wrong_importance_count
 }
 
+test "a round has a pick for each worker, and the distance after its last one" {
+  expect rounds(order_by_index(9), 4) == [
+    Round { indexes: [0, 8, 4, 2], worst_distance: 2.0 },
+    Round { indexes: [6, 1, 3, 5], worst_distance: 1.0 },
+    Round { indexes: [7], worst_distance: 0.0 },
+  ]
+}
+
+test "rounds keep every pick in its order" {
+  picks = order_by_index(each(0..8))
+  size = each(1, 2, 3, 7, Int.max_value())
+  grouped = rounds(picks, size)
+  expect grouped.flat_map(round => round.indexes) == picks.map(pick => pick.index)
+  expect grouped.size == picks.size.ceil_div(size)
+}
+
 test "a problem names its item" {
   expect "{Problem.mixed_dimensions(2)}" == "item 2 doesn't have as many coordinates as item 0"
   expect "{Problem.bad_position(2)}".starts_with("item 2 has a coordinate")

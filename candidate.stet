@@ -16,11 +16,13 @@ fn Candidate.urgency(self) -> F64 {
   if @importance == 0.0 { 0.0 } else { @importance * @squared.sqrt() }
 }
 
-// Importance settles the first pick, when every distance is infinite. Distance spreads out the
-// items that have no importance, and tells apart squares whose roots round to the same number.
+// Equally important items are compared by distance alone, which is quicker and spreads out those
+// whose importance is 0. Importance settles the first pick, when every distance is infinite.
 pub fn Candidate.goes_before(self, other: Candidate) -> Bool {
-  if @urgency() != other.urgency() { return @urgency() > other.urgency() }
-  if @importance != other.importance { return @importance > other.importance }
-  if @squared != other.squared { return @squared > other.squared }
-  @rank < other.rank
+  if @importance == other.importance {
+    return @squared > other.squared or (@squared == other.squared and @rank < other.rank)
+  }
+
+  (mine, theirs) = (@urgency(), other.urgency())
+  mine > theirs or (mine == theirs and @importance > other.importance)
 }

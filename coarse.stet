@@ -4,7 +4,8 @@
 pub module
 
 import ./candidate { Candidate }
-import ./geometry { is_coordinate, squared_distance }
+import ./geometry { is_coordinate }
+import ./tree { Entry, Tree }
 
 pub data Item {
   // One number for each dimension. Distances are straight lines, so scale the dimensions to match.
@@ -63,22 +64,11 @@ Problem is Shown {
 pub fn order(items: [Item], limit: Size? = none) -> List<Pick> fails Problem {
   check_items(items)
 
-  var candidates = candidates_of(items)
-  for item in items {
-    if item.is_finished { cover(edit candidates, items, item.position) }
-  }
-
+  var waiting = Tree.new(entries_of(items))
   var picks = List<Pick>()
-  while picks.size != limit and not candidates.is_empty() {
-    var best: Size = 0
-    for at, candidate in candidates {
-      if candidate.goes_before(candidates[best]) { best = at }
-    }
-
-    index = candidates.swap_remove(best).index
-    cover(edit candidates, items, items[index].position)
-    worst = candidates.map(candidate => candidate.squared).max() else 0.0
-    picks.push(Pick { index, worst_distance: worst.sqrt() })
+  while picks.size != limit and waiting.take_best() is some(best) {
+    waiting.cover(items[best.index].position)
+    picks.push(Pick { index: best.index, worst_distance: waiting.worst().sqrt() })
   }
 
   picks
@@ -124,25 +114,24 @@ pub fn rounds(picks: [Pick], size: RoundSize) -> List<Round> {
   })
 }
 
-fn candidates_of(items: [Item]) -> List<Candidate> {
+fn entries_of(items: [Item]) -> List<Entry> {
   var ranked = List.filled_by(items.size, index => Size(index))
   ranked.sort_by(index => items[index].position[..])
 
-  var candidates = List<Candidate>()
+  var entries = List<Entry>(), finished = List<Entry>()
   for rank, index in ranked {
-    if items[index].is_finished { continue }
-    importance = items[index].importance
-    candidates.push(Candidate { index, rank, importance, squared: F64.infinity() })
+    item = items[index]
+    candidate = Candidate { index, rank, importance: item.importance, squared: F64.infinity() }
+    entry = Entry { position: item.position, candidate }
+    if item.is_finished { finished.push(entry) } else { entries.push(entry) }
   }
 
-  candidates
-}
-
-fn cover(edit candidates: [Candidate], items: [Item], chosen: [F64]) {
-  for edit candidate in candidates {
-    squared = squared_distance(items[candidate.index].position, chosen)
-    candidate.squared = min(candidate.squared, squared)
+  done = Tree.new(finished)
+  for edit entry in entries {
+    entry.candidate.squared = done.nearest(entry.position, F64.infinity())
   }
+
+  entries
 }
 
 fn check_items(items: [Item]) fails Problem {

@@ -1,0 +1,77 @@
+// Compares the package with a plain scan of every item, on lists that are long enough for a tree of
+// several levels, and on floats that round.
+import coarse { Item, Pick }
+import random
+
+type Shape = grid | few_positions | cloud | clusters | every_scale
+type Dimensions = Int where 1 <= it <= 4
+type Importance = equal | varied
+type Finished = nothing_yet | scattered | first_half
+
+fn coordinate(edit rng: random.Rng, shape: Shape) -> F64 {
+  match shape {
+    :grid => F64(rng.below(20)) * 0.1
+    :few_positions => F64(rng.below(2))
+    :cloud => rng.float() - 0.5
+    :clusters => F64(rng.below(3)) * 1e15 + rng.float()
+    :every_scale => F64(rng.between(-3, 3)) * F64(10).powi(rng.between(-129, 129))
+  }
+}
+
+fn distance_squared(a: Item, b: Item) -> F64 {
+  var total = 0.0
+  for axis, x in a.position { total += (x - b.position[axis]) * (x - b.position[axis]) }
+  total
+}
+
+fn scan_order(items: [Item]) -> List<Pick> {
+  var nearest = List.filled(items.size, F64.infinity()), picks = List<Pick>()
+  var left = List.filled_by(items.size, at => Size(at)).filter(at => not items[at].is_finished)
+  for item in items.filter(item => item.is_finished) {
+    for at in left {
+      nearest[at] = min(nearest[at], distance_squared(items[at], item))
+    }
+  }
+
+  loop {
+    best = left.min_by(at => {
+      importance = items[at].importance
+      urgency = if importance > 0.0 { importance * nearest[at].sqrt() } else { 0.0 }
+      (-urgency, -importance, -nearest[at], items[at].position[..], at)
+    })
+
+    index = best else return picks
+    left.retain(at => at != index)
+    for at in left {
+      nearest[at] = min(nearest[at], distance_squared(items[at], items[index]))
+    }
+
+    worst = left.map(at => nearest[at]).max() else 0.0
+    picks.push(Pick { index, worst_distance: worst.sqrt() })
+  }
+}
+
+test "the order matches a plain scan" (
+  seed: u32,
+  shape: Shape,
+  dimensions: Dimensions,
+  importance: Importance,
+  finished: Finished,
+) {
+  var rng = random.new(seed), items = List<Item>()
+  count = rng.between(30, 300)
+  for at in 0..count {
+    var item = Item { position: [] }
+    for _ in 0..dimensions { item.position.push(coordinate(edit rng, shape)) }
+    if importance is :varied { item.importance = F64(rng.below(8)) * 0.3 }
+    item.is_finished = match finished {
+      :nothing_yet => false
+      :scattered => rng.chance(0.3)
+      :first_half => at < count / 2
+    }
+
+    items.push(item)
+  }
+
+  expect coarse.order(items) == scan_order(items)
+}

@@ -1,0 +1,46 @@
+// Times the package on large inputs, including shapes that would be slow for a simpler design.
+import coarse { Item }
+import random
+
+fn time(name: Str, items: [Item]) {
+  start = Clock.monotonic()
+  picks = coarse.order(items)
+  elapsed = Clock.monotonic() - start
+  Console.print("{name}: {picks.size.with_commas()} picks in {elapsed.ms()} ms")
+}
+
+fn line(count: Size) -> List<Item> { List.filled_by(count, at => Item { position: [F64(at)] }) }
+
+fn picture(width: Size, height: Size) -> List<Item> {
+  List.filled_by(width * height, at => Item { position: [F64(at % width), F64(at / width)] })
+}
+
+fn cloud(count: Size, dimensions: Size) -> List<Item> {
+  var rng = random.new(1)
+  List.filled_by(count, _ => Item { position: List.filled_by(dimensions, _ => rng.float()) })
+}
+
+fn half_finished(take items: List<Item>) -> List<Item> {
+  for at in 0..items.size / 2 { items[at].is_finished = true }
+  items
+}
+
+fn with_fading_importance(take items: List<Item>) -> List<Item> {
+  for at in 0..items.size {
+    items[at].importance = (-700.0 * F64(at) / F64(items.size)).exp()
+  }
+
+  items
+}
+
+fn main() {
+  time("a line", line(1_000_000))
+  time("a line, half finished", half_finished(line(1_000_000)))
+  time("a line, with fading importance", with_fading_importance(line(1_000_000)))
+  time("one position", cloud(1_000_000, 0))
+  time("1920 by 1080 pixels", picture(1920, 1080))
+  time("1920 by 1080 pixels, half finished", half_finished(picture(1920, 1080)))
+  time("random points in 3 dimensions", cloud(1_000_000, 3))
+  time("random points in 8 dimensions", cloud(100_000, 8))
+  time("random points in 30 dimensions", cloud(20_000, 30))
+}

@@ -1,0 +1,31 @@
+// Orders lists that are too long for a plain scan, and checks what can be checked at that size.
+import coarse { Item }
+
+data Broken { rule: Text }
+
+fn check(items: [Item], last_gap: F64) {
+  picks = coarse.order(items)
+  unfinished = List.filled_by(items.size, at => Size(at)).filter(at => not items[at].is_finished)
+  if picks.map(pick => pick.index).sorted() != unfinished {
+    fail Broken { rule: "every unfinished item appears once" }
+  }
+
+  if not picks.map(pick => -pick.worst_distance).is_sorted() {
+    fail Broken { rule: "the worst distance never grows" }
+  }
+
+  if picks[picks.size - 2].worst_distance != last_gap {
+    fail Broken { rule: "the last pick is next to an earlier one" }
+  }
+
+  if coarse.order(items, limit: 1000) != picks[..1000] {
+    fail Broken { rule: "fewer picks are a prefix" }
+  }
+}
+
+fn main() {
+  count = 200_000
+  check(List.filled_by(count, at => Item { position: [F64(at)], is_finished: at < count / 2 }), 1.0)
+  check(List.filled_by(count, at => Item { position: [F64(at % 500), F64(at / 500)] }), 1.0)
+  check(List.filled(count, Item { position: [1.0, 2.0] }), 0.0)
+}

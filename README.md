@@ -1,2 +1,50 @@
 # coarse
-Reorders a list so that stopping at any point leaves an evenly spread selection.
+Reorders a list so that stopping at any point leaves an evenly spread selection. It suits a preview renderer or a slow parameter sweep, whose partial results should cover the whole range. Each pick is the item that's farthest from the earlier picks and from any items that are already finished.
+
+Add it to your program with `stet add DIR local/coarse`, where DIR is this folder.
+
+```stet
+import local/coarse { Item }
+
+fn main() {
+  // By place in the list. This prints a, i, e, c, g, b, d, f, h.
+  frames = ["a", "b", "c", "d", "e", "f", "g", "h", "i"]
+  Console.print(coarse.order_by_index(frames.size).map(pick => frames[pick.index]).join(", "))
+
+  // By key, with item 0 already done, for two workers. This prints
+  // "[4, 3] leaves 2" and then "[2, 1] leaves 0".
+  picks = coarse.order_by_key([1.0, 2.0, 3.0, 50.0, 100.0], finished: [0])
+  for round in coarse.rounds(picks, 2) {
+    Console.print("{round.indexes} leaves {round.worst_distance}")
+  }
+
+  // In any number of dimensions. This prints "2 leaves 5".
+  tiles = [
+    Item { position: [0.0, 0.0], is_finished: true },
+    Item { position: [3.0, 4.0] },
+    Item { position: [0.0, -2.0], importance: 3.0 },
+  ]
+
+  for pick in coarse.order(tiles, limit: 1) {
+    Console.print("{pick.index} leaves {pick.worst_distance}")
+  }
+}
+```
+
+| Call | What it does |
+|-|-|
+| `order(items, limit)` | Orders Items, each with a `position`, and optionally an `importance` and `is_finished`. |
+| `order_by_key(keys, finished, importance, limit)` | Orders a list by one number for each item. `finished` lists indexes, and `importance` has a number for every item. |
+| `order_by_index(count, finished, importance, limit)` | The same, with each item's index as its key. |
+| `rounds(picks, size)` | Groups the picks into rounds of `size`, for parallel work. The last may be smaller. |
+
+An order needs only its first argument. Each Pick has the item's `index` in your list, and the `worst_distance` that's left after it, which is the farthest that any remaining item is from its nearest picked or finished one. demo/main.stet is a longer example.
+
+- **Distances** are straight lines, in F64. Scale the dimensions to match, and pass logarithms for a parameter that spans several decades.
+- **Ties** go to the lowest position, comparing the first coordinate first, and then to the lowest index. So an even grid is filled a level at a time, each from one side to the other.
+- **Importance** multiplies an item's distance when picks are compared. It's 1 unless you say otherwise, and items with 0 come last. With nothing finished, the most important item starts.
+- **A call fails** with a `Problem` if positions differ in length, a finished index or the list of importances doesn't fit the list, or a number is out of range. A coordinate must be 0 or between 1e-130 and 1e130 in size, so that squared distances fit an F64, and an importance must be from 0 to 1e130.
+- **Time** is about n log n in a few dimensions, and nears n² in dozens. In bench/main.stet, a million items on a line took 1 s, the pixels of a 1920 by 1080 picture took 5 s and 500 MB, and 20,000 points in 30 dimensions took 7 s.
+
+## What's checked
+Nothing is proved yet. The order is tested against a slow model of the spec and a plain scan.

@@ -26,3 +26,32 @@ pub fn Candidate.goes_before(self, other: Candidate) -> Bool {
   (mine, theirs) = (@urgency(), other.urgency())
   mine > theirs or (mine == theirs and @importance > other.importance)
 }
+
+pub spec fn Candidate.is_valid(self) -> Bool { 0.0 <= @importance <= 1e130 and @squared >= 0.0 }
+
+// The tree finds the best candidate by comparing the best of each part, which only works because
+// the rule is a consistent order.
+pub proof fn order_is_consistent(a: Candidate, b: Candidate, c: Candidate) {
+  require a.is_valid(), b.is_valid(), c.is_valid()
+  claim not (a.goes_before(b) and b.goes_before(a))
+  claim if a.goes_before(c) { a.goes_before(b) or b.goes_before(c) }
+
+  farther_is_more_urgent(a, b)
+  farther_is_more_urgent(b, a)
+  farther_is_more_urgent(a, c)
+  farther_is_more_urgent(c, a)
+  farther_is_more_urgent(b, c)
+  farther_is_more_urgent(c, b)
+}
+
+proof fn farther_is_more_urgent(a: Candidate, b: Candidate) {
+  require a.is_valid(), b.is_valid()
+  claim a.urgency() >= 0.0
+  claim if a.importance == b.importance and a.squared <= b.squared { a.urgency() <= b.urgency() }
+
+  if a.importance == b.importance and a.importance > 0.0 and a.squared <= b.squared {
+    prove identical(a.importance, b.importance)
+    prove 0.0 <= a.squared.sqrt() <= b.squared.sqrt()
+    prove a.importance * a.squared.sqrt() <= a.importance * b.squared.sqrt()
+  }
+}

@@ -3,8 +3,10 @@
 
 pub module
 
+part rules, proofs/order
+
 import ./candidate { Candidate }
-import ./geometry { is_coordinate }
+import ./geometry { is_coordinate, is_point, squared_apart }
 import ./tree { Entry, Tree }
 
 pub data Item {
@@ -62,13 +64,31 @@ Problem is Shown {
 // Returns the unfinished items from coarse to fine, or only the first `limit` of them. A tie goes
 // to the lowest position, comparing the first coordinate first, and then to the lowest index.
 pub fn order(items: [Item], limit: Size? = none) -> List<Pick> fails Problem {
-  check_items(items)
+  claim succeeds == are_acceptable(items)
+  claim if succeeds {
+    is_coarse_to_fine(items, result) and stops_on_time(items, result, limit)
+  }
 
-  var waiting = Tree.new(entries_of(items))
-  var picks = List<Pick>()
-  while picks.size != limit and waiting.take_best() is some(best) {
+  check_items(items)
+  ranked = indexes_by_position(items)
+  var waiting = waiting_tree(items, ranked), picks = List<Pick>()
+  while picks.size != limit {
+    invariant tracks(waiting.entries(), items, ranked, picks)
+    invariant is_coarse_to_fine(items, picks)
+    invariant if limit is some(most) { picks.size <= most }
+    decreases waiting.entries().size
+
+    spec before = waiting.entries()
+    best = waiting.take_best() else break
+    spec others = waiting.entries()
+    proof best_is_next(before, items, ranked, picks, best)
     waiting.cover(items[best.index].position)
-    picks.push(Pick { index: best.index, worst_distance: waiting.worst().sqrt() })
+
+    pick = Pick { index: best.index, worst_distance: waiting.worst().sqrt() }
+    proof picking_keeps_track(before, others, waiting.entries(), items, ranked, picks, best, pick)
+    proof worst_is_true(waiting.entries(), items, ranked, picks + [pick], waiting.worst())
+    proof one_more_pick(items, picks, pick)
+    picks.push(pick)
   }
 
   picks
@@ -114,27 +134,101 @@ pub fn rounds(picks: [Pick], size: RoundSize) -> List<Round> {
   })
 }
 
-fn entries_of(items: [Item]) -> List<Entry> {
-  var ranked = List.filled_by(items.size, index => Size(index))
-  ranked.sort_by(index => items[index].position[..])
+fn indexes_by_position(items: [Item]) -> List<Size> {
+  proved require are_acceptable(items)
+  claim is_ranking(result, items)
 
-  var entries = List<Entry>(), finished = List<Entry>()
-  for rank, index in ranked {
-    item = items[index]
-    candidate = Candidate { index, rank, importance: item.importance, squared: F64.infinity() }
-    entry = Entry { position: item.position, candidate }
-    if item.is_finished { finished.push(entry) } else { entries.push(entry) }
+  var ranked = List.filled_by(items.size, index => Size(index))
+  spec unsorted = ranked
+  prove every item in items { is_point(item.position) }
+  ranked.sort_with((a, b) => items[a].position < items[b].position)
+  prove every later in 0..ranked.size {
+    every earlier in 0..later {
+      not (items[ranked[later]].position < items[ranked[earlier]].position)
+    }
   }
 
-  done = Tree.new(finished)
-  for edit entry in entries {
-    entry.candidate.squared = done.nearest(entry.position, F64.infinity())
+  prove every later in 0..ranked.size {
+    every earlier in 0..later {
+      items[ranked[earlier]].position < items[ranked[later]].position
+        or ranked[earlier] < ranked[later]
+    }
+  }
+
+  prove every later in 0..ranked.size {
+    every earlier in 0..later { is_lower(items, ranked[earlier], ranked[later]) }
+  } by {
+    positions_compare(items[ranked[earlier]].position, items[ranked[later]].position)
+  }
+
+  prove is_permutation(ranked, unsorted)
+  prove every index in 0..items.size { unsorted[index] == index and ranked.has(index) }
+  proof permutation_distinct(ranked, unsorted, index => index)
+  ranked
+}
+
+// Returns the unfinished items, each with its distance from the nearest finished one.
+fn waiting_tree(items: [Item], ranked: [Size]) -> Tree {
+  proved require are_acceptable(items) and is_ranking(ranked, items)
+  claim tracks(result.entries(), items, ranked, [])
+
+  done = entries_of(items, ranked, are_finished: true)
+  spec unsorted = done
+  finished = Tree.new(done)
+  proof order_is_ignored(finished.entries(), unsorted, items, ranked, true)
+
+  var entries = entries_of(items, ranked, are_finished: false)
+  spec start = entries
+  for at in 0..entries.size {
+    invariant entries.size == start.size
+    invariant every i in 0..entries.size { is_copy_of(entries[i], start[i]) }
+    invariant every i in 0..entries.size { entries[i].is_valid() }
+    invariant every i in 0..at {
+      entries[i].candidate.squared == squared_gap(items, [], entries[i].candidate.index)
+    }
+
+    squared = finished.nearest(entries[at].position, F64.infinity())
+    proof nearest_is_the_gap(finished.entries(), items, ranked, start[at].candidate.index, squared)
+    entries[at].candidate.squared = squared
+  }
+
+  proof copies_list_the_same(entries, start, items, ranked)
+  spec measured = entries
+  waiting = Tree.new(entries)
+  proof order_is_ignored(waiting.entries(), measured, items, ranked, false)
+  waiting
+}
+
+fn entries_of(items: [Item], ranked: [Size], are_finished: Bool) -> List<Entry> {
+  proved require are_acceptable(items) and is_ranking(ranked, items)
+  claim lists(result, items, ranked, are_finished)
+
+  var entries = List<Entry>()
+  for rank, index in ranked {
+    invariant every entry in entries {
+      stands_for_item(entry, items, ranked)
+        and entry.candidate.rank < rank
+        and items[entry.candidate.index].is_finished == are_finished
+    }
+
+    invariant every earlier in 0..rank {
+      if items[ranked[earlier]].is_finished == are_finished { has_index(entries, ranked[earlier]) }
+    }
+
+    invariant are_distinct(entries)
+
+    item = items[index]
+    if item.is_finished != are_finished { continue }
+    candidate = Candidate { index, rank, importance: item.importance, squared: F64.infinity() }
+    entries.push(Entry { position: item.position, candidate })
   }
 
   entries
 }
 
 fn check_items(items: [Item]) fails Problem {
+  claim succeeds == are_acceptable(items)
+
   for index, item in items {
     if item.position.size != items[0].position.size { fail :mixed_dimensions(index) }
     if not item.position.all(is_coordinate) { fail :bad_position(index) }

@@ -6,9 +6,12 @@ pub fn is_coordinate(x: F64) -> Bool { x == 0.0 or 1e-130 <= x.abs() <= 1e130 }
 
 pub fn squared_distance(a: [F64], b: [F64]) -> F64 {
   require a.size == b.size
+  claim identical(result, squared_apart(a, b))
 
   var total = 0.0
   for axis in 0..a.size {
+    invariant identical(total, sum_of_squares(a, b, axis))
+
     gap = (a[axis] - b[axis]).abs()
     total += gap * gap
   }
@@ -22,7 +25,13 @@ pub data Bounds { low: List<F64>, high: List<F64> }
 pub fn Bounds.of_point(point: [F64]) -> Bounds { Bounds { low: point, high: point } }
 
 pub fn Bounds.include(edit self, point: [F64]) {
+  proved require is_point(point) and @fits(point.size)
+  claim @holds(point) and @encloses(old self)
+
   for axis, x in point {
+    invariant @fits(point.size) and @encloses(old self)
+    invariant every done in 0..axis { @low[done] <= point[done] <= @high[done] }
+
     @low[axis] = min(@low[axis], x)
     @high[axis] = max(@high[axis], x)
   }
@@ -41,12 +50,97 @@ pub fn Bounds.widest_axis(self) -> Size? {
 // This takes the same steps as `squared_distance`, so that even after rounding it's never more than
 // that gives for a point in the box.
 pub fn Bounds.squared_distance(self, point: [F64]) -> F64 {
+  claim every inside: List<F64> {
+    if @holds(inside) and is_point(point) { result <= squared_apart(inside, point) }
+  }
+
   var total = 0.0
   for axis in 0..@low.size {
+    invariant every inside: List<F64> {
+      if @holds(inside) and is_point(point) { 0.0 <= total <= sum_of_squares(inside, point, axis) }
+    }
+
+    invariant axis <= point.size
+
     x = point[axis]
     gap = (min(max(x, @low[axis]), @high[axis]) - x).abs()
+    prove every inside: List<F64> {
+      if @holds(inside) and is_point(point) {
+        0.0 <= total + gap * gap <= sum_of_squares(inside, point, axis + 1)
+      }
+    } by {
+      clamping_is_nearest(@low[axis], inside[axis], @high[axis], x)
+      adding_a_square_keeps_order(
+        total,
+        sum_of_squares(inside, point, axis),
+        gap,
+        (inside[axis] - x).abs(),
+      )
+    }
+
     total += gap * gap
   }
 
   total
+}
+
+// The claims are written in terms of these definitions, which are never compiled.
+
+pub spec fn is_point(point: [F64]) -> Bool {
+  every x in point { -1e130 <= x <= 1e130 }
+}
+
+// The squared distance, with F64's rounding at each step.
+pub spec fn squared_apart(a: [F64], b: [F64]) -> F64 {
+  claim if is_point(a) and is_point(b) { result >= 0.0 }
+
+  sum_of_squares(a, b, a.size)
+}
+
+spec fn sum_of_squares(a: [F64], b: [F64], axes: Int) -> F64 {
+  claim if is_point(a) and is_point(b) { result >= 0.0 }
+
+  if not (0 < axes <= min(a.size, b.size)) { return 0.0 }
+  gap = (a[axes - 1] - b[axes - 1]).abs()
+  sum_of_squares(a, b, axes - 1) + gap * gap
+}
+
+pub spec fn Bounds.fits(self, dimensions: Int) -> Bool {
+  @low.size == dimensions and @high.size == dimensions and is_point(@low) and is_point(@high)
+}
+
+pub spec fn Bounds.holds(self, point: [F64]) -> Bool {
+  @fits(point.size) and every axis, x in point { @low[axis] <= x <= @high[axis] }
+}
+
+pub spec fn Bounds.encloses(self, inner: Bounds) -> Bool {
+  @fits(inner.low.size) and inner.fits(@low.size) and every axis in 0..@low.size {
+    @low[axis] <= inner.low[axis] and inner.high[axis] <= @high[axis]
+  }
+}
+
+// Rounding can make two different sums equal, but it never swaps them.
+proof fn adding_a_square_keeps_order(small_sum: F64, large_sum: F64, small: F64, large: F64) {
+  require 0.0 <= small_sum <= large_sum, 0.0 <= small <= large <= 1e131
+  claim 0.0 <= small_sum + small * small <= large_sum + large * large
+
+  prove small * small <= small * large
+  prove small * large <= large * large
+  prove small_sum + small * small <= large_sum + small * small
+  prove large_sum + small * small <= large_sum + large * large
+}
+
+proof fn clamping_is_nearest(low: F64, inside: F64, high: F64, x: F64) {
+  require -1e130 <= low <= inside <= high <= 1e130, -1e130 <= x <= 1e130
+  claim 0.0 <= (min(max(x, low), high) - x).abs() <= (inside - x).abs() <= 1e131
+
+  prove x - x == 0.0
+  prove low - x <= inside - x <= high - x
+  prove -1e130 - x <= inside - x <= 1e130 - x
+  prove 1e130 - x <= 1e130 - -1e130
+  prove -1e130 - 1e130 <= -1e130 - x
+  prove (inside - x).abs() <= 1e131
+  prove if x < low { 0.0 <= low - x }
+  prove if x > high { high - x <= 0.0 }
+  prove if low <= x <= high { min(max(x, low), high) - x == 0.0 }
 }

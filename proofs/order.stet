@@ -1,0 +1,282 @@
+// Why `order` follows the rules: its tree always holds just the items that are left, each with its
+// true distance.
+part of coarse
+
+// `ranked` has every index, in the order that settles ties.
+spec fn is_ranking(ranked: [Size], items: [Item]) -> Bool {
+  ranked.size == items.size
+    and (every index in ranked { index < items.size })
+    and (every index in 0..items.size {
+      any rank in 0..ranked.size { ranked[rank] == index }
+    })
+    and every later in 0..ranked.size {
+      every earlier in 0..later {
+        ranked[earlier] != ranked[later] and is_lower(items, ranked[earlier], ranked[later])
+      }
+    }
+}
+
+spec fn stands_for_item(entry: Entry, items: [Item], ranked: [Size]) -> Bool {
+  Candidate { index, rank, importance, .. } = entry.candidate
+  rank < ranked.size
+    and ranked[rank] == index
+    and index < items.size
+    and entry.is_valid()
+    and identical(entry.position, items[index].position)
+    and identical(importance, items[index].importance)
+}
+
+spec fn has_index(entries: [Entry], index: Int) -> Bool {
+  any entry in entries { entry.candidate.index == index }
+}
+
+spec fn are_distinct(entries: [Entry]) -> Bool {
+  every later in 0..entries.size {
+    every earlier in 0..later {
+      entries[earlier].candidate.index != entries[later].candidate.index
+    }
+  }
+}
+
+// The entries are the finished items, or else the unfinished ones.
+spec fn lists(entries: [Entry], items: [Item], ranked: [Size], are_finished: Bool) -> Bool {
+  are_distinct(entries)
+    and (every entry in entries {
+      stands_for_item(entry, items, ranked)
+        and items[entry.candidate.index].is_finished == are_finished
+    })
+    and every index, item in items {
+      if item.is_finished == are_finished { has_index(entries, index) }
+    }
+}
+
+// The entries are the items that are left after these picks, with their distances.
+spec fn tracks(entries: [Entry], items: [Item], ranked: [Size], picks: [Pick]) -> Bool {
+  are_distinct(entries)
+    and (every entry in entries {
+      stands_for_item(entry, items, ranked)
+        and is_left(items, picks, entry.candidate.index)
+        and entry.candidate.squared == squared_gap(items, picks, entry.candidate.index)
+    })
+    and every index in 0..items.size {
+      if is_left(items, picks, index) { has_index(entries, index) }
+    }
+}
+
+// The two differ only in their distance.
+spec fn is_copy_of(a: Entry, b: Entry) -> Bool {
+  identical(a, Entry { ..b, candidate: Candidate { ..b.candidate, squared: a.candidate.squared } })
+}
+
+proof fn copies_list_the_same(copies: [Entry], entries: [Entry], items: [Item], ranked: [Size]) {
+  require lists(entries, items, ranked, false), copies.size == entries.size
+  require every at in 0..copies.size {
+    is_copy_of(copies[at], entries[at]) and copies[at].is_valid()
+  }
+
+  claim lists(copies, items, ranked, false)
+}
+
+proof fn order_is_ignored(
+  shuffled: [Entry],
+  entries: [Entry],
+  items: [Item],
+  ranked: [Size],
+  are_finished: Bool,
+) {
+  require is_permutation(shuffled, entries), lists(entries, items, ranked, are_finished)
+  claim lists(shuffled, items, ranked, are_finished)
+
+  permutation_distinct(shuffled, entries, entry => entry.candidate.index)
+  permutation_has_same_items(shuffled, entries)
+}
+
+proof fn finished_gap_is_least(items: [Item], point: [F64]) {
+  require is_point(point), every item in items { is_point(item.position) }
+
+  spec least = squared_to_finished(items, point)
+  claim least >= 0.0
+  claim every item in items {
+    if item.is_finished { least <= squared_apart(item.position, point) }
+  }
+
+  claim least == F64.infinity() or any item in items {
+    item.is_finished and least == squared_apart(item.position, point)
+  }
+
+  if items.size > 0 { finished_gap_is_least(items[..items.size - 1], point) }
+}
+
+proof fn nearest_is_the_gap(
+  finished: [Entry],
+  items: [Item],
+  ranked: [Size],
+  index: Size,
+  squared: F64,
+) {
+  require are_acceptable(items), lists(finished, items, ranked, true), index < items.size
+  require tree.is_nearest(squared, finished, items[index].position, F64.infinity())
+  claim squared == squared_gap(items, [], index)
+
+  finished_gap_is_least(items, items[index].position)
+}
+
+proof fn equal_distances_weigh_the_same(importance: F64, a: F64, b: F64) {
+  require 0.0 <= importance <= 1e130, 0.0 <= a, a == b
+  claim weighted(importance, a) == weighted(importance, b) and weighted(importance, a) >= 0.0
+
+  prove a.sqrt() == b.sqrt()
+}
+
+proof fn best_is_next(
+  entries: [Entry],
+  items: [Item],
+  ranked: [Size],
+  picks: [Pick],
+  best: Candidate,
+) {
+  require is_ranking(ranked, items),
+    tracks(entries, items, ranked, picks),
+    tree.is_best(best, entries)
+  claim is_next(items, picks, best.index)
+
+  prove best.is_valid() and is_left(items, picks, best.index)
+
+  equal_distances_weigh_the_same(
+    best.importance,
+    best.squared,
+    squared_gap(items, picks, best.index),
+  )
+  prove every entry in entries {
+    if entry.candidate.index != best.index {
+      outranks(items, picks, best.index, entry.candidate.index)
+    }
+  } by {
+    other = entry.candidate
+    equal_distances_weigh_the_same(
+      other.importance,
+      other.squared,
+      squared_gap(items, picks, other.index),
+    )
+    prove other.rank != best.rank and not other.goes_before(best)
+    prove if best.rank < other.rank { is_lower(items, best.index, other.index) }
+  }
+}
+
+proof fn picking_keeps_track(
+  before: [Entry],
+  others: [Entry],
+  after: [Entry],
+  items: [Item],
+  ranked: [Size],
+  picks: [Pick],
+  best: Candidate,
+  pick: Pick,
+) {
+  require tracks(before, items, ranked, picks), tree.is_best(best, before)
+  require pick.index == best.index, best.index < items.size
+  require tree.is_removed(others, before, best.rank)
+  require tree.is_covered(after, others, items[best.index].position)
+  claim tracks(after, items, ranked, picks + [pick])
+
+  prove is_point(items[best.index].position)
+  prove best.rank < ranked.size and ranked[best.rank] == best.index
+  prove every at in 0..before.size {
+    if before[at].candidate.rank == best.rank and identical(others, before.without(at)) {
+      tracks(after, items, ranked, picks + [pick])
+    }
+  } by {
+    removing_keeps_the_others(before, at)
+    covering_keeps_track(others, after, items, ranked, picks, pick)
+  }
+}
+
+proof fn removing_keeps_the_others(entries: [Entry], at: Int) {
+  require 0 <= at < entries.size, are_distinct(entries)
+
+  spec others = entries.without(at)
+  claim are_distinct(others)
+  claim every other in others {
+    other.candidate.index != entries[at].candidate.index
+      and any entry in entries { identical(entry, other) }
+  }
+
+  claim every i, entry in entries { i == at or has_index(others, entry.candidate.index) }
+
+  prove every i in 0..entries.size {
+    i == at or identical(entries[i], others[if i < at { i } else { i - 1 }])
+  }
+}
+
+proof fn covering_keeps_track(
+  others: [Entry],
+  after: [Entry],
+  items: [Item],
+  ranked: [Size],
+  picks: [Pick],
+  pick: Pick,
+) {
+  require pick.index < items.size, is_point(items[pick.index].position)
+  require tree.is_covered(after, others, items[pick.index].position), are_distinct(others)
+  require every entry in others {
+    stands_for_item(entry, items, ranked)
+      and entry.candidate.index != pick.index
+      and is_left(items, picks, entry.candidate.index)
+      and entry.candidate.squared == squared_gap(items, picks, entry.candidate.index)
+  }
+
+  require every index in 0..items.size {
+    if is_left(items, picks, index) and index != pick.index { has_index(others, index) }
+  }
+
+  claim tracks(after, items, ranked, picks + [pick])
+
+  prove identical((picks + [pick])[..picks.size], picks)
+  prove every at in 0..others.size { after[at].candidate.index == others[at].candidate.index }
+  prove every at in 0..after.size { stands_for_item(after[at], items, ranked) }
+  prove every at in 0..after.size {
+    after[at].candidate.squared == squared_gap(items, picks + [pick], after[at].candidate.index)
+  }
+
+  prove every index in 0..items.size {
+    is_left(items, picks + [pick], index) == (is_left(items, picks, index) and index != pick.index)
+  }
+}
+
+proof fn roots_keep_order(a: F64, b: F64) {
+  require 0.0 <= a <= b
+  claim 0.0 <= a.sqrt() <= b.sqrt()
+  claim if a == b { a.sqrt() == b.sqrt() }
+}
+
+proof fn worst_is_true(entries: [Entry], items: [Item], ranked: [Size], picks: [Pick], worst: F64) {
+  require tracks(entries, items, ranked, picks), tree.is_worst(worst, entries)
+  claim is_worst_distance(items, picks, worst.sqrt())
+
+  prove is_complete(items, picks) == entries.is_empty() by {
+    if entries.size > 0 { prove is_left(items, picks, entries[0].candidate.index) }
+  }
+
+  prove every entry in entries {
+    gap = squared_gap(items, picks, entry.candidate.index)
+    gap.sqrt() <= worst.sqrt()
+      and if entry.candidate.squared == worst { gap.sqrt() == worst.sqrt() }
+  } by {
+    roots_keep_order(squared_gap(items, picks, entry.candidate.index), worst)
+  }
+}
+
+proof fn one_more_pick(items: [Item], picks: [Pick], pick: Pick) {
+  require is_coarse_to_fine(items, picks), is_next(items, picks, pick.index)
+  require is_worst_distance(items, picks + [pick], pick.worst_distance)
+  claim is_coarse_to_fine(items, picks + [pick])
+
+  prove every at in 0..=picks.size { identical((picks + [pick])[..at], picks[..at]) }
+  prove identical((picks + [pick])[..picks.size + 1], picks + [pick])
+}
+
+proof fn positions_compare(a: [F64], b: [F64]) {
+  require is_point(a), is_point(b), a.size == b.size
+  claim a < b or a == b or b < a
+  claim not (a < b and b < a) and not (a < b and a == b) and not (b < a and a == b)
+}

@@ -1,0 +1,94 @@
+// What a right order is, in the spec's terms. None of this is compiled, and it shares no code with
+// the tree or with Candidate.
+part of coarse
+
+pub spec fn are_acceptable(items: [Item]) -> Bool {
+  every item in items {
+    item.position.size == items[0].position.size
+      and 0.0 <= item.importance <= 1e130
+      and every x in item.position { x == 0.0 or 1e-130 <= x.abs() <= 1e130 }
+  }
+}
+
+// Each pick is the one that should follow those before it, and has the true worst distance.
+pub spec fn is_coarse_to_fine(items: [Item], picks: [Pick]) -> Bool {
+  every at, pick in picks {
+    is_next(items, picks[..at], pick.index)
+      and is_worst_distance(items, picks[..at + 1], pick.worst_distance)
+  }
+}
+
+// The picks never pass the limit, and only stop short of it when no item is left.
+pub spec fn stops_on_time(items: [Item], picks: [Pick], limit: Size?) -> Bool {
+  (if limit is some(most) { picks.size <= most })
+    and (limit is some(most) and picks.size == most or is_complete(items, picks))
+}
+
+pub spec fn is_complete(items: [Item], picks: [Pick]) -> Bool {
+  every index in 0..items.size { not is_left(items, picks, index) }
+}
+
+pub spec fn is_left(items: [Item], picks: [Pick], index: Int) -> Bool {
+  0 <= index < items.size
+    and not items[index].is_finished
+    and every pick in picks { pick.index != index }
+}
+
+pub spec fn is_next(items: [Item], picks: [Pick], index: Int) -> Bool {
+  is_left(items, picks, index) and every other in 0..items.size {
+    if other != index and is_left(items, picks, other) { outranks(items, picks, index, other) }
+  }
+}
+
+pub spec fn outranks(items: [Item], picks: [Pick], a: Int, b: Int) -> Bool {
+  if not (0 <= a < items.size and 0 <= b < items.size) { return false }
+
+  (gap_a, gap_b) = (squared_gap(items, picks, a), squared_gap(items, picks, b))
+  (weight_a, weight_b) = (items[a].importance, items[b].importance)
+  if weight_a == weight_b {
+    return gap_a > gap_b or (gap_a == gap_b and is_lower(items, a, b))
+  }
+
+  (score_a, score_b) = (weighted(weight_a, gap_a), weighted(weight_b, gap_b))
+  score_a > score_b or (score_a == score_b and weight_a > weight_b)
+}
+
+pub spec fn weighted(importance: F64, squared: F64) -> F64 {
+  if importance == 0.0 { 0.0 } else { importance * squared.sqrt() }
+}
+
+// Whether item a wins a tie with item b.
+pub spec fn is_lower(items: [Item], a: Int, b: Int) -> Bool {
+  0 <= a < items.size
+    and 0 <= b < items.size
+    and (items[a].position < items[b].position
+      or (items[a].position == items[b].position and a < b))
+}
+
+pub spec fn is_worst_distance(items: [Item], picks: [Pick], distance: F64) -> Bool {
+  if is_complete(items, picks) { return distance == 0.0 }
+
+  (every index in 0..items.size {
+    if is_left(items, picks, index) { squared_gap(items, picks, index).sqrt() <= distance }
+  })
+    and any index in 0..items.size {
+      is_left(items, picks, index) and squared_gap(items, picks, index).sqrt() == distance
+    }
+}
+
+// The squared distance from an item to the nearest one that's picked or finished.
+pub spec fn squared_gap(items: [Item], picks: [Pick], index: Int) -> F64 {
+  if not (0 <= index < items.size) { return 0.0 }
+  last = picks.last() else return squared_to_finished(items, items[index].position)
+  earlier = squared_gap(items, picks[..picks.size - 1], index)
+  if last.index >= items.size { return earlier }
+  squared = squared_apart(items[index].position, items[last.index].position)
+  if squared < earlier { squared } else { earlier }
+}
+
+pub spec fn squared_to_finished(items: [Item], point: [F64]) -> F64 {
+  last = items.last() else return F64.infinity()
+  earlier = squared_to_finished(items[..items.size - 1], point)
+  squared = squared_apart(last.position, point)
+  if last.is_finished and squared < earlier { squared } else { earlier }
+}

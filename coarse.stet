@@ -3,7 +3,7 @@
 
 pub module
 
-part rules, proofs/order
+part rules, promises, proofs/order, proofs/promises
 
 import ./candidate { Candidate }
 import ./geometry { is_coordinate, is_point, squared_apart }

@@ -1,0 +1,90 @@
+// The package's promises, each stated about calls of `order` itself.
+part of coarse
+
+pub proof fn every_unfinished_item_appears_once(items: List<Item>) {
+  claim if order(items) returns picks {
+    (every pick in picks {
+      pick.index < items.size and not items[pick.index].is_finished
+    })
+      and (every index, item in items {
+        item.is_finished or any pick in picks { pick.index == index }
+      })
+      and every later in 0..picks.size {
+        every earlier in 0..later { picks[earlier].index != picks[later].index }
+      }
+  }
+
+  if order(items) returns picks {
+    prove every at, pick in picks { is_left(items, picks[..at], pick.index) }
+    prove every index in 0..items.size { not is_left(items, picks, index) }
+  }
+}
+
+pub proof fn without_importance_each_pick_is_farthest(items: List<Item>, at: Size, other: Size) {
+  require every item in items { item.importance == 1.0 }
+
+  claim if order(items) returns picks
+      and at < picks.size
+      and other != picks[at].index
+      and is_left(items, picks[..at], other) {
+    picked = squared_gap(items, picks[..at], picks[at].index)
+    passed_over = squared_gap(items, picks[..at], other)
+    picked > passed_over or (picked == passed_over and is_lower(items, picks[at].index, other))
+  }
+}
+
+pub proof fn the_worst_distance_never_grows(items: List<Item>, at: Size) {
+  claim if order(items) returns picks and at + 1 < picks.size {
+    picks[at + 1].worst_distance <= picks[at].worst_distance
+  }
+
+  if order(items) returns picks and at + 1 < picks.size {
+    prove identical(picks[..at + 2][..at + 1], picks[..at + 1])
+    prove is_left(items, picks[..at + 1], picks[at + 1].index)
+    worst_shrinks(items, picks[..at + 2], picks[at].worst_distance, picks[at + 1].worst_distance)
+  }
+}
+
+// Wherever a run stops, each item that's left is within the reported distance of one that's done.
+pub proof fn a_stopped_run_leaves_no_larger_hole(items: List<Item>, at: Size, index: Size) {
+  claim if order(items) returns picks
+      and at < picks.size
+      and is_left(items, picks[..at + 1], index) {
+    any done, item in items {
+      not is_left(items, picks[..at + 1], done)
+        and is_within(items[index], item, picks[at].worst_distance)
+    }
+  }
+
+  if order(items) returns picks and at < picks.size and is_left(items, picks[..at + 1], index) {
+    prove is_worst_distance(items, picks[..at + 1], picks[at].worst_distance)
+    prove is_left(items, picks[..at], picks[at].index)
+    hole_is_covered(items, picks[..at + 1], index, picks[at].worst_distance)
+  }
+}
+
+pub proof fn fewer_picks_are_a_prefix(items: List<Item>, limit: Size) {
+  claim if order(items) returns whole and order(items, limit) returns fewer {
+    fewer == whole[..min(limit, whole.size)]
+  }
+
+  if order(items) returns whole and order(items, limit) returns fewer {
+    spec count = min(fewer.size, whole.size)
+    orders_agree(items, fewer, whole, count)
+    prove if count < fewer.size {
+      is_left(items, fewer[..count], fewer[count].index) and identical(whole[..count], whole)
+    }
+
+    prove if count < whole.size {
+      is_left(items, whole[..count], whole[count].index) and identical(fewer[..count], fewer)
+    }
+
+    prove fewer.size == min(limit, whole.size)
+  }
+}
+
+// A distance is the same from either end, but the prover doesn't know that of floats.
+pub spec fn is_within(a: Item, b: Item, distance: F64) -> Bool {
+  squared_apart(a.position, b.position).sqrt() <= distance
+    or squared_apart(b.position, a.position).sqrt() <= distance
+}

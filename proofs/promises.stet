@@ -1,0 +1,128 @@
+// Why the promises follow from the rules.
+part of coarse
+
+spec fn is_apart_by(a: Item, b: Item, squared: F64) -> Bool {
+  squared == squared_apart(a.position, b.position)
+    or squared == squared_apart(b.position, a.position)
+}
+
+proof fn gap_is_to_the_nearest(items: [Item], picks: [Pick], index: Size) {
+  require are_acceptable(items), index < items.size
+
+  spec gap = squared_gap(items, picks, index)
+  claim gap >= 0.0
+  claim gap == F64.infinity() or any done, item in items {
+    not is_left(items, picks, done) and is_apart_by(items[index], item, gap)
+  }
+
+  prove every item in items { is_point(item.position) }
+  if picks.last() is some(last) {
+    gap_is_to_the_nearest(items, picks[..picks.size - 1], index)
+    prove not is_left(items, picks, last.index)
+    prove every done in 0..items.size {
+      if is_left(items, picks, done) { is_left(items, picks[..picks.size - 1], done) }
+    }
+  } else {
+    finished_gap_is_least(items, items[index].position)
+  }
+}
+
+proof fn hole_is_covered(items: [Item], picks: [Pick], index: Size, worst: F64) {
+  require are_acceptable(items),
+    is_left(items, picks, index),
+    is_worst_distance(items, picks, worst)
+  require picks.size > 0, picks[picks.size - 1].index < items.size
+  claim any done, item in items {
+    not is_left(items, picks, done) and is_within(items[index], item, worst)
+  }
+
+  spec gap = squared_gap(items, picks, index)
+  spec last = picks[picks.size - 1].index
+  gap_is_to_the_nearest(items, picks, index)
+  gap_is_to_the_nearest(items, picks[..picks.size - 1], index)
+  prove gap.sqrt() <= worst and not is_left(items, picks, last)
+  prove if gap == F64.infinity() {
+    gap == squared_apart(items[index].position, items[last].position)
+  }
+
+  prove every item in items {
+    if is_apart_by(items[index], item, gap) { is_within(items[index], item, worst) }
+  } by {
+    roots_keep_order(gap, gap)
+  }
+}
+
+proof fn worst_shrinks(items: [Item], picks: [Pick], earlier: F64, later: F64) {
+  require are_acceptable(items), picks.size > 0
+  require is_left(items, picks[..picks.size - 1], picks[picks.size - 1].index)
+  require is_worst_distance(items, picks[..picks.size - 1], earlier),
+    is_worst_distance(items, picks, later)
+  claim later <= earlier
+
+  spec before = picks[..picks.size - 1]
+  spec last = picks[picks.size - 1].index
+  gap_is_to_the_nearest(items, before, last)
+  prove 0.0 <= squared_gap(items, before, last).sqrt() <= earlier
+  prove every index in 0..items.size {
+    if is_left(items, picks, index) { squared_gap(items, picks, index).sqrt() <= earlier }
+  } by {
+    prove is_left(items, before, index)
+    gap_is_to_the_nearest(items, picks, index)
+    gap_is_to_the_nearest(items, before, index)
+    roots_keep_order(squared_gap(items, picks, index), squared_gap(items, before, index))
+  }
+}
+
+// The rules allow only one order. Distances are left out, since no rule depends on earlier ones.
+proof fn orders_agree(items: [Item], a: [Pick], b: [Pick], count: Int) {
+  require are_acceptable(items), is_coarse_to_fine(items, a), is_coarse_to_fine(items, b)
+  require 0 <= count <= min(a.size, b.size)
+  claim every at in 0..count {
+    a[at].index == b[at].index and a[at].worst_distance == b[at].worst_distance
+  }
+
+  claim are_alike(items, a[..count], b[..count])
+  decreases count
+
+  if count > 0 {
+    spec at = count - 1
+    orders_agree(items, a, b, at)
+    prove is_next(items, a[..at], a[at].index) and is_next(items, b[..at], b[at].index)
+    only_one_is_next(items, a[..at], b[..at], a[at].index, b[at].index)
+    prove identical(a[..count][..at], a[..at]) and identical(b[..count][..at], b[..at])
+    prove every index in 0..items.size {
+      is_left(items, a[..count], index) == is_left(items, b[..count], index)
+    }
+
+    prove are_alike(items, a[..count], b[..count])
+    only_one_is_worst(items, a[..count], b[..count], a[at].worst_distance, b[at].worst_distance)
+  }
+}
+
+// Both lists of picks leave the same items, at the same distances.
+spec fn are_alike(items: [Item], a: [Pick], b: [Pick]) -> Bool {
+  every index in 0..items.size {
+    is_left(items, a, index) == is_left(items, b, index)
+      and identical(squared_gap(items, a, index), squared_gap(items, b, index))
+  }
+}
+
+proof fn only_one_is_next(items: [Item], a: [Pick], b: [Pick], after_a: Size, after_b: Size) {
+  require are_acceptable(items),
+    are_alike(items, a, b),
+    is_next(items, a, after_a),
+    is_next(items, b, after_b)
+  claim after_a == after_b
+
+  positions_compare(items[after_a].position, items[after_b].position)
+  prove if after_a != after_b {
+    outranks(items, a, after_a, after_b) and outranks(items, b, after_b, after_a)
+  }
+}
+
+proof fn only_one_is_worst(items: [Item], a: [Pick], b: [Pick], worst_a: F64, worst_b: F64) {
+  require are_alike(items, a, b),
+    is_worst_distance(items, a, worst_a),
+    is_worst_distance(items, b, worst_b)
+  claim worst_a == worst_b
+}

@@ -64,6 +64,7 @@ Problem is Shown {
 // Returns the unfinished items from coarse to fine, or only the first `limit` of them. A tie goes
 // to the lowest position, comparing the first coordinate first, and then to the lowest index.
 pub fn order(items: [Item], limit: Size? = none) -> List<Pick> fails Problem {
+  claim terminates
   claim succeeds == are_acceptable(items)
   claim if succeeds {
     is_coarse_to_fine(items, result) and stops_on_time(items, result, limit)
@@ -102,18 +103,7 @@ pub fn order_by_key(
   importance: [F64]? = none,
   limit: Size? = none,
 ) -> List<Pick> fails Problem {
-  var items = keys.map(key => Item { position: [key] })
-  for index in finished {
-    edit item = items.get(index) else fail :no_such_item(index)
-    item.is_finished = true
-  }
-
-  if importance is some(weights) {
-    if weights.size != items.size { fail :wrong_importance_count }
-    for index, weight in weights { items[index].importance = weight }
-  }
-
-  order(items, limit)
+  order(items_of_keys(keys, finished, importance), limit)
 }
 
 // Orders a list of `count` items by their places in it.
@@ -128,10 +118,52 @@ pub fn order_by_index(
 
 // Groups picks into rounds of `size`, in their order. The last round may be smaller.
 pub fn rounds(picks: [Pick], size: RoundSize) -> List<Round> {
-  picks.chunks(size).map(chunk => Round {
-    indexes: chunk.map(pick => pick.index),
-    worst_distance: chunk[chunk.size - 1].worst_distance,
-  })
+  claim result.size == picks.size.ceil_div(size)
+  claim every number, round in result { is_round(round, picks, number * size, size) }
+
+  var grouped = List<Round>(), start: Size = 0
+  while start < picks.size {
+    invariant start == min(grouped.size * size, picks.size)
+      and (grouped.size - 1) * size < picks.size
+    invariant every number, round in grouped { is_round(round, picks, number * size, size) }
+
+    batch = picks[start..].first_items(size)
+    worst_distance = batch[batch.size - 1].worst_distance
+    grouped.push(Round { indexes: batch.map(pick => pick.index), worst_distance })
+    start += batch.size
+  }
+
+  grouped
+}
+
+fn items_of_keys(keys: [F64], finished: [Int], importance: [F64]?) -> List<Item> fails Problem {
+  claim succeeds
+    == (finished.all(index => 0 <= index < keys.size)
+      and if importance is some(weights) { weights.size == keys.size })
+  claim if succeeds {
+    result.size == keys.size and every index, item in result {
+      item.position.size == 1
+        and identical(item.position[0], keys[index])
+        and item.is_finished == finished.has(index)
+        and identical(
+          item.importance,
+          if importance is some(weights) { weights[index] } else { 1.0 },
+        )
+    }
+  }
+
+  var items = keys.map(key => Item { position: [key] })
+  for index in finished {
+    edit item = items.get(index) else fail :no_such_item(index)
+    item.is_finished = true
+  }
+
+  if importance is some(weights) {
+    if weights.size != items.size { fail :wrong_importance_count }
+    for index, weight in weights { items[index].importance = weight }
+  }
+
+  items
 }
 
 fn indexes_by_position(items: [Item]) -> List<Size> {

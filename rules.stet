@@ -92,3 +92,11 @@ pub spec fn squared_to_finished(items: [Item], point: [F64]) -> F64 {
   squared = squared_apart(last.position, point)
   if last.is_finished and squared < earlier { squared } else { earlier }
 }
+
+// The round has the `size` picks from `start` on, or as many as there are.
+pub spec fn is_round(round: Round, picks: [Pick], start: Int, size: Int) -> Bool {
+  end = min(start + size, picks.size)
+  0 <= start < end
+    and round.indexes == picks[start..end].map(pick => pick.index)
+    and identical(round.worst_distance, picks[end - 1].worst_distance)
+}

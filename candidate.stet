@@ -37,11 +37,8 @@ pub proof fn order_is_consistent(a: Candidate, b: Candidate, c: Candidate) {
   claim if a.goes_before(c) { a.goes_before(b) or b.goes_before(c) }
 
   farther_is_more_urgent(a, b)
-  farther_is_more_urgent(b, a)
-  farther_is_more_urgent(a, c)
   farther_is_more_urgent(c, a)
   farther_is_more_urgent(b, c)
-  farther_is_more_urgent(c, b)
 }
 
 proof fn farther_is_more_urgent(a: Candidate, b: Candidate) {

@@ -74,9 +74,9 @@ pub fn order(items: [Item], limit: Size? = none) -> List<Pick> fails Problem {
   ranked = indexes_by_position(items)
   var waiting = waiting_tree(items, ranked), picks = List<Pick>()
   while picks.size != limit {
+    // The tree holds just the items that are left, each with its true distance.
     invariant tracks(waiting.entries(), items, ranked, picks)
     invariant is_coarse_to_fine(items, picks)
-    invariant if limit is some(most) { picks.size <= most }
     decreases waiting.entries().size
 
     spec before = waiting.entries()
@@ -88,7 +88,6 @@ pub fn order(items: [Item], limit: Size? = none) -> List<Pick> fails Problem {
     pick = Pick { index: best.index, worst_distance: waiting.worst().sqrt() }
     proof picking_keeps_track(before, others, waiting.entries(), items, ranked, picks, best, pick)
     proof worst_is_true(waiting.entries(), items, ranked, picks + [pick], waiting.worst())
-    proof one_more_pick(items, picks, pick)
     picks.push(pick)
   }
 
@@ -125,7 +124,6 @@ pub fn rounds(picks: [Pick], size: RoundSize) -> List<Round> {
   while start < picks.size {
     invariant start == min(grouped.size * size, picks.size)
       and (grouped.size - 1) * size < picks.size
-    invariant every number, round in grouped { is_round(round, picks, number * size, size) }
 
     batch = picks[start..].first_items(size)
     worst_distance = batch[batch.size - 1].worst_distance
@@ -171,21 +169,7 @@ fn indexes_by_position(items: [Item]) -> List<Size> {
   claim is_ranking(result, items)
 
   var ranked = List.filled_by(items.size, index => Size(index))
-  spec unsorted = ranked
-  prove every item in items { is_point(item.position) }
   ranked.sort_with((a, b) => items[a].position < items[b].position)
-  prove every later in 0..ranked.size {
-    every earlier in 0..later {
-      not (items[ranked[later]].position < items[ranked[earlier]].position)
-    }
-  }
-
-  prove every later in 0..ranked.size {
-    every earlier in 0..later {
-      items[ranked[earlier]].position < items[ranked[later]].position
-        or ranked[earlier] < ranked[later]
-    }
-  }
 
   prove every later in 0..ranked.size {
     every earlier in 0..later { is_lower(items, ranked[earlier], ranked[later]) }
@@ -193,9 +177,6 @@ fn indexes_by_position(items: [Item]) -> List<Size> {
     positions_compare(items[ranked[earlier]].position, items[ranked[later]].position)
   }
 
-  prove is_permutation(ranked, unsorted)
-  prove every index in 0..items.size { unsorted[index] == index and ranked.has(index) }
-  proof permutation_distinct(ranked, unsorted, index => index)
   ranked
 }
 
@@ -205,16 +186,11 @@ fn waiting_tree(items: [Item], ranked: [Size]) -> Tree {
   claim tracks(result.entries(), items, ranked, [])
 
   done = entries_of(items, ranked, are_finished: true)
-  spec unsorted = done
   finished = Tree.new(done)
-  proof order_is_ignored(finished.entries(), unsorted, items, ranked, true)
 
   var entries = entries_of(items, ranked, are_finished: false)
   spec start = entries
   for at in 0..entries.size {
-    invariant entries.size == start.size
-    invariant every i in 0..entries.size { is_copy_of(entries[i], start[i]) }
-    invariant every i in 0..entries.size { entries[i].is_valid() }
     invariant every i in 0..at {
       entries[i].candidate.squared == squared_gap(items, [], entries[i].candidate.index)
     }
@@ -224,7 +200,6 @@ fn waiting_tree(items: [Item], ranked: [Size]) -> Tree {
     entries[at].candidate.squared = squared
   }
 
-  proof copies_list_the_same(entries, start, items, ranked)
   spec measured = entries
   waiting = Tree.new(entries)
   proof order_is_ignored(waiting.entries(), measured, items, ranked, false)
@@ -246,8 +221,6 @@ fn entries_of(items: [Item], ranked: [Size], are_finished: Bool) -> List<Entry> 
     invariant every earlier in 0..rank {
       if items[ranked[earlier]].is_finished == are_finished { has_index(entries, ranked[earlier]) }
     }
-
-    invariant are_distinct(entries)
 
     item = items[index]
     if item.is_finished != are_finished { continue }

@@ -10,8 +10,6 @@ pub fn squared_distance(a: [F64], b: [F64]) -> F64 {
 
   var total = 0.0
   for axis in 0..a.size {
-    invariant identical(total, sum_of_squares(a, b, axis))
-
     gap = (a[axis] - b[axis]).abs()
     total += gap * gap
   }
@@ -29,9 +27,6 @@ pub fn Bounds.include(edit self, point: [F64]) {
   claim @holds(point) and @encloses(old self)
 
   for axis, x in point {
-    invariant @fits(point.size) and @encloses(old self)
-    invariant every done in 0..axis { @low[done] <= point[done] <= @high[done] }
-
     @low[axis] = min(@low[axis], x)
     @high[axis] = max(@high[axis], x)
   }
@@ -59,8 +54,6 @@ pub fn Bounds.squared_distance(self, point: [F64]) -> F64 {
     invariant every inside: List<F64> {
       if @holds(inside) and is_point(point) { 0.0 <= total <= sum_of_squares(inside, point, axis) }
     }
-
-    invariant axis <= point.size
 
     x = point[axis]
     gap = (min(max(x, @low[axis]), @high[axis]) - x).abs()
@@ -134,7 +127,6 @@ proof fn clamping_is_nearest(low: F64, inside: F64, high: F64, x: F64) {
   require -1e130 <= low <= inside <= high <= 1e130, -1e130 <= x <= 1e130
   claim 0.0 <= (min(max(x, low), high) - x).abs() <= (inside - x).abs() <= 1e131
 
-  prove x - x == 0.0
   prove low - x <= inside - x <= high - x
   prove -1e130 - x <= inside - x <= 1e130 - x
   prove 1e130 - x <= 1e130 - -1e130

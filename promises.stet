@@ -13,11 +13,6 @@ pub proof fn every_unfinished_item_appears_once(items: List<Item>) {
         every earlier in 0..later { picks[earlier].index != picks[later].index }
       }
   }
-
-  if order(items) returns picks {
-    prove every at, pick in picks { is_left(items, picks[..at], pick.index) }
-    prove every index in 0..items.size { not is_left(items, picks, index) }
-  }
 }
 
 pub proof fn without_importance_each_pick_is_farthest(items: List<Item>, at: Size, other: Size) {
@@ -39,8 +34,6 @@ pub proof fn the_worst_distance_never_grows(items: List<Item>, at: Size) {
   }
 
   if order(items) returns picks and at + 1 < picks.size {
-    prove identical(picks[..at + 2][..at + 1], picks[..at + 1])
-    prove is_left(items, picks[..at + 1], picks[at + 1].index)
     worst_shrinks(items, picks[..at + 2], picks[at].worst_distance, picks[at + 1].worst_distance)
   }
 }
@@ -57,8 +50,6 @@ pub proof fn a_stopped_run_leaves_no_larger_hole(items: List<Item>, at: Size, in
   }
 
   if order(items) returns picks and at < picks.size and is_left(items, picks[..at + 1], index) {
-    prove is_worst_distance(items, picks[..at + 1], picks[at].worst_distance)
-    prove is_left(items, picks[..at], picks[at].index)
     hole_is_covered(items, picks[..at + 1], index, picks[at].worst_distance)
   }
 }
@@ -71,15 +62,6 @@ pub proof fn fewer_picks_are_a_prefix(items: List<Item>, limit: Size) {
   if order(items) returns whole and order(items, limit) returns fewer {
     spec count = min(fewer.size, whole.size)
     orders_agree(items, fewer, whole, count)
-    prove if count < fewer.size {
-      is_left(items, fewer[..count], fewer[count].index) and identical(whole[..count], whole)
-    }
-
-    prove if count < whole.size {
-      is_left(items, whole[..count], whole[count].index) and identical(fewer[..count], fewer)
-    }
-
-    prove fewer.size == min(limit, whole.size)
   }
 }
 

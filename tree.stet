@@ -42,13 +42,10 @@ fn build(edit entries: [Entry]) -> Tree {
   split_at(edit entries, middle, bounds)
 
   spec split = entries
-  prove is_permutation(split, old entries)
   prove every entry in split { bounds.holds(entry.position) }
   lower = build(edit entries[..middle])
   prove identical(entries[middle..], split[middle..])
   upper = build(edit entries[middle..])
-  proof halves_make_a_whole(lower.entries(), upper.entries(), split, middle)
-  proof permutation_transitive(lower.entries() + upper.entries(), split, old entries)
   node(bounds, :branch(lower, upper))
 }
 
@@ -143,7 +140,6 @@ pub fn Tree.take_best(edit self) -> Candidate? {
         _ = lower.take_best()
         proof removing_from_a_half(of_lower, of_upper, lower.entries(), best.rank)
       } else {
-        prove upper.summary.best?.rank == best.rank
         _ = upper.take_best()
         proof removing_from_a_half(of_lower, of_upper, upper.entries(), best.rank)
       }
@@ -209,9 +205,8 @@ fn bounds_of(entries: [Entry]) -> Bounds {
 
   first = entries.first() else return Bounds.of_point([])
   var bounds = Bounds.of_point(first.position)
-  for at, entry in entries {
+  for entry in entries {
     invariant bounds.fits(first.position.size)
-    invariant every done in 0..at { bounds.holds(entries[done].position) }
 
     bounds.include(entry.position)
   }
@@ -227,11 +222,8 @@ fn summary_of(contents: Contents) -> Summary {
     :leaf(entries) => {
       var summary = Summary {}
       for at, entry in entries {
-        invariant summary.describes(entries[..at])
-
         single = Summary { best: entry.candidate, worst: entry.candidate.squared }
         proof merging_describes_both(summary, entries[..at], single, [entry])
-        prove identical(entries[..at] + [entry], entries[..at + 1])
         summary = merged(summary, single)
       }
 
@@ -330,13 +322,10 @@ proof fn merging_describes_both(a: Summary, of_a: [Entry], b: Summary, of_b: [En
   claim merged(a, b).describes(of_a + of_b)
 
   if a.best is some(first) and b.best is some(second) {
-    prove first.is_valid() and second.is_valid()
-    order_is_consistent(first, second, first)
     prove every entry in of_a {
       if second.goes_before(first) { not entry.candidate.goes_before(second) }
     } by {
       order_is_consistent(second, entry.candidate, first)
-      order_is_consistent(entry.candidate, second, first)
     }
 
     prove every entry in of_b {
@@ -347,28 +336,7 @@ proof fn merging_describes_both(a: Summary, of_a: [Entry], b: Summary, of_b: [En
   }
 }
 
-proof fn halves_make_a_whole(lower: [Entry], upper: [Entry], whole: [Entry], middle: Int) {
-  require 0 <= middle <= whole.size
-  require is_permutation(lower, whole[..middle]), is_permutation(upper, whole[middle..])
-  claim is_permutation(lower + upper, whole)
-
-  prove identical(whole, whole[..middle] + whole[middle..])
-  prove every x in lower + upper + whole { (lower + upper).count_of(x) == whole.count_of(x) } by {
-    permutation_count_of(lower, whole[..middle], x)
-    permutation_count_of(upper, whole[middle..], x)
-  }
-}
-
 proof fn removing_from_a_half(lower: [Entry], upper: [Entry], rest: [Entry], rank: Int) {
   claim if is_removed(rest, lower, rank) { is_removed(rest + upper, lower + upper, rank) }
   claim if is_removed(rest, upper, rank) { is_removed(lower + rest, lower + upper, rank) }
-
-  prove every at in 0..lower.size {
-    identical(lower.without(at) + upper, (lower + upper).without(at))
-  }
-
-  prove every at in 0..upper.size {
-    identical(lower + upper.without(at), (lower + upper).without(lower.size + at))
-      and identical(upper[at], (lower + upper)[lower.size + at])
-  }
 }

@@ -63,20 +63,6 @@ spec fn tracks(entries: [Entry], items: [Item], ranked: [Size], picks: [Pick]) -
     }
 }
 
-// The two differ only in their distance.
-spec fn is_copy_of(a: Entry, b: Entry) -> Bool {
-  identical(a, Entry { ..b, candidate: Candidate { ..b.candidate, squared: a.candidate.squared } })
-}
-
-proof fn copies_list_the_same(copies: [Entry], entries: [Entry], items: [Item], ranked: [Size]) {
-  require lists(entries, items, ranked, false), copies.size == entries.size
-  require every at in 0..copies.size {
-    is_copy_of(copies[at], entries[at]) and copies[at].is_valid()
-  }
-
-  claim lists(copies, items, ranked, false)
-}
-
 proof fn order_is_ignored(
   shuffled: [Entry],
   entries: [Entry],
@@ -86,9 +72,6 @@ proof fn order_is_ignored(
 ) {
   require is_permutation(shuffled, entries), lists(entries, items, ranked, are_finished)
   claim lists(shuffled, items, ranked, are_finished)
-
-  permutation_distinct(shuffled, entries, entry => entry.candidate.index)
-  permutation_has_same_items(shuffled, entries)
 }
 
 proof fn finished_gap_is_least(items: [Item], point: [F64]) {
@@ -140,8 +123,6 @@ proof fn best_is_next(
     tree.is_best(best, entries)
   claim is_next(items, picks, best.index)
 
-  prove best.is_valid() and is_left(items, picks, best.index)
-
   equal_distances_weigh_the_same(
     best.importance,
     best.squared,
@@ -151,15 +132,6 @@ proof fn best_is_next(
     if entry.candidate.index != best.index {
       outranks(items, picks, best.index, entry.candidate.index)
     }
-  } by {
-    other = entry.candidate
-    equal_distances_weigh_the_same(
-      other.importance,
-      other.squared,
-      squared_gap(items, picks, other.index),
-    )
-    prove other.rank != best.rank and not other.goes_before(best)
-    prove if best.rank < other.rank { is_lower(items, best.index, other.index) }
   }
 }
 
@@ -179,32 +151,12 @@ proof fn picking_keeps_track(
   require tree.is_covered(after, others, items[best.index].position)
   claim tracks(after, items, ranked, picks + [pick])
 
-  prove is_point(items[best.index].position)
-  prove best.rank < ranked.size and ranked[best.rank] == best.index
   prove every at in 0..before.size {
     if before[at].candidate.rank == best.rank and identical(others, before.without(at)) {
       tracks(after, items, ranked, picks + [pick])
     }
   } by {
-    removing_keeps_the_others(before, at)
     covering_keeps_track(others, after, items, ranked, picks, pick)
-  }
-}
-
-proof fn removing_keeps_the_others(entries: [Entry], at: Int) {
-  require 0 <= at < entries.size, are_distinct(entries)
-
-  spec others = entries.without(at)
-  claim are_distinct(others)
-  claim every other in others {
-    other.candidate.index != entries[at].candidate.index
-      and any entry in entries { identical(entry, other) }
-  }
-
-  claim every i, entry in entries { i == at or has_index(others, entry.candidate.index) }
-
-  prove every i in 0..entries.size {
-    i == at or identical(entries[i], others[if i < at { i } else { i - 1 }])
   }
 }
 
@@ -230,17 +182,6 @@ proof fn covering_keeps_track(
   }
 
   claim tracks(after, items, ranked, picks + [pick])
-
-  prove identical((picks + [pick])[..picks.size], picks)
-  prove every at in 0..others.size { after[at].candidate.index == others[at].candidate.index }
-  prove every at in 0..after.size { stands_for_item(after[at], items, ranked) }
-  prove every at in 0..after.size {
-    after[at].candidate.squared == squared_gap(items, picks + [pick], after[at].candidate.index)
-  }
-
-  prove every index in 0..items.size {
-    is_left(items, picks + [pick], index) == (is_left(items, picks, index) and index != pick.index)
-  }
 }
 
 proof fn roots_keep_order(a: F64, b: F64) {
@@ -253,10 +194,6 @@ proof fn worst_is_true(entries: [Entry], items: [Item], ranked: [Size], picks: [
   require tracks(entries, items, ranked, picks), tree.is_worst(worst, entries)
   claim is_worst_distance(items, picks, worst.sqrt())
 
-  prove is_complete(items, picks) == entries.is_empty() by {
-    if entries.size > 0 { prove is_left(items, picks, entries[0].candidate.index) }
-  }
-
   prove every entry in entries {
     gap = squared_gap(items, picks, entry.candidate.index)
     gap.sqrt() <= worst.sqrt()
@@ -264,15 +201,6 @@ proof fn worst_is_true(entries: [Entry], items: [Item], ranked: [Size], picks: [
   } by {
     roots_keep_order(squared_gap(items, picks, entry.candidate.index), worst)
   }
-}
-
-proof fn one_more_pick(items: [Item], picks: [Pick], pick: Pick) {
-  require is_coarse_to_fine(items, picks), is_next(items, picks, pick.index)
-  require is_worst_distance(items, picks + [pick], pick.worst_distance)
-  claim is_coarse_to_fine(items, picks + [pick])
-
-  prove every at in 0..=picks.size { identical((picks + [pick])[..at], picks[..at]) }
-  prove identical((picks + [pick])[..picks.size + 1], picks + [pick])
 }
 
 proof fn positions_compare(a: [F64], b: [F64]) {

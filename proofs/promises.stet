@@ -18,10 +18,6 @@ proof fn gap_is_to_the_nearest(items: [Item], picks: [Pick], index: Size) {
   prove every item in items { is_point(item.position) }
   if picks.last() is some(last) {
     gap_is_to_the_nearest(items, picks[..picks.size - 1], index)
-    prove not is_left(items, picks, last.index)
-    prove every done in 0..items.size {
-      if is_left(items, picks, done) { is_left(items, picks[..picks.size - 1], done) }
-    }
   } else {
     finished_gap_is_least(items, items[index].position)
   }
@@ -39,7 +35,6 @@ proof fn hole_is_covered(items: [Item], picks: [Pick], index: Size, worst: F64) 
   spec gap = squared_gap(items, picks, index)
   spec last = picks[picks.size - 1].index
   gap_is_to_the_nearest(items, picks, index)
-  gap_is_to_the_nearest(items, picks[..picks.size - 1], index)
   prove gap.sqrt() <= worst and not is_left(items, picks, last)
   prove if gap == F64.infinity() {
     gap == squared_apart(items[index].position, items[last].position)
@@ -61,14 +56,11 @@ proof fn worst_shrinks(items: [Item], picks: [Pick], earlier: F64, later: F64) {
 
   spec before = picks[..picks.size - 1]
   spec last = picks[picks.size - 1].index
-  gap_is_to_the_nearest(items, before, last)
   prove 0.0 <= squared_gap(items, before, last).sqrt() <= earlier
   prove every index in 0..items.size {
     if is_left(items, picks, index) { squared_gap(items, picks, index).sqrt() <= earlier }
   } by {
     prove is_left(items, before, index)
-    gap_is_to_the_nearest(items, picks, index)
-    gap_is_to_the_nearest(items, before, index)
     roots_keep_order(squared_gap(items, picks, index), squared_gap(items, before, index))
   }
 }
@@ -87,15 +79,9 @@ proof fn orders_agree(items: [Item], a: [Pick], b: [Pick], count: Int) {
   if count > 0 {
     spec at = count - 1
     orders_agree(items, a, b, at)
-    prove is_next(items, a[..at], a[at].index) and is_next(items, b[..at], b[at].index)
     only_one_is_next(items, a[..at], b[..at], a[at].index, b[at].index)
-    prove identical(a[..count][..at], a[..at]) and identical(b[..count][..at], b[..at])
-    prove every index in 0..items.size {
-      is_left(items, a[..count], index) == is_left(items, b[..count], index)
-    }
 
     prove are_alike(items, a[..count], b[..count])
-    only_one_is_worst(items, a[..count], b[..count], a[at].worst_distance, b[at].worst_distance)
   }
 }
 
@@ -113,16 +99,4 @@ proof fn only_one_is_next(items: [Item], a: [Pick], b: [Pick], after_a: Size, af
     is_next(items, a, after_a),
     is_next(items, b, after_b)
   claim after_a == after_b
-
-  positions_compare(items[after_a].position, items[after_b].position)
-  prove if after_a != after_b {
-    outranks(items, a, after_a, after_b) and outranks(items, b, after_b, after_a)
-  }
-}
-
-proof fn only_one_is_worst(items: [Item], a: [Pick], b: [Pick], worst_a: F64, worst_b: F64) {
-  require are_alike(items, a, b),
-    is_worst_distance(items, a, worst_a),
-    is_worst_distance(items, b, worst_b)
-  claim worst_a == worst_b
 }

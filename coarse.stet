@@ -66,6 +66,7 @@ Problem is Shown {
 pub fn order(items: [Item], limit: Size? = none) -> List<Pick> fails Problem {
   claim terminates
   claim succeeds == are_acceptable(items)
+  claim if fails problem { is_first_problem(problem, items) }
   claim if succeeds {
     is_coarse_to_fine(items, result) and stops_on_time(items, result, limit)
   }
@@ -233,6 +234,7 @@ fn entries_of(items: [Item], ranked: [Size], are_finished: Bool) -> List<Entry> 
 
 fn check_items(items: [Item]) fails Problem {
   claim succeeds == are_acceptable(items)
+  claim if fails problem { is_first_problem(problem, items) }
 
   for index, item in items {
     if item.position.size != items[0].position.size { fail :mixed_dimensions(index) }

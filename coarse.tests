@@ -135,7 +135,9 @@ test "rounds keep every pick in its order" {
 
 test "a problem names its item" {
   expect "{Problem.mixed_dimensions(2)}" == "item 2 doesn't have as many coordinates as item 0"
-  expect "{Problem.bad_position(2)}".starts_with("item 2 has a coordinate")
-  expect "{Problem.bad_importance(2)}".starts_with("item 2 has an importance")
-  expect "{Problem.no_such_item(2)}".starts_with("item 2 is listed as finished")
+  expect "{Problem.bad_position(3)}"
+    == "item 3 has a coordinate that isn't 0 or between 1e-130 and 1e130 in size"
+  expect "{Problem.bad_importance(4)}" == "item 4 has an importance that isn't between 0 and 1e130"
+  expect "{Problem.no_such_item(-1)}" == "item -1 is listed as finished, but there's no such item"
+  expect "{Problem.wrong_importance_count}" == "there isn't exactly one importance for each item"
 }

@@ -5,9 +5,32 @@ part of coarse
 pub spec fn are_acceptable(items: [Item]) -> Bool {
   every item in items {
     item.position.size == items[0].position.size
+      and is_measurable(item.position)
       and 0.0 <= item.importance <= 1e130
-      and every x in item.position { x == 0.0 or 1e-130 <= x.abs() <= 1e130 }
   }
+}
+
+pub spec fn is_measurable(position: [F64]) -> Bool {
+  every x in position { x == 0.0 or 1e-130 <= x.abs() <= 1e130 }
+}
+
+// The problem names the first bad item, and the first thing that's wrong with it.
+pub spec fn is_first_problem(problem: Problem, items: [Item]) -> Bool {
+  match problem {
+    :mixed_dimensions(at) =>
+      is_first_bad(items, at) and items[at].position.size != items[0].position.size
+    :bad_position(at) => is_first_bad(items, at)
+      and items[at].position.size == items[0].position.size
+      and not is_measurable(items[at].position)
+    :bad_importance(at) => is_first_bad(items, at)
+      and items[at].position.size == items[0].position.size
+      and is_measurable(items[at].position)
+    else => false
+  }
+}
+
+pub spec fn is_first_bad(items: [Item], at: Int) -> Bool {
+  0 <= at < items.size and are_acceptable(items[..at]) and not are_acceptable(items[..at + 1])
 }
 
 // Each pick is the one that should follow those before it, and has the true worst distance.

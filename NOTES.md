@@ -14,9 +14,11 @@
 5. Asking for fewer picks gives a prefix.
 6. Grouping picks into rounds loses none, repeats none and keeps their order.
 7. Every item is checked, even if it's finished or the limit is 0, and the first bad one is reported.
+8. Ordering by key or by index follows the same rules, as if each item had that number as its position.
 
 ## Other rules
 - When importance times distance is equal, the more important item goes first, then the farther one, and only then the lower position.
 - Distances are rounded as F64s are, so gaps that are only equal in decimal, such as 0.3 - 0.2 and 0.2 - 0.1, don't tie.
 - If an item has several faults, its number of coordinates is reported first, then its position, and then its importance.
+- With keys or indexes, the first bad index in `finished` is reported first, then a wrong number of importances, and only then a bad item.
 - Listing an index as finished twice is the same as listing it once.

@@ -103,6 +103,13 @@ pub fn order_by_key(
   importance: [F64]? = none,
   limit: Size? = none,
 ) -> List<Pick> fails Problem {
+  spec items = keyed_items(keys, finished, importance)
+  claim succeeds == (lists_fit(keys.size, finished, importance) and are_acceptable(items))
+  claim if fails problem { is_keyed_problem(problem, items, finished, importance) }
+  claim if succeeds {
+    is_coarse_to_fine(items, result) and stops_on_time(items, result, limit)
+  }
+
   order(items_of_keys(keys, finished, importance), limit)
 }
 
@@ -113,6 +120,18 @@ pub fn order_by_index(
   importance: [F64]? = none,
   limit: Size? = none,
 ) -> List<Pick> fails Problem {
+  spec items = keyed_items(index_keys(count), finished, importance)
+  claim succeeds
+    == (lists_fit(count, finished, importance)
+      and if importance is some(weights) {
+        every weight in weights { 0.0 <= weight <= 1e130 }
+      })
+
+  claim if fails problem { is_keyed_problem(problem, items, finished, importance) }
+  claim if succeeds {
+    is_coarse_to_fine(items, result) and stops_on_time(items, result, limit)
+  }
+
   order_by_key(List.filled_by(count, index => F64(index)), finished, importance, limit)
 }
 
@@ -136,20 +155,9 @@ pub fn rounds(picks: [Pick], size: RoundSize) -> List<Round> {
 }
 
 fn items_of_keys(keys: [F64], finished: [Int], importance: [F64]?) -> List<Item> fails Problem {
-  claim succeeds
-    == (finished.all(index => 0 <= index < keys.size)
-      and if importance is some(weights) { weights.size == keys.size })
-  claim if succeeds {
-    result.size == keys.size and every index, item in result {
-      item.position.size == 1
-        and identical(item.position[0], keys[index])
-        and item.is_finished == finished.has(index)
-        and identical(
-          item.importance,
-          if importance is some(weights) { weights[index] } else { 1.0 },
-        )
-    }
-  }
+  claim succeeds == lists_fit(keys.size, finished, importance)
+  claim if fails problem { is_first_misfit(problem, keys.size, finished) }
+  claim if succeeds { identical(result, keyed_items(keys, finished, importance)) }
 
   var items = keys.map(key => Item { position: [key] })
   for index in finished {

@@ -110,6 +110,15 @@ test "a list is ordered by its keys, however they're bunched" {
   expect distances(order_by_key(keys, finished: [4], limit: 2)) == [49.0, 2.0]
 }
 
+test "finished items, importance and a limit all count in one call" {
+  importance: List<F64> = [1.0, 4.0, 1.0, 1.0]
+  by_key = order_by_key([0.0, 4.0, 10.0, 9.0], finished: [0], importance: importance, limit: 2)
+  expect by_key == [Pick { index: 1, worst_distance: 6.0 }, Pick { index: 2, worst_distance: 1.0 }]
+  by_index = order_by_index(4, finished: [0], importance: importance, limit: 2)
+  expect by_index
+    == [Pick { index: 1, worst_distance: 2.0 }, Pick { index: 3, worst_distance: 1.0 }]
+}
+
 test "finished indexes and importances have to fit the list" {
   expect order_by_index(3, finished: [0, 3]) fails :no_such_item(3)
   expect order_by_index(3, finished: [-1]) fails :no_such_item(-1)

@@ -65,6 +65,37 @@ pub proof fn fewer_picks_are_a_prefix(items: List<Item>, limit: Size) {
   }
 }
 
+// These two carry each promise above over to the calls that take keys or indexes.
+pub proof fn keys_are_ordered_as_items_are(
+  keys: List<F64>,
+  finished: List<Int>,
+  importance: List<F64>?,
+  items: List<Item>,
+  limit: Size?,
+) {
+  require identical(items, keyed_items(keys, finished, importance))
+
+  claim if order_by_key(keys, finished, importance, limit) returns by_key
+      and order(items, limit) returns picks {
+    by_key == picks
+  }
+}
+
+pub proof fn indexes_are_ordered_as_items_are(
+  count: Size,
+  finished: List<Int>,
+  importance: List<F64>?,
+  items: List<Item>,
+  limit: Size?,
+) {
+  require identical(items, keyed_items(index_keys(count), finished, importance))
+
+  claim if order_by_index(count, finished, importance, limit) returns by_index
+      and order(items, limit) returns picks {
+    by_index == picks
+  }
+}
+
 // A distance is the same from either end, but the prover doesn't know that of floats.
 pub spec fn is_within(a: Item, b: Item, distance: F64) -> Bool {
   squared_apart(a.position, b.position).sqrt() <= distance

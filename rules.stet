@@ -116,6 +116,47 @@ pub spec fn squared_to_finished(items: [Item], point: [F64]) -> F64 {
   if last.is_finished and squared < earlier { squared } else { earlier }
 }
 
+// The items that a call of `order_by_key` is about.
+pub spec fn keyed_items(keys: [F64], finished: [Int], importance: [F64]?) -> [Item] {
+  range_list(0, keys.size).map(index => Item {
+    position: [keys[index]],
+    importance: if importance is some(weights) and index < weights.size {
+      weights[index]
+    } else {
+      1.0
+    },
+    is_finished: finished.has(index),
+  })
+}
+
+pub spec fn index_keys(count: Size) -> [F64] { range_list(0, count).map(index => F64(index)) }
+
+pub spec fn lists_fit(count: Int, finished: [Int], importance: [F64]?) -> Bool {
+  (every index in finished { 0 <= index < count })
+    and if importance is some(weights) { weights.size == count }
+}
+
+// The finished indexes are checked first, then the number of importances, and then the items.
+pub spec fn is_keyed_problem(
+  problem: Problem,
+  items: [Item],
+  finished: [Int],
+  importance: [F64]?,
+) -> Bool {
+  if lists_fit(items.size, finished, importance) {
+    is_first_problem(problem, items)
+  } else {
+    is_first_misfit(problem, items.size, finished)
+  }
+}
+
+pub spec fn is_first_misfit(problem: Problem, count: Int, finished: [Int]) -> Bool {
+  match finished.find_where(index => not (0 <= index < count)) {
+    some(at) => problem is :no_such_item(index) and index == finished[at]
+    none => problem is :wrong_importance_count
+  }
+}
+
 // The round has the `size` picks from `start` on, or as many as there are.
 pub spec fn is_round(round: Round, picks: [Pick], start: Int, size: Int) -> Bool {
   end = min(start + size, picks.size)

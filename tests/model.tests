@@ -5,6 +5,7 @@ import coarse { Item, Pick }
 // The range is small, so that ties and repeated positions are common.
 type Coordinate = Int where -6 <= it <= 6
 type Dimensions = Int where 1 <= it <= 3
+type Limit = Size where it <= 12
 
 // Multiplying a float by one of these doesn't round, so the package's ties are exact too.
 table Importance | factor: Int {
@@ -79,6 +80,28 @@ test "without importance, the order matches the model" (
 ) {
   points = points_of(samples.map(sample => Sample { ..sample, importance: :plain }), dimensions)
   expect coarse.order(items_of(points)) == model_order(points)
+}
+
+// The indexes are listed backward, and one of them twice, since neither should matter.
+fn finished_indexes(points: [Point]) -> List<Int> {
+  indexes = List.filled_by(points.size, index => index).filter(index => points[index].is_finished)
+  indexes.reversed() + indexes.first_items(1)
+}
+
+test "the order by key matches the model" (samples: List<Sample>, limit: Limit?) {
+  points = points_of(samples, 1)
+  keys = points.map(point => F64(point.position[0]))
+  importance = points.map(point => F64(point.importance))
+  picks = coarse.order_by_key(keys, finished_indexes(points), importance, limit)
+  expect picks == model_order(points).first_items(limit else points.size)
+}
+
+test "the order by index matches the model" (samples: List<Sample>, limit: Limit?) {
+  var points = points_of(samples, 1)
+  for index in 0..points.size { points[index].position = [index] }
+  importance = points.map(point => F64(point.importance))
+  picks = coarse.order_by_index(points.size, finished_indexes(points), importance, limit)
+  expect picks == model_order(points).first_items(limit else points.size)
 }
 
 test "every unfinished item appears exactly once" (samples: List<Sample>, dimensions: Dimensions) {

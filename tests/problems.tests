@@ -65,3 +65,12 @@ test "an item with two faults is reported for the earlier kind" {
   spoil(edit items[2], Fault.all[each(earlier + 1..3)])
   expect problem_of(items) == problem_for(Fault.all[earlier], 2)
 }
+
+test "with keys, the finished list is checked first, then the importances' count, then the items" {
+  keys: List<F64> = [0.0, 1.0, 2.0, F64.nan(), F64.nan()]
+  expect coarse.order_by_key(keys, [1, 9, -1, 5], [1.0]) fails :no_such_item(9)
+  expect coarse.order_by_key(keys, [3], [1.0]) fails :wrong_importance_count
+  expect coarse.order_by_key(keys, [3], [1.0, 1.0, 1.0, 1.0, -1.0]) fails :bad_position(3)
+  expect coarse.order_by_key(keys, [3], [1.0, 1.0, -1.0, 1.0, 1.0]) fails :bad_importance(2)
+  expect coarse.order_by_index(4, [2], [1.0, 1.0, -1.0, -1.0], limit: 0) fails :bad_importance(2)
+}

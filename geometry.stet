@@ -17,6 +17,13 @@ pub fn squared_distance(a: [F64], b: [F64]) -> F64 {
   total
 }
 
+// The two differences are equal, but the prover doesn't know that of floats, and a box is measured
+// from both ends.
+fn gap_either_way(a: F64, b: F64) -> F64 {
+  (forward, backward) = ((a - b).abs(), (b - a).abs())
+  if forward < backward { forward } else { backward }
+}
+
 // A box whose sides follow the axes.
 pub data Bounds { low: List<F64>, high: List<F64> }
 
@@ -46,20 +53,26 @@ pub fn Bounds.widest_axis(self) -> Size? {
 // that gives for a point in the box.
 pub fn Bounds.squared_distance(self, point: [F64]) -> F64 {
   claim every inside: List<F64> {
-    if @holds(inside) and is_point(point) { result <= squared_apart(inside, point) }
+    if @holds(inside) and is_point(point) and point.size == inside.size {
+      result <= squared_apart(inside, point) and result <= squared_apart(point, inside)
+    }
   }
 
   var total = 0.0
   for axis in 0..@low.size {
     invariant every inside: List<F64> {
-      if @holds(inside) and is_point(point) { 0.0 <= total <= sum_of_squares(inside, point, axis) }
+      if @holds(inside) and is_point(point) {
+        0.0 <= total <= sum_of_squares(inside, point, axis)
+          and total <= sum_of_squares(point, inside, axis)
+      }
     }
 
     x = point[axis]
-    gap = (min(max(x, @low[axis]), @high[axis]) - x).abs()
+    gap = gap_either_way(min(max(x, @low[axis]), @high[axis]), x)
     prove every inside: List<F64> {
       if @holds(inside) and is_point(point) {
         0.0 <= total + gap * gap <= sum_of_squares(inside, point, axis + 1)
+          and total + gap * gap <= sum_of_squares(point, inside, axis + 1)
       }
     } by {
       clamping_is_nearest(@low[axis], inside[axis], @high[axis], x)
@@ -68,6 +81,12 @@ pub fn Bounds.squared_distance(self, point: [F64]) -> F64 {
         sum_of_squares(inside, point, axis),
         gap,
         (inside[axis] - x).abs(),
+      )
+      adding_a_square_keeps_order(
+        total,
+        sum_of_squares(point, inside, axis),
+        gap,
+        (x - inside[axis]).abs(),
       )
     }
 
@@ -126,6 +145,7 @@ proof fn adding_a_square_keeps_order(small_sum: F64, large_sum: F64, small: F64,
 proof fn clamping_is_nearest(low: F64, inside: F64, high: F64, x: F64) {
   require -1e130 <= low <= inside <= high <= 1e130, -1e130 <= x <= 1e130
   claim 0.0 <= (min(max(x, low), high) - x).abs() <= (inside - x).abs() <= 1e131
+  claim 0.0 <= (x - min(max(x, low), high)).abs() <= (x - inside).abs() <= 1e131
 
   prove low - x <= inside - x <= high - x
   prove -1e130 - x <= inside - x <= 1e130 - x
@@ -135,4 +155,13 @@ proof fn clamping_is_nearest(low: F64, inside: F64, high: F64, x: F64) {
   prove if x < low { 0.0 <= low - x }
   prove if x > high { high - x <= 0.0 }
   prove if low <= x <= high { min(max(x, low), high) - x == 0.0 }
+
+  prove x - high <= x - inside <= x - low
+  prove x - 1e130 <= x - inside <= x - -1e130
+  prove x - -1e130 <= 1e130 - -1e130
+  prove -1e130 - 1e130 <= x - 1e130
+  prove (x - inside).abs() <= 1e131
+  prove if x < low { x - low <= 0.0 }
+  prove if x > high { 0.0 <= x - high }
+  prove if low <= x <= high { x - min(max(x, low), high) == 0.0 }
 }

@@ -96,8 +96,6 @@ pub proof fn indexes_are_ordered_as_items_are(
   }
 }
 
-// A distance is the same from either end, but the prover doesn't know that of floats.
 pub spec fn is_within(a: Item, b: Item, distance: F64) -> Bool {
   squared_apart(a.position, b.position).sqrt() <= distance
-    or squared_apart(b.position, a.position).sqrt() <= distance
 }

@@ -112,7 +112,7 @@ pub spec fn squared_gap(items: [Item], picks: [Pick], index: Int) -> F64 {
 pub spec fn squared_to_finished(items: [Item], point: [F64]) -> F64 {
   last = items.last() else return F64.infinity()
   earlier = squared_to_finished(items[..items.size - 1], point)
-  squared = squared_apart(last.position, point)
+  squared = squared_apart(point, last.position)
   if last.is_finished and squared < earlier { squared } else { earlier }
 }
 

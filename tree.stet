@@ -80,7 +80,7 @@ fn split_at(edit entries: [Entry], middle: Size, bounds: Bounds) {
 
 // Returns the squared distance from a point to the nearest entry, or `limit` if that's less.
 pub fn Tree.nearest(self, point: [F64], limit: F64) -> F64 {
-  proved require is_point(point) and limit >= 0.0
+  proved require @is_in_space(point) and limit >= 0.0
   claim is_nearest(result, @entries(), point, limit)
 
   if @bounds.squared_distance(point) >= limit { return limit }
@@ -91,7 +91,7 @@ pub fn Tree.nearest(self, point: [F64], limit: F64) -> F64 {
       for at, entry in entries {
         invariant is_nearest(nearest, entries[..at], point, limit)
 
-        nearest = min(nearest, squared_distance(entry.position, point))
+        nearest = min(nearest, squared_distance(point, entry.position))
       }
 
       nearest
@@ -153,7 +153,7 @@ pub fn Tree.take_best(edit self) -> Candidate? {
 // Lowers the distance of each entry that's nearer to this point than to any before it, and says
 // whether there was one.
 pub fn Tree.cover(edit self, point: [F64]) -> ignorable Bool {
-  proved require is_point(point)
+  proved require @is_in_space(point)
   claim is_covered(@entries(), (old self).entries(), point)
   claim result or identical(self, old self)
 
@@ -249,6 +249,11 @@ fn merged(a: Summary, b: Summary) -> Summary {
 
 pub spec fn Tree.entries(self) -> [Entry] { entries_in(@contents) }
 
+// The point can be measured against each of the tree's entries.
+pub spec fn Tree.is_in_space(self, point: [F64]) -> Bool {
+  is_point(point) and every entry in @entries() { entry.position.size == point.size }
+}
+
 spec fn entries_in(contents: Contents) -> [Entry] {
   match contents {
     :leaf(entries) => entries
@@ -286,9 +291,9 @@ pub spec fn is_removed(after: [Entry], before: [Entry], rank: Int) -> Bool {
 
 pub spec fn is_nearest(squared: F64, entries: [Entry], point: [F64], limit: F64) -> Bool {
   0.0 <= squared <= limit
-    and (every entry in entries { squared <= squared_apart(entry.position, point) })
+    and (every entry in entries { squared <= squared_apart(point, entry.position) })
     and (squared == limit
-      or any entry in entries { squared == squared_apart(entry.position, point) })
+      or any entry in entries { squared == squared_apart(point, entry.position) })
 }
 
 pub spec fn is_best(best: Candidate, entries: [Entry]) -> Bool {

@@ -80,11 +80,11 @@ proof fn finished_gap_is_least(items: [Item], point: [F64]) {
   spec least = squared_to_finished(items, point)
   claim least >= 0.0
   claim every item in items {
-    if item.is_finished { least <= squared_apart(item.position, point) }
+    if item.is_finished { least <= squared_apart(point, item.position) }
   }
 
   claim least == F64.infinity() or any item in items {
-    item.is_finished and least == squared_apart(item.position, point)
+    item.is_finished and least == squared_apart(point, item.position)
   }
 
   if items.size > 0 { finished_gap_is_least(items[..items.size - 1], point) }

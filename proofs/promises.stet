@@ -3,7 +3,6 @@ part of coarse
 
 spec fn is_apart_by(a: Item, b: Item, squared: F64) -> Bool {
   squared == squared_apart(a.position, b.position)
-    or squared == squared_apart(b.position, a.position)
 }
 
 proof fn gap_is_to_the_nearest(items: [Item], picks: [Pick], index: Size) {

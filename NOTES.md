@@ -15,6 +15,7 @@
 6. Grouping picks into rounds loses none, repeats none and keeps their order.
 7. Every item is checked, even if it's finished or the limit is 0, and the first bad one is reported.
 8. Ordering by key or by index follows the same rules, as if each item had that number as its position.
+9. A run that's stopped, and resumed with its picks marked as finished, does the rest in the same order and with the same distances.
 
 ## Other rules
 - When importance times distance is equal, the more important item goes first, then the farther one, and only then the lower position.

@@ -3,7 +3,7 @@
 
 pub module
 
-part rules, promises, proofs/order, proofs/promises
+part rules, promises, proofs/order, proofs/promises, proofs/resuming
 
 import ./candidate { Candidate }
 import ./geometry { is_coordinate, is_point, squared_apart }

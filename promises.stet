@@ -65,6 +65,28 @@ pub proof fn fewer_picks_are_a_prefix(items: List<Item>, limit: Size) {
   }
 }
 
+// A run that's stopped, and started again with its picks marked as finished, is accepted. The two
+// parts have the picks and the distances of a run that never stopped.
+pub proof fn a_resumed_run_does_the_rest(items: List<Item>, stop: Size, resumed: List<Item>) {
+  claim if order(items, stop) returns done and is_resumed(resumed, items, done) {
+    are_acceptable(resumed)
+  }
+
+  claim if order(items) returns whole
+      and order(items, stop) returns done
+      and is_resumed(resumed, items, done)
+      and order(resumed) returns rest {
+    done.size <= whole.size and done == whole[..done.size] and rest == whole[done.size..]
+  }
+
+  if order(items) returns whole
+      and order(items, stop) returns done
+      and is_resumed(resumed, items, done)
+      and order(resumed) returns rest {
+    parts_make_the_whole(items, resumed, whole, done, rest)
+  }
+}
+
 // These two carry each promise above over to the calls that take keys or indexes.
 pub proof fn keys_are_ordered_as_items_are(
   keys: List<F64>,
@@ -96,6 +118,35 @@ pub proof fn indexes_are_ordered_as_items_are(
   }
 }
 
+// With keys or indexes, a run is resumed by adding its picks to `finished`, in any order.
+pub proof fn listing_the_picks_resumes_a_run(
+  keys: List<F64>,
+  importance: List<F64>?,
+  before: List<Int>,
+  done: List<Pick>,
+  after: List<Int>,
+) {
+  require every index: Int {
+    after.has(index) == (before.has(index) or any pick in done { pick.index == index })
+  }
+
+  claim is_resumed(
+    keyed_items(keys, after, importance),
+    keyed_items(keys, before, importance),
+    done,
+  )
+}
+
 pub spec fn is_within(a: Item, b: Item, distance: F64) -> Bool {
   squared_apart(a.position, b.position).sqrt() <= distance
+}
+
+// The same items, with these picks marked as finished too.
+pub spec fn is_resumed(resumed: [Item], items: [Item], done: [Pick]) -> Bool {
+  resumed.size == items.size and every index, item in items {
+    identical(resumed[index].position, item.position)
+      and identical(resumed[index].importance, item.importance)
+      and resumed[index].is_finished
+        == (item.is_finished or any pick in done { pick.index == index })
+  }
 }

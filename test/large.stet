@@ -21,6 +21,11 @@ fn check(items: [Item], last_gap: F64) {
   if coarse.order(items, limit: 1000) != picks[..1000] {
     fail Broken { rule: "fewer picks are a prefix" }
   }
+
+  var resumed = copy items
+  stop = picks.size / 3
+  for pick in picks[..stop] { resumed[pick.index].is_finished = true }
+  if coarse.order(resumed) != picks[stop..] { fail Broken { rule: "a resumed run does the rest" } }
 }
 
 fn main() {

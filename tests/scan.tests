@@ -51,13 +51,13 @@ fn scan_order(items: [Item]) -> List<Pick> {
   }
 }
 
-test "the order matches a plain scan" (
+fn random_items(
   seed: u32,
   shape: Shape,
   dimensions: Dimensions,
   importance: Importance,
   finished: Finished,
-) {
+) -> List<Item> {
   var rng = random.new(seed), items = List<Item>()
   count = rng.between(30, 300)
   for at in 0..count {
@@ -73,5 +73,51 @@ test "the order matches a plain scan" (
     items.push(item)
   }
 
+  items
+}
+
+test "the order matches a plain scan" (
+  seed: u32,
+  shape: Shape,
+  dimensions: Dimensions,
+  importance: Importance,
+  finished: Finished,
+) {
+  items = random_items(seed, shape, dimensions, importance, finished)
   expect coarse.order(items) == scan_order(items)
+}
+
+test "a run that's stopped and resumed many times gives the picks of one that isn't" (
+  seed: u32,
+  shape: Shape,
+  dimensions: Dimensions,
+  importance: Importance,
+  finished: Finished,
+) {
+  var items = random_items(seed, shape, dimensions, importance, finished)
+  whole = coarse.order(items)
+
+  // Each run is twice as long as the one before.
+  var done = List<Pick>()
+  while items.any(item => not item.is_finished) {
+    picks = coarse.order(items, limit: done.size + 1)
+    expect not picks.is_empty()
+    for pick in picks { items[pick.index].is_finished = true }
+    done.extend(picks)
+  }
+
+  expect done == whole
+}
+
+test "a sweep by key resumes from the indexes that it has done" (
+  seed: u32,
+  shape: Shape,
+  importance: Importance,
+  stop: u8,
+) {
+  items = random_items(seed, shape, 1, importance, :nothing_yet)
+  (keys, weights) = (items.map(item => item.position[0]), items.map(item => item.importance))
+  done = coarse.order_by_key(keys, [], weights, limit: Size(stop))
+  rest = coarse.order_by_key(keys, done.map(pick => Int(pick.index)), weights)
+  expect done + rest == scan_order(items)
 }

@@ -1,0 +1,148 @@
+// Why a resumed run does the rest: the rules only depend on which items are left, and not on
+// whether the others were picked or finished.
+part of coarse
+
+// Two lists have the same items, and after their own picks, the same ones are left.
+spec fn are_level(items: [Item], picks: [Pick], others: [Item], other_picks: [Pick]) -> Bool {
+  others.size == items.size and every index, item in items {
+    identical(others[index].position, item.position)
+      and identical(others[index].importance, item.importance)
+      and is_left(others, other_picks, index) == is_left(items, picks, index)
+  }
+}
+
+proof fn gap_is_least(items: [Item], picks: [Pick], index: Size) {
+  require are_acceptable(items), index < items.size
+  claim every done, item in items {
+    if not is_left(items, picks, done) {
+      squared_gap(items, picks, index) <= squared_apart(items[index].position, item.position)
+    }
+  }
+
+  prove every item in items { is_point(item.position) }
+
+  if picks.last() is some(last) {
+    gap_is_least(items, picks[..picks.size - 1], index)
+  } else {
+    finished_gap_is_least(items, items[index].position)
+  }
+}
+
+proof fn level_gaps_are_equal(items: [Item], picks: [Pick], others: [Item], other_picks: [Pick]) {
+  require are_acceptable(items),
+    are_acceptable(others),
+    are_level(items, picks, others, other_picks)
+  claim every index in 0..items.size {
+    0.0 <= squared_gap(items, picks, index)
+      and squared_gap(items, picks, index) == squared_gap(others, other_picks, index)
+  } by {
+    gap_is_least(items, picks, index)
+    gap_is_to_the_nearest(items, picks, index)
+    gap_is_least(others, other_picks, index)
+    gap_is_to_the_nearest(others, other_picks, index)
+  }
+}
+
+proof fn level_picks_are_alike(
+  items: [Item],
+  picks: [Pick],
+  others: [Item],
+  other_picks: [Pick],
+  next: Size,
+) {
+  require are_acceptable(items),
+    are_acceptable(others),
+    are_level(items, picks, others, other_picks)
+  require is_next(items, picks, next)
+  claim is_next(others, other_picks, next)
+
+  level_gaps_are_equal(items, picks, others, other_picks)
+  prove every index, item in items {
+    weighted(item.importance, squared_gap(items, picks, index))
+      == weighted(item.importance, squared_gap(others, other_picks, index))
+  } by {
+    equal_distances_weigh_the_same(
+      item.importance,
+      squared_gap(items, picks, index),
+      squared_gap(others, other_picks, index),
+    )
+  }
+}
+
+proof fn level_distances_are_alike(
+  items: [Item],
+  picks: [Pick],
+  others: [Item],
+  other_picks: [Pick],
+  worst: F64,
+) {
+  require are_acceptable(items),
+    are_acceptable(others),
+    are_level(items, picks, others, other_picks)
+  require is_worst_distance(items, picks, worst)
+  claim is_worst_distance(others, other_picks, worst)
+
+  level_gaps_are_equal(items, picks, others, other_picks)
+  prove every index in 0..items.size {
+    squared_gap(items, picks, index).sqrt() == squared_gap(others, other_picks, index).sqrt()
+  } by {
+    roots_keep_order(squared_gap(items, picks, index), squared_gap(others, other_picks, index))
+  }
+}
+
+proof fn resuming_is_level(items: [Item], resumed: [Item], whole: [Pick], stop: Int, more: Int) {
+  require 0 <= stop, 0 <= more, stop + more <= whole.size, is_resumed(resumed, items, whole[..stop])
+  claim are_level(items, whole[..stop + more], resumed, whole[stop..][..more])
+}
+
+proof fn the_rest_is_right(items: [Item], resumed: [Item], whole: [Pick], stop: Int) {
+  require are_acceptable(items), are_acceptable(resumed)
+  require is_coarse_to_fine(items, whole), is_complete(items, whole)
+  require 0 <= stop <= whole.size, is_resumed(resumed, items, whole[..stop])
+
+  spec rest = whole[stop..]
+  claim is_coarse_to_fine(resumed, rest) and is_complete(resumed, rest)
+
+  resuming_is_level(items, resumed, whole, stop, rest.size)
+  prove every at, pick in rest {
+    is_next(resumed, rest[..at], pick.index)
+      and is_worst_distance(resumed, rest[..at + 1], pick.worst_distance)
+  } by {
+    resuming_is_level(items, resumed, whole, stop, at)
+    level_picks_are_alike(items, whole[..stop + at], resumed, rest[..at], pick.index)
+    resuming_is_level(items, resumed, whole, stop, at + 1)
+    level_distances_are_alike(
+      items,
+      whole[..stop + at + 1],
+      resumed,
+      rest[..at + 1],
+      pick.worst_distance,
+    )
+  }
+}
+
+proof fn is_prefix_of_whole(items: [Item], whole: [Pick], some_picks: [Pick]) {
+  require are_acceptable(items), is_coarse_to_fine(items, whole), is_complete(items, whole)
+  require is_coarse_to_fine(items, some_picks)
+  claim some_picks.size <= whole.size and some_picks == whole[..some_picks.size]
+  claim if is_complete(items, some_picks) { some_picks.size == whole.size }
+
+  orders_agree(items, some_picks, whole, min(some_picks.size, whole.size))
+}
+
+proof fn parts_make_the_whole(
+  items: [Item],
+  resumed: [Item],
+  whole: [Pick],
+  done: [Pick],
+  rest: [Pick],
+) {
+  require are_acceptable(items), is_coarse_to_fine(items, whole), is_complete(items, whole)
+  require is_coarse_to_fine(items, done), is_resumed(resumed, items, done)
+  require are_acceptable(resumed), is_coarse_to_fine(resumed, rest), is_complete(resumed, rest)
+  claim done.size <= whole.size and done == whole[..done.size] and rest == whole[done.size..]
+
+  is_prefix_of_whole(items, whole, done)
+  the_rest_is_right(items, resumed, whole, done.size)
+  is_prefix_of_whole(resumed, whole[done.size..], rest)
+}

@@ -3,6 +3,8 @@
 
 pub module
 
+must only panic explicitly
+
 part rules, promises, proofs/order, proofs/promises, proofs/resuming
 
 import ./candidate { Candidate }
@@ -74,11 +76,12 @@ pub fn order(items: [Item], limit: Size? = none) -> List<Pick> fails Problem {
   check_items(items)
   ranked = indexes_by_position(items)
   var waiting = waiting_tree(items, ranked), picks = List<Pick>()
-  while picks.size != limit {
+  for count in 0..(limit else items.size) {
     // The tree holds just the items that are left, each with its true distance.
     invariant tracks(waiting.entries(), items, ranked, picks)
     invariant is_coarse_to_fine(items, picks)
-    decreases waiting.entries().size
+    invariant picks.size == count and count + waiting.entries().size <= items.size
+    invariant every item in items { waiting.is_in_space(item.position) }
 
     spec before = waiting.entries()
     best = waiting.take_best() else break
@@ -192,7 +195,8 @@ fn indexes_by_position(items: [Item]) -> List<Size> {
 // Returns the unfinished items, each with its distance from the nearest finished one.
 fn waiting_tree(items: [Item], ranked: [Size]) -> Tree {
   proved require are_acceptable(items) and is_ranking(ranked, items)
-  claim tracks(result.entries(), items, ranked, [])
+  claim tracks(result.entries(), items, ranked, []) and result.entries().size <= items.size
+  claim every item in items { result.is_in_space(item.position) }
 
   done = entries_of(items, ranked, are_finished: true)
   finished = Tree.new(done)
@@ -217,7 +221,7 @@ fn waiting_tree(items: [Item], ranked: [Size]) -> Tree {
 
 fn entries_of(items: [Item], ranked: [Size], are_finished: Bool) -> List<Entry> {
   proved require are_acceptable(items) and is_ranking(ranked, items)
-  claim lists(result, items, ranked, are_finished)
+  claim lists(result, items, ranked, are_finished) and result.size <= items.size
 
   var entries = List<Entry>()
   for rank, index in ranked {

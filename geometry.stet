@@ -25,7 +25,7 @@ fn gap_either_way(a: F64, b: F64) -> F64 {
 }
 
 // A box whose sides follow the axes.
-pub data Bounds { low: List<F64>, high: List<F64> }
+pub data Bounds { low: List<F64>, high: List<F64> } where low.size == high.size
 
 pub fn Bounds.of_point(point: [F64]) -> Bounds { Bounds { low: point, high: point } }
 
@@ -41,6 +41,8 @@ pub fn Bounds.include(edit self, point: [F64]) {
 
 // Returns none if the box is a single point.
 pub fn Bounds.widest_axis(self) -> Size? {
+  claim if result is some(axis) { axis < @low.size }
+
   var widest: Size? = none, width = 0.0
   for axis, low in @low {
     if @high[axis] - low > width { (widest, width) = (axis, @high[axis] - low) }
@@ -52,6 +54,7 @@ pub fn Bounds.widest_axis(self) -> Size? {
 // This takes the same steps as `squared_distance`, so that even after rounding it's never more than
 // that gives for a point in the box.
 pub fn Bounds.squared_distance(self, point: [F64]) -> F64 {
+  proved require @low.size <= point.size
   claim every inside: List<F64> {
     if @holds(inside) and is_point(point) and point.size == inside.size {
       result <= squared_apart(inside, point) and result <= squared_apart(point, inside)

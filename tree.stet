@@ -19,10 +19,12 @@ pub type Tree { bounds: Bounds, summary: Summary, contents: Contents }
   claim every entry in entries_in(@contents) { entry.is_valid() and @bounds.holds(entry.position) }
   claim @summary.describes(entries_in(@contents))
   claim @summary.comes_from(@contents)
+  claim has_dimensions(@contents, @bounds.low.size)
 
 pub fn Tree.new(take entries: List<Entry>) -> Tree {
   proved require are_valid(entries)
   claim is_permutation(result.entries(), old entries)
+  claim result.dimensions() == dimensions_of(old entries)
 
   build(edit entries)
 }
@@ -30,6 +32,7 @@ pub fn Tree.new(take entries: List<Entry>) -> Tree {
 fn build(edit entries: [Entry]) -> Tree {
   proved require are_valid(entries)
   claim is_permutation(result.entries(), old entries)
+  claim result.dimensions() == dimensions_of(old entries)
   claim terminates
   decreases entries.size
 
@@ -51,6 +54,7 @@ fn build(edit entries: [Entry]) -> Tree {
 
 // Moves the entries that are lowest on the widest axis to the places before `middle`.
 fn split_at(edit entries: [Entry], middle: Size, bounds: Bounds) {
+  proved require middle < entries.size and every entry in entries { bounds.holds(entry.position) }
   claim is_permutation(entries, old entries)
 
   axis = bounds.widest_axis() else return
@@ -119,6 +123,7 @@ pub fn Tree.worst(self) -> F64 {
 pub fn Tree.take_best(edit self) -> Candidate? {
   spec before = (old self).entries()
 
+  claim @dimensions() == (old self).dimensions()
   claim identical(result, old @summary.best)
   claim if result is some(best) {
     is_best(best, before) and is_removed(@entries(), before, best.rank)
@@ -156,6 +161,7 @@ pub fn Tree.cover(edit self, point: [F64]) -> ignorable Bool {
   proved require @is_in_space(point)
   claim is_covered(@entries(), (old self).entries(), point)
   claim result or identical(self, old self)
+  claim @dimensions() == (old self).dimensions()
 
   if @bounds.squared_distance(point) >= @summary.worst { return false }
 
@@ -193,6 +199,7 @@ fn node(take bounds: Bounds, take contents: Contents) -> Tree {
     entry.is_valid() and bounds.holds(entry.position)
   }
 
+  proved require has_dimensions(contents, bounds.low.size)
   claim identical(result.entries(), entries_in(old contents))
 
   Tree { bounds, summary: summary_of(contents), contents }
@@ -202,6 +209,7 @@ fn node(take bounds: Bounds, take contents: Contents) -> Tree {
 fn bounds_of(entries: [Entry]) -> Bounds {
   proved require are_valid(entries)
   claim every entry in entries { result.holds(entry.position) }
+  claim result.low.size == dimensions_of(entries)
 
   first = entries.first() else return Bounds.of_point([])
   var bounds = Bounds.of_point(first.position)
@@ -251,7 +259,18 @@ pub spec fn Tree.entries(self) -> [Entry] { entries_in(@contents) }
 
 // The point can be measured against each of the tree's entries.
 pub spec fn Tree.is_in_space(self, point: [F64]) -> Bool {
-  is_point(point) and every entry in @entries() { entry.position.size == point.size }
+  is_point(point)
+    and (@dimensions() == point.size or (@dimensions() == 0 and @entries().is_empty()))
+}
+
+pub spec fn Tree.dimensions(self) -> Int { @bounds.low.size }
+
+pub spec fn dimensions_of(entries: [Entry]) -> Int { entries.first()?.position.size else 0 }
+
+spec fn has_dimensions(contents: Contents, dimensions: Int) -> Bool {
+  if contents is :branch(lower, upper) {
+    lower.bounds.low.size == dimensions and upper.bounds.low.size == dimensions
+  }
 }
 
 spec fn entries_in(contents: Contents) -> [Entry] {

@@ -14,8 +14,12 @@ data Summary { best: Candidate? = none, worst: F64 = 0.0 }
 
 type Contents = leaf(List<Entry>) | branch(Tree, Tree)
 
+// Each level halves the entries, so this is enough for any list, and limits how deep a search goes.
+type Height = Int where 0 <= it <= 56
+
 // The bounds hold every entry, and don't shrink when one is removed.
-pub type Tree { bounds: Bounds, summary: Summary, contents: Contents }
+pub type Tree { bounds: Bounds, summary: Summary, contents: Contents, height: Height }
+  where if contents is :branch(lower, upper) { lower.height < height and upper.height < height }
   claim every entry in entries_in(@contents) { entry.is_valid() and @bounds.holds(entry.position) }
   claim @summary.describes(entries_in(@contents))
   claim @summary.comes_from(@contents)
@@ -33,6 +37,7 @@ fn build(edit entries: [Entry]) -> Tree {
   proved require are_valid(entries)
   claim is_permutation(result.entries(), old entries)
   claim result.dimensions() == dimensions_of(old entries)
+  claim result.height == 0 or (1 << result.height) < entries.size
   claim terminates
   decreases entries.size
 
@@ -86,6 +91,7 @@ fn split_at(edit entries: [Entry], middle: Size, bounds: Bounds) {
 pub fn Tree.nearest(self, point: [F64], limit: F64) -> F64 {
   proved require @is_in_space(point) and limit >= 0.0
   claim is_nearest(result, @entries(), point, limit)
+  decreases @height
 
   if @bounds.squared_distance(point) >= limit { return limit }
 
@@ -124,12 +130,15 @@ pub fn Tree.take_best(edit self) -> Candidate? {
   spec before = (old self).entries()
 
   claim @dimensions() == (old self).dimensions()
+  claim @height == old @height
   claim identical(result, old @summary.best)
   claim if result is some(best) {
     is_best(best, before) and is_removed(@entries(), before, best.rank)
   } else {
     before.is_empty() and @entries().is_empty()
   }
+
+  decreases @height
 
   best = try @summary.best
   match edit @contents {
@@ -162,6 +171,8 @@ pub fn Tree.cover(edit self, point: [F64]) -> ignorable Bool {
   claim is_covered(@entries(), (old self).entries(), point)
   claim result or identical(self, old self)
   claim @dimensions() == (old self).dimensions()
+  claim @height == old @height
+  decreases @height
 
   if @bounds.squared_distance(point) >= @summary.worst { return false }
 
@@ -200,9 +211,11 @@ fn node(take bounds: Bounds, take contents: Contents) -> Tree {
   }
 
   proved require has_dimensions(contents, bounds.low.size)
+  proved require if contents is :branch(lower, upper) { lower.height < 56 and upper.height < 56 }
   claim identical(result.entries(), entries_in(old contents))
 
-  Tree { bounds, summary: summary_of(contents), contents }
+  height = if contents is :branch(lower, upper) { max(lower.height, upper.height) + 1 } else { 0 }
+  Tree { bounds, summary: summary_of(contents), contents, height }
 }
 
 // With no entries, the box has no axes, and every point is at distance 0 from it.

@@ -4,6 +4,7 @@
 pub module
 
 must not panic
+must terminate
 
 part rules, promises, proofs/order, proofs/promises, proofs/resuming
 
@@ -163,14 +164,22 @@ fn items_of_keys(keys: [F64], finished: [Int], importance: [F64]?) -> List<Item>
   claim if succeeds { identical(result, keyed_items(keys, finished, importance)) }
 
   var items = keys.map(key => Item { position: [key] })
-  for index in finished {
+  for at, index in finished {
+    // `stet add` proves this again with only a short search, which needs both loops' invariants.
+    invariant identical(items, keyed_items(keys, finished[..at], none))
+
     edit item = items.get(index) else fail :no_such_item(index)
     item.is_finished = true
   }
 
   if importance is some(weights) {
     if weights.size != items.size { fail :wrong_importance_count }
-    for index, weight in weights { items[index].importance = weight }
+    for index, weight in weights {
+      // The items before `index` have their importance.
+      invariant identical(items, keyed_items(keys, finished, weights[..index]))
+
+      items[index].importance = weight
+    }
   }
 
   items

@@ -143,8 +143,7 @@ pub fn Tree.take_best(edit self) -> Candidate? {
   best = try @summary.best
   match edit @contents {
     :leaf(entries) => {
-      at = entries.find_where(entry => entry.candidate.rank == best.rank)
-        else panic("a leaf holds its best")
+      at = entries.find_where(entry => entry.candidate.rank == best.rank) else never
       _ = entries.remove(at)
     }
     :branch(lower, upper) => {

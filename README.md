@@ -43,22 +43,30 @@ An order needs only its first argument. Each Pick has the item's `index` in your
 - **Distances** are straight lines, in F64. Scale the dimensions to match, and pass logarithms for a parameter that spans several decades.
 - **Ties** go to the lowest position, comparing the first coordinate first, and then to the lowest index. So an even grid is filled a level at a time, each from one side to the other.
 - **Importance** multiplies an item's distance when picks are compared. It's 1 unless you say otherwise, and items with 0 come last. With nothing finished, the most important item starts.
+- **To resume** a stopped run, call again with the same items, and mark those that were done as finished.
 - **A call fails** with a `Problem` if positions differ in length, a finished index or the list of importances doesn't fit the list, or a number is out of range. A coordinate must be 0 or between 1e-130 and 1e130 in size, so that squared distances fit an F64, and an importance must be from 0 to 1e130.
 - **Time** is about n log n in a few dimensions, and nears n² in dozens. In bench/main.stet, a million items on a line took 1 s, the pixels of a 1920 by 1080 picture took 4 s and 500 MB, and 20,000 points in 30 dimensions took 7 s.
 
 ## What's proved
-These hold for every call of `order` that returns, with distances as F64 rounds them. rules.stet defines a right order, and promises.stet has the promises that follow from it.
+These hold for every call of `order`, with distances as F64 rounds them. rules.stet defines a right order, and promises.stet has the promises that follow from it.
 - With no limit, every unfinished item appears exactly once, and no finished one does.
 - Without importance, each pick is as far as possible from the earlier picks and the finished items, and ties go by position. With importance, each pick follows the rule above.
 - Each `worst_distance` is the true one, and it never grows. Wherever you stop, every item that's left is within that distance of one that's done.
 - A limit gives that many picks from the start of the whole order, or all of them if there are fewer.
+- A run that's stopped, and resumed with its picks marked as finished, does the rest in the same order and with the same distances.
+- It refuses just the inputs described above, and the `Problem` names the first bad item and a fault that it has.
 
-It's also proved that `order` always ends, that it refuses just the inputs described above, and that `rounds` keeps every pick in its order, with the right distance for each round.
+`order_by_key` and `order_by_index` give what `order` gives for items with those positions, importances and finished indexes, so all of that holds for them too. Before they look at the items, they report the first finished index that doesn't fit, and then a wrong number of importances. `rounds` keeps every pick in its order, with the right distance for each round.
+
+Every call ends, and none panics. A few indexes are still checked as it runs, but those checks are proved never to fail.
+
+The proofs stop here:
+- They don't cover running out of memory, as `order_by_index` will with a huge `count`, or a stack that the caller has nearly used up. The package's own recursion is at most 57 calls deep.
+- They take the claims of Stet's libraries as given, such as that its sort sorts.
+- They don't say how near a rounded distance is to the exact one.
 
 ## What's only tested
-- That `order_by_key` and `order_by_index` give the right order. Making items from the keys is proved, but the lines that join that to `order` aren't.
-- Which `Problem` is reported, and its message.
-- That a run which is stopped, and resumed with its picks marked as finished, does the rest in the same order.
-- That no call panics. Some indexes inside the package are checked as it runs.
+- That each `Problem` has the right message.
+- That the tree which finds the picks is split evenly across its widest axis. The speed depends on that, and the answers don't. The times above were measured by hand.
 
-The tests also compare the order with a whole-number model of the spec, and with a plain scan on floats.
+The tests also compare the order with a whole-number model of the spec, whose distances are exact, and with a plain scan on floats. test/install.sh adds the package to a new program, and runs the example above.

@@ -82,7 +82,6 @@ pub fn order(items: [Item], limit: Size? = none) -> List<Pick> fails Problem {
     invariant tracks(waiting.entries(), items, ranked, picks)
     invariant is_coarse_to_fine(items, picks)
     invariant picks.size == count and count + waiting.entries().size <= items.size
-    invariant every item in items { waiting.is_in_space(item.position) }
 
     spec before = waiting.entries()
     best = waiting.take_best() else break

@@ -151,20 +151,13 @@ proof fn clamping_is_nearest(low: F64, inside: F64, high: F64, x: F64) {
   claim 0.0 <= (x - min(max(x, low), high)).abs() <= (x - inside).abs() <= 1e131
 
   prove low - x <= inside - x <= high - x
-  prove -1e130 - x <= inside - x <= 1e130 - x
   prove 1e130 - x <= 1e130 - -1e130
   prove -1e130 - 1e130 <= -1e130 - x
-  prove (inside - x).abs() <= 1e131
-  prove if x < low { 0.0 <= low - x }
-  prove if x > high { high - x <= 0.0 }
   prove if low <= x <= high { min(max(x, low), high) - x == 0.0 }
 
   prove x - high <= x - inside <= x - low
   prove x - 1e130 <= x - inside <= x - -1e130
   prove x - -1e130 <= 1e130 - -1e130
   prove -1e130 - 1e130 <= x - 1e130
-  prove (x - inside).abs() <= 1e131
   prove if x < low { x - low <= 0.0 }
-  prove if x > high { 0.0 <= x - high }
-  prove if low <= x <= high { x - min(max(x, low), high) == 0.0 }
 }

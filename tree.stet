@@ -70,8 +70,6 @@ fn split_at(edit entries: [Entry], middle: Size, bounds: Bounds) {
   // Entries at the median end up between the others, so they may fall on either side of `middle`.
   var below: Size = 0, at: Size = 0, above = entries.size
   while at < above {
-    invariant is_permutation(entries, old entries)
-
     key = entries[at].position[axis]
     if key > median {
       above -= 1
@@ -225,11 +223,7 @@ fn bounds_of(entries: [Entry]) -> Bounds {
 
   first = entries.first() else return Bounds.of_point([])
   var bounds = Bounds.of_point(first.position)
-  for entry in entries {
-    invariant bounds.fits(first.position.size)
-
-    bounds.include(entry.position)
-  }
+  for entry in entries { bounds.include(entry.position) }
 
   bounds
 }

@@ -198,8 +198,6 @@ proof fn worst_is_true(entries: [Entry], items: [Item], ranked: [Size], picks: [
     gap = squared_gap(items, picks, entry.candidate.index)
     gap.sqrt() <= worst.sqrt()
       and if entry.candidate.squared == worst { gap.sqrt() == worst.sqrt() }
-  } by {
-    roots_keep_order(squared_gap(items, picks, entry.candidate.index), worst)
   }
 }
 

@@ -59,7 +59,6 @@ proof fn worst_shrinks(items: [Item], picks: [Pick], earlier: F64, later: F64) {
   prove every index in 0..items.size {
     if is_left(items, picks, index) { squared_gap(items, picks, index).sqrt() <= earlier }
   } by {
-    prove is_left(items, before, index)
     roots_keep_order(squared_gap(items, picks, index), squared_gap(items, before, index))
   }
 }

@@ -21,11 +21,7 @@ proof fn gap_is_least(items: [Item], picks: [Pick], index: Size) {
 
   prove every item in items { is_point(item.position) }
 
-  if picks.last() is some(last) {
-    gap_is_least(items, picks[..picks.size - 1], index)
-  } else {
-    finished_gap_is_least(items, items[index].position)
-  }
+  if picks.last() is some(last) { gap_is_least(items, picks[..picks.size - 1], index) }
 }
 
 proof fn level_gaps_are_equal(items: [Item], picks: [Pick], others: [Item], other_picks: [Pick]) {
@@ -85,14 +81,7 @@ proof fn level_distances_are_alike(
   level_gaps_are_equal(items, picks, others, other_picks)
   prove every index in 0..items.size {
     squared_gap(items, picks, index).sqrt() == squared_gap(others, other_picks, index).sqrt()
-  } by {
-    roots_keep_order(squared_gap(items, picks, index), squared_gap(others, other_picks, index))
   }
-}
-
-proof fn resuming_is_level(items: [Item], resumed: [Item], whole: [Pick], stop: Int, more: Int) {
-  require 0 <= stop, 0 <= more, stop + more <= whole.size, is_resumed(resumed, items, whole[..stop])
-  claim are_level(items, whole[..stop + more], resumed, whole[stop..][..more])
 }
 
 proof fn the_rest_is_right(items: [Item], resumed: [Item], whole: [Pick], stop: Int) {
@@ -103,14 +92,13 @@ proof fn the_rest_is_right(items: [Item], resumed: [Item], whole: [Pick], stop: 
   spec rest = whole[stop..]
   claim is_coarse_to_fine(resumed, rest) and is_complete(resumed, rest)
 
-  resuming_is_level(items, resumed, whole, stop, rest.size)
   prove every at, pick in rest {
     is_next(resumed, rest[..at], pick.index)
       and is_worst_distance(resumed, rest[..at + 1], pick.worst_distance)
   } by {
-    resuming_is_level(items, resumed, whole, stop, at)
+    // The resumed run starts level with the whole one at `stop`, and each pick keeps it so.
+    prove are_level(items, whole[..stop + at], resumed, rest[..at])
     level_picks_are_alike(items, whole[..stop + at], resumed, rest[..at], pick.index)
-    resuming_is_level(items, resumed, whole, stop, at + 1)
     level_distances_are_alike(
       items,
       whole[..stop + at + 1],

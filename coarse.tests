@@ -75,6 +75,13 @@ test "items with no importance come last, and are still spread out" {
   expect indexes(order(weighted([(0.0, 0.0), (1.0, 0.0), (2.0, 0.0)]))) == [0, 2, 1]
 }
 
+test "tiny importances still multiply the distance" {
+  importance: List<F64> = [1.0, 1e-300, 2e-300]
+  expect indexes(order_by_key([0.0, 1e-30, 0.0], [0], importance)) == [1, 2]
+  expect indexes(order_by_key([0.0, 1e-30, 1e-60], [0], importance)) == [1, 2]
+  expect indexes(order_by_key([0.0, 0.25, 0.0001], [0], [1.0, 5e-324, 1e-323])) == [1, 2]
+}
+
 test "an importance that can't be compared is refused" {
   bad = each(F64.nan(), F64.infinity(), -1.0, 2e130)
   expect order(weighted([(0.0, 1.0), (1.0, bad)])) fails :bad_importance(1)

@@ -82,6 +82,35 @@ test "without importance, the order matches the model" (
   expect coarse.order(items_of(points)) == model_order(points)
 }
 
+// These powers of two take the samples to both ends of what's accepted, and never round them.
+type DistanceExponent = Int where -431 <= it <= 429
+type ImportanceExponent = Int where -1074 <= it <= 429
+
+fn times_two_to(x: F64, exponent: Int) -> F64 {
+  x * F64(2).powi(exponent / 2) * F64(2).powi(exponent - exponent / 2)
+}
+
+test "the order doesn't depend on the units of distance or importance" (
+  samples: List<Sample>,
+  dimensions: Dimensions,
+  for_distance: DistanceExponent,
+  for_importance: ImportanceExponent,
+) {
+  points = points_of(samples, dimensions)
+  distance_exponent = each(for_distance, -431, 429)
+  importance_exponent = each(for_importance, -1074, 429)
+  items = items_of(points).map(item => Item {
+    position: item.position.map(x => times_two_to(x, distance_exponent)),
+    importance: times_two_to(item.importance, importance_exponent),
+    is_finished: item.is_finished,
+  })
+
+  expect coarse.order(items) == model_order(points).map(pick => Pick {
+    index: pick.index,
+    worst_distance: times_two_to(pick.worst_distance, distance_exponent),
+  })
+}
+
 // The indexes are listed backward, and one of them twice, since neither should matter.
 fn finished_indexes(points: [Point]) -> List<Int> {
   indexes = List.filled_by(points.size, index => index).filter(index => points[index].is_finished)

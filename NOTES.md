@@ -17,6 +17,7 @@
 8. Ordering by key or by index follows the same rules, as if each item had that number as its position.
 9. A run that's stopped, and resumed with its picks marked as finished, does the rest in the same order and with the same distances.
 10. No input makes a call panic or hang, unless memory runs out.
+11. However small an item's importance and distance are, their product doesn't vanish.
 
 ## Other rules
 - When importance times distance is equal, the more important item goes first, then the farther one, and only then the lower position.

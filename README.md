@@ -51,6 +51,7 @@ An order needs only its first argument. Each Pick has the item's `index` in your
 These hold for every call of `order`, with distances as F64 rounds them. rules.stet defines a right order, and promises.stet has the promises that follow from it.
 - With no limit, every unfinished item appears exactly once, and no finished one does.
 - Without importance, each pick is as far as possible from the earlier picks and the finished items, and ties go by position. With importance, each pick follows the rule above.
+- An item that has some importance and some distance, however little, goes before any that lacks either.
 - Each `worst_distance` is the true one, and it never grows. Wherever you stop, every item that's left is within that distance of one that's done.
 - A limit gives that many picks from the start of the whole order, or all of them if there are fewer.
 - A run that's stopped, and resumed with its picks marked as finished, does the rest in the same order and with the same distances.

@@ -11,9 +11,17 @@ pub data Candidate {
   squared: F64,
 }
 
-fn Candidate.urgency(self) -> F64 {
+// This is 2^300, so multiplying by it doesn't round.
+const magnifier = 2.037035976334486e90
+
+// Importance times distance has a wider range than an F64. So it's given magnified, which keeps
+// small products from vanishing, and then as it is, for those that overflow when they're magnified.
+fn Candidate.urgency(self) -> (F64, F64) {
   // Zero times infinity isn't a number.
-  if @importance == 0.0 { 0.0 } else { @importance * @squared.sqrt() }
+  if @importance == 0.0 { return (0.0, 0.0) }
+
+  distance = @squared.sqrt()
+  ((@importance * magnifier) * (distance * magnifier), @importance * distance)
 }
 
 // Equally important items are compared by distance alone, which is quicker and spreads out those
@@ -43,12 +51,28 @@ pub proof fn order_is_consistent(a: Candidate, b: Candidate, c: Candidate) {
 
 proof fn farther_is_more_urgent(a: Candidate, b: Candidate) {
   require a.is_valid(), b.is_valid()
-  claim a.urgency() >= 0.0
+  claim a.urgency().0 >= 0.0 and a.urgency().1 >= 0.0
   claim if a.importance == b.importance and a.squared <= b.squared { a.urgency() <= b.urgency() }
+
+  if a.importance > 0.0 {
+    prove 0.0 < a.importance * magnifier <= 1e130 * magnifier
+    prove 0.0 <= a.squared.sqrt() * magnifier
+  }
 
   if a.importance == b.importance and a.importance > 0.0 and a.squared <= b.squared {
     prove identical(a.importance, b.importance)
     prove 0.0 <= a.squared.sqrt() <= b.squared.sqrt()
-    prove a.importance * a.squared.sqrt() <= a.importance * b.squared.sqrt()
+    scaling_keeps_order(a.importance, a.squared.sqrt(), b.squared.sqrt())
+    prove a.squared.sqrt() * magnifier <= b.squared.sqrt() * magnifier
+    scaling_keeps_order(
+      a.importance * magnifier,
+      a.squared.sqrt() * magnifier,
+      b.squared.sqrt() * magnifier,
+    )
   }
+}
+
+proof fn scaling_keeps_order(factor: F64, small: F64, large: F64) {
+  require 0.0 < factor <= 1e230, 0.0 <= small <= large
+  claim 0.0 <= factor * small <= factor * large
 }

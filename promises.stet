@@ -28,6 +28,27 @@ pub proof fn without_importance_each_pick_is_farthest(items: List<Item>, at: Siz
   }
 }
 
+// However small its importance and its distance are, an item that has some of each never waits for
+// one that has no importance, or that's on top of one that's done.
+pub proof fn no_pick_is_wasted(items: List<Item>, at: Size, other: Size) {
+  claim if order(items) returns picks
+      and at < picks.size
+      and is_left(items, picks[..at], other)
+      and items[other].importance > 0.0
+      and squared_gap(items, picks[..at], other) > 0.0 {
+    items[picks[at].index].importance > 0.0
+      and squared_gap(items, picks[..at], picks[at].index) > 0.0
+  }
+
+  if order(items) returns picks and at < picks.size and other < items.size {
+    spec next = picks[at].index
+    gap_is_to_the_nearest(items, picks[..at], next)
+    gap_is_to_the_nearest(items, picks[..at], other)
+    no_product_vanishes(items[next].importance, squared_gap(items, picks[..at], next))
+    no_product_vanishes(items[other].importance, squared_gap(items, picks[..at], other))
+  }
+}
+
 pub proof fn the_worst_distance_never_grows(items: List<Item>, at: Size) {
   claim if order(items) returns picks and at + 1 < picks.size {
     picks[at + 1].worst_distance <= picks[at].worst_distance

@@ -76,8 +76,13 @@ pub spec fn outranks(items: [Item], picks: [Pick], a: Int, b: Int) -> Bool {
   score_a > score_b or (score_a == score_b and weight_a > weight_b)
 }
 
-pub spec fn weighted(importance: F64, squared: F64) -> F64 {
-  if importance == 0.0 { 0.0 } else { importance * squared.sqrt() }
+// Importance times distance, first with each scaled up by 2^300, so that no product vanishes, and
+// then unscaled, which doesn't overflow.
+pub spec fn weighted(importance: F64, squared: F64) -> (F64, F64) {
+  if importance == 0.0 { return (0.0, 0.0) }
+
+  scale = 2.037035976334486e90
+  ((importance * scale) * (squared.sqrt() * scale), importance * squared.sqrt())
 }
 
 // Whether item a wins a tie with item b.

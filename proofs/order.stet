@@ -106,9 +106,16 @@ proof fn nearest_is_the_gap(
 
 proof fn equal_distances_weigh_the_same(importance: F64, a: F64, b: F64) {
   require 0.0 <= importance <= 1e130, 0.0 <= a, a == b
-  claim weighted(importance, a) == weighted(importance, b) and weighted(importance, a) >= 0.0
+  claim weighted(importance, a) == weighted(importance, b)
+  claim weighted(importance, a).0 >= 0.0 and weighted(importance, a).1 >= 0.0
 
-  prove a.sqrt() == b.sqrt()
+  prove 0.0 <= a.sqrt() == b.sqrt()
+
+  if importance > 0.0 {
+    scale = 2.037035976334486e90
+    prove 0.0 < importance * scale <= 1e130 * scale
+    prove 0.0 <= a.sqrt() * scale == b.sqrt() * scale
+  }
 }
 
 proof fn best_is_next(
@@ -132,6 +139,12 @@ proof fn best_is_next(
     if entry.candidate.index != best.index {
       outranks(items, picks, best.index, entry.candidate.index)
     }
+  } by {
+    equal_distances_weigh_the_same(
+      entry.candidate.importance,
+      entry.candidate.squared,
+      squared_gap(items, picks, entry.candidate.index),
+    )
   }
 }
 

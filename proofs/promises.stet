@@ -46,6 +46,29 @@ proof fn hole_is_covered(items: [Item], picks: [Pick], index: Size, worst: F64) 
   }
 }
 
+proof fn no_product_vanishes(importance: F64, squared: F64) {
+  require 0.0 <= importance <= 1e130, squared >= 0.0
+  claim (weighted(importance, squared).0 > 0.0) == (importance > 0.0 and squared > 0.0)
+
+  if importance > 0.0 and squared > 0.0 {
+    scale = 2.037035976334486e90
+    prove squared >= 5e-324 and importance >= 5e-324
+    roots_keep_order(5e-324, squared)
+    prove squared.sqrt() >= 2e-162
+    products_keep_order(2e-162, squared.sqrt(), scale, scale)
+    products_keep_order(5e-324, importance, scale, scale)
+    products_keep_order(5e-324 * scale, importance * scale, 2e-162 * scale, squared.sqrt() * scale)
+  }
+}
+
+proof fn products_keep_order(a: F64, larger_a: F64, b: F64, larger_b: F64) {
+  require 0.0 < a <= larger_a, 0.0 < b <= larger_b
+  claim a * b <= larger_a * larger_b
+
+  prove a * b <= a * larger_b
+  prove a * larger_b <= larger_a * larger_b
+}
+
 proof fn worst_shrinks(items: [Item], picks: [Pick], earlier: F64, later: F64) {
   require are_acceptable(items), picks.size > 0
   require is_left(items, picks[..picks.size - 1], picks[picks.size - 1].index)

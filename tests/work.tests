@@ -27,3 +27,49 @@ test "a fine sweep that matters, beside a coarse one that doesn't" {
     fine + List.filled_by(count / 2, at => Item { position: [F64(at)], importance: 0.0 })
   )
 }
+
+type Layout = picture | even_line | decades | zoomed | half_repeated
+type Falloff = level | cliff | power | bell | well
+type Percent = Int where 0 <= it <= 100
+type Doublings = Int where 0 <= it <= 8
+
+fn position_in(layout: Layout, at: Int) -> List<F64> {
+  beyond_half = F64(at - count / 2)
+  match layout {
+    :picture => [F64(at % side), F64(at / side)]
+    :even_line => [F64(at)]
+    :decades => [F64(10).pow(9.0 * F64(at) / F64(count))]
+    :zoomed => [max(beyond_half, beyond_half / F64(count))]
+    :half_repeated => [max(beyond_half, 0.0)]
+  }
+}
+
+// `away` is the distance from the focus, in widths.
+fn importance_at(falloff: Falloff, away: F64) -> F64 {
+  match falloff {
+    :level => 1.0
+    :cliff => if away < 1.0 { 1.0 } else { 0.0 }
+    :power => (1.0 + away).powi(-4)
+    :bell => (-away * away).exp()
+    :well => min(away, 290.0).exp()
+  }
+}
+
+fn landscape(layout: Layout, falloff: Falloff, focus: Percent, width: F64) -> List<Item> {
+  center = position_in(layout, (count - 1) * focus / 100)
+  List.filled_by(count, at => {
+    position = position_in(layout, at)
+    var away = 0.0
+    for axis, x in position { away = away.hypot((x - center[axis]) / width) }
+    Item { position, importance: importance_at(falloff, away) }
+  })
+}
+
+test "no layout and no shape of importance makes the order slow" (
+  layout: Layout,
+  falloff: Falloff,
+  focus: Percent,
+  doublings: Doublings,
+) {
+  expect_quick(landscape(layout, falloff, focus, F64(2).powi(doublings)))
+}

@@ -6,11 +6,11 @@ pub module
 must not panic
 must terminate
 
-part rules, promises, proofs/order, proofs/promises, proofs/resuming
+part picker, rules, promises, proofs/order, proofs/promises, proofs/resuming
 
 import ./candidate { Candidate }
-import ./geometry { is_coordinate, is_point, squared_apart }
-import ./tree { Entry, Tree }
+import ./geometry { is_coordinate, is_point, squared_apart, squared_distance }
+import ./tree { Entry, Lead, Tree }
 
 pub data Item {
   // One number for each dimension. Distances are straight lines, so scale the dimensions to match.
@@ -75,24 +75,12 @@ pub fn order(items: [Item], limit: Size? = none) -> List<Pick> fails Problem {
   }
 
   check_items(items)
-  ranked = indexes_by_position(items)
-  var waiting = waiting_tree(items, ranked), picks = List<Pick>()
+  var picker = Picker.new(items), picks = List<Pick>()
   for count in 0..(limit else items.size) {
-    // The tree holds just the items that are left, each with its true distance.
-    invariant tracks(waiting.entries(), items, ranked, picks)
-    invariant is_coarse_to_fine(items, picks)
-    invariant picks.size == count and count + waiting.entries().size <= items.size
+    invariant picker.follows(items, picks) and is_coarse_to_fine(items, picks)
+    invariant picks.size == count and count + picker.left() <= items.size
 
-    spec before = waiting.entries()
-    best = waiting.take_best() else break
-    spec others = waiting.entries()
-    proof best_is_next(before, items, ranked, picks, best)
-    waiting.cover(items[best.index].position)
-
-    pick = Pick { index: best.index, worst_distance: waiting.worst().sqrt() }
-    proof picking_keeps_track(before, others, waiting.entries(), items, ranked, picks, best, pick)
-    proof worst_is_true(waiting.entries(), items, ranked, picks + [pick], waiting.worst())
-    picks.push(pick)
+    if not picker.add_pick(items, edit picks) { break }
   }
 
   picks
@@ -203,7 +191,8 @@ fn indexes_by_position(items: [Item]) -> List<Size> {
 // Returns the unfinished items, each with its distance from the nearest finished one.
 fn waiting_tree(items: [Item], ranked: [Size]) -> Tree {
   proved require are_acceptable(items) and is_ranking(ranked, items)
-  claim tracks(result.entries(), items, ranked, []) and result.entries().size <= items.size
+  claim tracks(result.entries(), items, ranked, [], F64.infinity())
+  claim result.entries().size <= items.size and result.taken().is_empty()
   claim every item in items { result.is_in_space(item.position) }
 
   done = entries_of(items, ranked, are_finished: true)
@@ -216,7 +205,7 @@ fn waiting_tree(items: [Item], ranked: [Size]) -> Tree {
       entries[i].candidate.squared == squared_gap(items, [], entries[i].candidate.index)
     }
 
-    squared = finished.nearest(entries[at].position, F64.infinity())
+    squared = finished.nearest(:waiting, entries[at].position, F64.infinity())
     proof nearest_is_the_gap(finished.entries(), items, ranked, start[at].candidate.index, squared)
     entries[at].candidate.squared = squared
   }

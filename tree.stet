@@ -1,5 +1,5 @@
-// A k-d tree of items. Each node knows its best candidate and its worst distance, so a pick
-// only visits the nodes that it can change.
+// A k-d tree of items. Each node knows its best candidate and its farthest one, so a pick only
+// visits the nodes that it can change.
 import sorted
 import ./candidate { Candidate, order_is_consistent }
 import ./geometry { Bounds, is_point, squared_apart, squared_distance }
@@ -9,25 +9,39 @@ const leaf_size = 32
 
 pub data Entry { position: List<F64>, candidate: Candidate }
 
-// What a node knows about the entries under it. `worst` is the greatest squared distance.
-data Summary { best: Candidate? = none, worst: F64 = 0.0 }
+// The entries that are waiting, or those that `take_best` has taken.
+pub type Among = waiting | taken
 
-type Contents = leaf(List<Entry>) | branch(Tree, Tree)
+// The candidate that goes before all the others, or the one with the greatest distance.
+pub type Lead = best | farthest
+
+// What a node knows about the entries that are waiting under it.
+data Summary { best: Candidate, farthest: Candidate }
+
+// A leaf has its waiting entries, and then its taken ones.
+type Contents = leaf(List<Entry>, List<Entry>) | branch(Tree, Tree)
 
 // Each level halves the entries, so this is enough for any list, and limits how deep a search goes.
 type Height = Int where 0 <= it <= 56
 
-// The bounds hold every entry, and don't shrink when one is removed.
-pub type Tree { bounds: Bounds, summary: Summary, contents: Contents, height: Height }
-  where if contents is :branch(lower, upper) { lower.height < height and upper.height < height }
+// The bounds hold every entry, whether it's waiting or taken.
+pub type Tree {
+  bounds: Bounds,
+  summary: Summary?,
+  contents: Contents,
+  height: Height,
+  has_taken: Bool = false,
+} where if contents is :branch(lower, upper) { lower.height < height and upper.height < height }
   claim every entry in entries_in(@contents) { entry.is_valid() and @bounds.holds(entry.position) }
-  claim @summary.describes(entries_in(@contents))
-  claim @summary.comes_from(@contents)
+  claim every entry in taken_in(@contents) { @bounds.holds(entry.position) }
+  claim @has_taken or taken_in(@contents).is_empty()
+  claim describes(@summary, entries_in(@contents))
+  claim comes_from(@summary, @contents)
   claim has_dimensions(@contents, @bounds.low.size)
 
 pub fn Tree.new(take entries: List<Entry>) -> Tree {
   proved require are_valid(entries)
-  claim is_permutation(result.entries(), old entries)
+  claim is_permutation(result.entries(), old entries) and result.taken().is_empty()
   claim result.dimensions() == dimensions_of(old entries)
 
   build(edit entries)
@@ -35,7 +49,7 @@ pub fn Tree.new(take entries: List<Entry>) -> Tree {
 
 fn build(edit entries: [Entry]) -> Tree {
   proved require are_valid(entries)
-  claim is_permutation(result.entries(), old entries)
+  claim is_permutation(result.entries(), old entries) and result.taken().is_empty()
   claim result.dimensions() == dimensions_of(old entries)
   claim result.height == 0 or (1 << result.height) < entries.size
   claim terminates
@@ -44,7 +58,7 @@ fn build(edit entries: [Entry]) -> Tree {
   bounds = bounds_of(entries)
 
   // Copying a leaf's entries puts their positions side by side in memory.
-  if entries.size <= leaf_size { return node(bounds, :leaf(copy entries)) }
+  if entries.size <= leaf_size { return node(bounds, :leaf(copy entries, [])) }
 
   middle = entries.size / 2
   split_at(edit entries, middle, bounds)
@@ -86,15 +100,17 @@ fn split_at(edit entries: [Entry], middle: Size, bounds: Bounds) {
 }
 
 // Returns the squared distance from a point to the nearest entry, or `limit` if that's less.
-pub fn Tree.nearest(self, point: [F64], limit: F64) -> F64 {
+pub fn Tree.nearest(self, among: Among, point: [F64], limit: F64) -> F64 {
   proved require @is_in_space(point) and limit >= 0.0
-  claim is_nearest(result, @entries(), point, limit)
+  claim is_nearest(result, if among is :taken { @taken() } else { @entries() }, point, limit)
   decreases @height
 
+  if among is :taken and not @has_taken { return limit }
   if @bounds.squared_distance(point) >= limit { return limit }
 
   match @contents {
-    :leaf(entries) => {
+    :leaf(waiting, taken) => {
+      entries = if among is :taken { taken } else { waiting }
       var nearest = limit
       for at, entry in entries {
         invariant is_nearest(nearest, entries[..at], point, limit)
@@ -108,46 +124,78 @@ pub fn Tree.nearest(self, point: [F64], limit: F64) -> F64 {
     :branch(lower, upper) => {
       // Searching the nearer half first usually rules out the other.
       if lower.bounds.squared_distance(point) <= upper.bounds.squared_distance(point) {
-        upper.nearest(point, lower.nearest(point, limit))
+        upper.nearest(among, point, lower.nearest(among, point, limit))
       } else {
-        lower.nearest(point, upper.nearest(point, limit))
+        lower.nearest(among, point, upper.nearest(among, point, limit))
       }
     }
   }
 }
 
-// The greatest squared distance of any entry, or 0 if there are none.
-pub fn Tree.worst(self) -> F64 {
-  claim is_worst(result, @entries())
+// Returns none if no entry is waiting.
+pub fn Tree.leader(self, lead: Lead) -> Candidate? {
+  claim is_leader(result, lead, @entries())
 
-  @summary.worst
+  summary = try @summary
+  if lead is :best { summary.best } else { summary.farthest }
 }
 
-// Removes and returns the candidate that goes before all the others.
+// Gives the leader a new squared distance.
+pub fn Tree.correct(edit self, lead: Lead, squared: F64) {
+  proved require squared >= 0.0
+  claim if (old self).leader(lead) is some(leader) {
+    is_corrected(@entries(), (old self).entries(), leader.rank, squared)
+  }
+
+  claim identical(@taken(), (old self).taken())
+  claim @dimensions() == (old self).dimensions()
+  claim @height == old @height
+  decreases @height
+
+  leader = @leader(lead) else return
+  match edit @contents {
+    :leaf(entries, _) => {
+      at = entries.find_where(entry => entry.candidate.rank == leader.rank) else never
+      entries[at].candidate.squared = squared
+    }
+    :branch(lower, upper) => {
+      if lower.leader(lead)?.rank == leader.rank {
+        lower.correct(lead, squared)
+      } else {
+        upper.correct(lead, squared)
+      }
+    }
+  }
+
+  @summary = summary_of(@contents)
+}
+
+// Returns the candidate that goes before all the others, and moves it to the taken entries.
 pub fn Tree.take_best(edit self) -> Candidate? {
   spec before = (old self).entries()
 
   claim @dimensions() == (old self).dimensions()
   claim @height == old @height
-  claim identical(result, old @summary.best)
+  claim identical(result, (old self).leader(:best))
   claim if result is some(best) {
-    is_best(best, before) and is_removed(@entries(), before, best.rank)
+    is_removed(@entries(), before, best.rank)
+      and is_added(@taken(), (old self).taken(), before, best.rank)
   } else {
     before.is_empty() and @entries().is_empty()
   }
 
   decreases @height
 
-  best = try @summary.best
+  best = try @leader(:best)
   match edit @contents {
-    :leaf(entries) => {
+    :leaf(entries, taken) => {
       at = entries.find_where(entry => entry.candidate.rank == best.rank) else never
-      _ = entries.remove(at)
+      taken.push(entries.remove(at))
     }
     :branch(lower, upper) => {
       spec of_lower = lower.entries()
       spec of_upper = upper.entries()
-      if lower.summary.best?.rank == best.rank {
+      if lower.leader(:best)?.rank == best.rank {
         _ = lower.take_best()
         proof removing_from_a_half(of_lower, of_upper, lower.entries(), best.rank)
       } else {
@@ -157,44 +205,48 @@ pub fn Tree.take_best(edit self) -> Candidate? {
     }
   }
 
+  @has_taken = true
   @summary = summary_of(@contents)
   best
 }
 
 // Lowers the distance of each entry that's nearer to this point than to any before it, and says
-// whether there was one.
-pub fn Tree.cover(edit self, point: [F64]) -> ignorable Bool {
-  proved require @is_in_space(point)
-  claim is_covered(@entries(), (old self).entries(), point)
+// whether there was one. It leaves out those whose squared distance from the point is `reach` or
+// more.
+pub fn Tree.cover(edit self, point: [F64], reach: F64) -> ignorable Bool {
+  proved require @is_in_space(point) and reach >= 0.0
+  claim is_covered(@entries(), (old self).entries(), point, reach)
+  claim identical(@taken(), (old self).taken())
   claim result or identical(self, old self)
   claim @dimensions() == (old self).dimensions()
   claim @height == old @height
   decreases @height
 
-  if @bounds.squared_distance(point) >= @summary.worst { return false }
+  worst = @summary?.farthest.squared else return false
+  if @bounds.squared_distance(point) >= min(worst, reach) { return false }
 
   var changed = false
   match edit @contents {
-    :leaf(entries) => {
+    :leaf(entries, _) => {
       spec before = entries
       for at in 0..entries.size {
         invariant entries.size == before.size
         invariant every i in 0..entries.size {
-          identical(entries[i], if i < at { before[i].covered_by(point) } else { before[i] })
+          identical(entries[i], if i < at { before[i].covered_by(point, reach) } else { before[i] })
         }
 
         invariant changed or identical(entries, before)
 
         edit entry = entries[at]
         squared = squared_distance(entry.position, point)
-        if squared < entry.candidate.squared {
+        if squared < entry.candidate.squared and squared < reach {
           (entry.candidate.squared, changed) = (squared, true)
         }
       }
     }
     :branch(lower, upper) => {
-      if lower.cover(point) { changed = true }
-      if upper.cover(point) { changed = true }
+      if lower.cover(point, reach) { changed = true }
+      if upper.cover(point, reach) { changed = true }
     }
   }
 
@@ -207,9 +259,9 @@ fn node(take bounds: Bounds, take contents: Contents) -> Tree {
     entry.is_valid() and bounds.holds(entry.position)
   }
 
-  proved require has_dimensions(contents, bounds.low.size)
+  proved require has_dimensions(contents, bounds.low.size) and taken_in(contents).is_empty()
   proved require if contents is :branch(lower, upper) { lower.height < 56 and upper.height < 56 }
-  claim identical(result.entries(), entries_in(old contents))
+  claim identical(result.entries(), entries_in(old contents)) and result.taken().is_empty()
 
   height = if contents is :branch(lower, upper) { max(lower.height, upper.height) + 1 } else { 0 }
   Tree { bounds, summary: summary_of(contents), contents, height }
@@ -228,15 +280,15 @@ fn bounds_of(entries: [Entry]) -> Bounds {
   bounds
 }
 
-fn summary_of(contents: Contents) -> Summary {
+fn summary_of(contents: Contents) -> Summary? {
   proved require every entry in entries_in(contents) { entry.is_valid() }
-  claim result.describes(entries_in(contents)) and result.comes_from(contents)
+  claim describes(result, entries_in(contents)) and comes_from(result, contents)
 
   match contents {
-    :leaf(entries) => {
-      var summary = Summary {}
+    :leaf(entries, _) => {
+      var summary: Summary? = none
       for at, entry in entries {
-        single = Summary { best: entry.candidate, worst: entry.candidate.squared }
+        single = Summary { best: entry.candidate, farthest: entry.candidate }
         proof merging_describes_both(summary, entries[..at], single, [entry])
         summary = merged(summary, single)
       }
@@ -250,12 +302,13 @@ fn summary_of(contents: Contents) -> Summary {
   }
 }
 
-fn merged(a: Summary, b: Summary) -> Summary {
-  first = a.best else return b
-  second = b.best else return a
+fn merged(a: Summary?, b: Summary?) -> Summary? {
+  first = a else return b
+  second = b else return a
+  is_second_farther = second.farthest.squared > first.farthest.squared
   Summary {
-    best: if second.goes_before(first) { second } else { first },
-    worst: max(a.worst, b.worst),
+    best: if second.best.goes_before(first.best) { second.best } else { first.best },
+    farthest: if is_second_farther { second.farthest } else { first.farthest },
   }
 }
 
@@ -263,10 +316,13 @@ fn merged(a: Summary, b: Summary) -> Summary {
 
 pub spec fn Tree.entries(self) -> [Entry] { entries_in(@contents) }
 
+pub spec fn Tree.taken(self) -> [Entry] { taken_in(@contents) }
+
 // The point can be measured against each of the tree's entries.
 pub spec fn Tree.is_in_space(self, point: [F64]) -> Bool {
   is_point(point)
-    and (@dimensions() == point.size or (@dimensions() == 0 and @entries().is_empty()))
+    and (@dimensions() == point.size
+      or (@dimensions() == 0 and @entries().is_empty() and @taken().is_empty()))
 }
 
 pub spec fn Tree.dimensions(self) -> Int { @bounds.low.size }
@@ -281,8 +337,15 @@ spec fn has_dimensions(contents: Contents, dimensions: Int) -> Bool {
 
 spec fn entries_in(contents: Contents) -> [Entry] {
   match contents {
-    :leaf(entries) => entries
+    :leaf(entries, _) => entries
     :branch(lower, upper) => entries_in(lower.contents) + entries_in(upper.contents)
+  }
+}
+
+spec fn taken_in(contents: Contents) -> [Entry] {
+  match contents {
+    :leaf(_, taken) => taken
+    :branch(lower, upper) => taken_in(lower.contents) + taken_in(upper.contents)
   }
 }
 
@@ -294,23 +357,37 @@ pub spec fn are_valid(entries: [Entry]) -> Bool {
   }
 }
 
-pub spec fn Entry.covered_by(self, point: [F64]) -> Entry {
-  squared = squared_apart(@position, point)
-  if squared < @candidate.squared {
-    Entry { ..self, candidate: Candidate { ..@candidate, squared } }
-  } else {
-    self
-  }
+pub spec fn Entry.at_distance(self, squared: F64) -> Entry {
+  Entry { ..self, candidate: Candidate { ..@candidate, squared } }
 }
 
-pub spec fn is_covered(after: [Entry], before: [Entry], point: [F64]) -> Bool {
+pub spec fn Entry.covered_by(self, point: [F64], reach: F64) -> Entry {
+  squared = squared_apart(@position, point)
+  if squared < @candidate.squared and squared < reach { @at_distance(squared) } else { self }
+}
+
+pub spec fn is_covered(after: [Entry], before: [Entry], point: [F64], reach: F64) -> Bool {
   after.size == before.size
-    and every at in 0..after.size { identical(after[at], before[at].covered_by(point)) }
+    and every at in 0..after.size { identical(after[at], before[at].covered_by(point, reach)) }
 }
 
 pub spec fn is_removed(after: [Entry], before: [Entry], rank: Int) -> Bool {
   any at in 0..before.size {
     before[at].candidate.rank == rank and identical(after, before.without(at))
+  }
+}
+
+// `after` has the entries of `before`, and one of `waiting` that has this rank.
+pub spec fn is_added(after: [Entry], before: [Entry], waiting: [Entry], rank: Int) -> Bool {
+  any entry in waiting {
+    entry.candidate.rank == rank and is_permutation(after, before + [entry])
+  }
+}
+
+pub spec fn is_corrected(after: [Entry], before: [Entry], rank: Int, squared: F64) -> Bool {
+  any at in 0..before.size {
+    before[at].candidate.rank == rank
+      and identical(after, before.with_item_at(at, before[at].at_distance(squared)))
   }
 }
 
@@ -326,32 +403,34 @@ pub spec fn is_best(best: Candidate, entries: [Entry]) -> Bool {
     and every entry in entries { not entry.candidate.goes_before(best) }
 }
 
-pub spec fn is_worst(worst: F64, entries: [Entry]) -> Bool {
-  (every entry in entries { entry.candidate.squared <= worst })
-    and if entries.is_empty() {
-      worst == 0.0
-    } else {
-      any entry in entries { entry.candidate.squared == worst }
-    }
+pub spec fn is_farthest(farthest: Candidate, entries: [Entry]) -> Bool {
+  (any entry in entries { identical(entry.candidate, farthest) })
+    and every entry in entries { entry.candidate.squared <= farthest.squared }
 }
 
-spec fn Summary.describes(self, entries: [Entry]) -> Bool {
-  is_worst(@worst, entries)
-    and if @best is some(best) { is_best(best, entries) } else { entries.is_empty() }
+pub spec fn is_leader(leader: Candidate?, lead: Lead, entries: [Entry]) -> Bool {
+  candidate = leader else return entries.is_empty()
+  if lead is :best { is_best(candidate, entries) } else { is_farthest(candidate, entries) }
 }
 
-spec fn Summary.comes_from(self, contents: Contents) -> Bool {
+spec fn describes(summary: Summary?, entries: [Entry]) -> Bool {
+  is_leader(summary?.best, :best, entries) and is_leader(summary?.farthest, :farthest, entries)
+}
+
+spec fn comes_from(summary: Summary?, contents: Contents) -> Bool {
   if contents is :branch(lower, upper) {
-    identical(@best, lower.summary.best) or identical(@best, upper.summary.best)
+    (identical(summary?.best, lower.summary?.best) or identical(summary?.best, upper.summary?.best))
+      and (identical(summary?.farthest, lower.summary?.farthest)
+        or identical(summary?.farthest, upper.summary?.farthest))
   }
 }
 
-proof fn merging_describes_both(a: Summary, of_a: [Entry], b: Summary, of_b: [Entry]) {
-  require a.describes(of_a), b.describes(of_b)
+proof fn merging_describes_both(a: Summary?, of_a: [Entry], b: Summary?, of_b: [Entry]) {
+  require describes(a, of_a), describes(b, of_b)
   require every entry in of_a { entry.is_valid() }, every entry in of_b { entry.is_valid() }
-  claim merged(a, b).describes(of_a + of_b)
+  claim describes(merged(a, b), of_a + of_b)
 
-  if a.best is some(first) and b.best is some(second) {
+  if a?.best is some(first) and b?.best is some(second) {
     prove every entry in of_a {
       if second.goes_before(first) { not entry.candidate.goes_before(second) }
     } by {

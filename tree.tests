@@ -13,7 +13,7 @@ fn scattered(seed: u32, count: Size, steps: Int) -> List<Entry> {
 // Returns the number of entries.
 fn check_splits(tree: Tree) -> Int {
   match tree.contents {
-    :leaf(entries) => {
+    :leaf(entries, _) => {
       expect entries.size <= leaf_size
       entries.size
     }

@@ -33,6 +33,15 @@ fn with_fading_importance(take items: List<Item>) -> List<Item> {
   items
 }
 
+fn with_bright_spot(take items: List<Item>) -> List<Item> {
+  for edit item in items {
+    radius = (item.position[0] - 960.0).hypot(item.position[1] - 540.0)
+    item.importance = (-(radius / 50.0).powi(2)).exp()
+  }
+
+  items
+}
+
 fn main() {
   time("a line", line(1_000_000))
   time("a line, half finished", half_finished(line(1_000_000)))
@@ -40,6 +49,7 @@ fn main() {
   time("one position", cloud(1_000_000, 0))
   time("1920 by 1080 pixels", picture(1920, 1080))
   time("1920 by 1080 pixels, half finished", half_finished(picture(1920, 1080)))
+  time("1920 by 1080 pixels, with a bright spot", with_bright_spot(picture(1920, 1080)))
   time("random points in 3 dimensions", cloud(1_000_000, 3))
   time("random points in 8 dimensions", cloud(100_000, 8))
   time("random points in 30 dimensions", cloud(20_000, 30))

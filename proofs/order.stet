@@ -1,5 +1,5 @@
-// Why `order` follows the rules: its tree always holds just the items that are left, each with its
-// true distance.
+// Why `order` follows the rules: its tree always holds just the items that are left, and none of
+// them has too small a distance, so one that leads with its true distance really does lead.
 part of coarse
 
 // `ranked` has every index, in the order that settles ties.
@@ -50,16 +50,71 @@ spec fn lists(entries: [Entry], items: [Item], ranked: [Size], are_finished: Boo
     }
 }
 
-// The entries are the items that are left after these picks, with their distances.
-spec fn tracks(entries: [Entry], items: [Item], ranked: [Size], picks: [Pick]) -> Bool {
+// The entries are the items that are left after these picks. A distance may leave out some picks,
+// but only if the true one is `trusted` or more.
+spec fn tracks(
+  entries: [Entry],
+  items: [Item],
+  ranked: [Size],
+  picks: [Pick],
+  trusted: F64,
+) -> Bool {
   are_distinct(entries)
     and (every entry in entries {
       stands_for_item(entry, items, ranked)
         and is_left(items, picks, entry.candidate.index)
-        and entry.candidate.squared == squared_gap(items, picks, entry.candidate.index)
+        and is_estimate(entry.candidate, items, picks, trusted)
     })
     and every index in 0..items.size {
       if is_left(items, picks, index) { has_index(entries, index) }
+    }
+}
+
+spec fn Picker.left(self) -> Int { @waiting.entries().size }
+
+spec fn Picker.keeps_track(self, items: [Item], picks: [Pick]) -> Bool {
+  are_acceptable(items)
+    and is_ranking(@ranked, items)
+    and @trusted >= 0.0
+    and (every item in items { @waiting.is_in_space(item.position) })
+    and tracks(@waiting.entries(), items, @ranked, picks, @trusted)
+    and are_picks(@waiting.taken(), items, picks)
+}
+
+spec fn Picker.follows(self, items: [Item], picks: [Pick]) -> Bool {
+  @keeps_track(items, picks) and is_worst_covered(@farthest, items, picks)
+}
+
+spec fn is_estimate(candidate: Candidate, items: [Item], picks: [Pick], trusted: F64) -> Bool {
+  gap = squared_gap(items, picks, candidate.index)
+  0.0 <= gap <= candidate.squared <= squared_gap(items, [], candidate.index)
+    and (gap == candidate.squared or gap >= trusted)
+}
+
+spec fn is_true(candidate: Candidate, items: [Item], picks: [Pick]) -> Bool {
+  candidate.squared == squared_gap(items, picks, candidate.index)
+}
+
+// The entries are at the positions of the picks.
+spec fn are_picks(taken: [Entry], items: [Item], picks: [Pick]) -> Bool {
+  (every entry in taken {
+    any pick in picks { is_at(entry, items, pick.index) }
+  })
+    and every pick in picks {
+      any entry in taken { is_at(entry, items, pick.index) }
+    }
+}
+
+spec fn is_at(entry: Entry, items: [Item], index: Size) -> Bool {
+  index < items.size and identical(entry.position, items[index].position)
+}
+
+spec fn is_worst_covered(farthest: Candidate?, items: [Item], picks: [Pick]) -> Bool {
+  worst = farthest else return is_complete(items, picks)
+  is_left(items, picks, worst.index)
+    and is_true(worst, items, picks)
+    and every index in 0..items.size {
+      if is_left(items, picks, index) { 0.0 <= squared_gap(items, picks, index) <= worst.squared }
     }
 }
 
@@ -118,100 +173,10 @@ proof fn equal_distances_weigh_the_same(importance: F64, a: F64, b: F64) {
   }
 }
 
-proof fn best_is_next(
-  entries: [Entry],
-  items: [Item],
-  ranked: [Size],
-  picks: [Pick],
-  best: Candidate,
-) {
-  require is_ranking(ranked, items),
-    tracks(entries, items, ranked, picks),
-    tree.is_best(best, entries)
-  claim is_next(items, picks, best.index)
-
-  equal_distances_weigh_the_same(
-    best.importance,
-    best.squared,
-    squared_gap(items, picks, best.index),
-  )
-  prove every entry in entries {
-    if entry.candidate.index != best.index {
-      outranks(items, picks, best.index, entry.candidate.index)
-    }
-  } by {
-    equal_distances_weigh_the_same(
-      entry.candidate.importance,
-      entry.candidate.squared,
-      squared_gap(items, picks, entry.candidate.index),
-    )
-  }
-}
-
-proof fn picking_keeps_track(
-  before: [Entry],
-  others: [Entry],
-  after: [Entry],
-  items: [Item],
-  ranked: [Size],
-  picks: [Pick],
-  best: Candidate,
-  pick: Pick,
-) {
-  require tracks(before, items, ranked, picks), tree.is_best(best, before)
-  require pick.index == best.index, best.index < items.size
-  require tree.is_removed(others, before, best.rank)
-  require tree.is_covered(after, others, items[best.index].position)
-  claim tracks(after, items, ranked, picks + [pick])
-
-  prove every at in 0..before.size {
-    if before[at].candidate.rank == best.rank and identical(others, before.without(at)) {
-      tracks(after, items, ranked, picks + [pick])
-    }
-  } by {
-    covering_keeps_track(others, after, items, ranked, picks, pick)
-  }
-}
-
-proof fn covering_keeps_track(
-  others: [Entry],
-  after: [Entry],
-  items: [Item],
-  ranked: [Size],
-  picks: [Pick],
-  pick: Pick,
-) {
-  require pick.index < items.size, is_point(items[pick.index].position)
-  require tree.is_covered(after, others, items[pick.index].position), are_distinct(others)
-  require every entry in others {
-    stands_for_item(entry, items, ranked)
-      and entry.candidate.index != pick.index
-      and is_left(items, picks, entry.candidate.index)
-      and entry.candidate.squared == squared_gap(items, picks, entry.candidate.index)
-  }
-
-  require every index in 0..items.size {
-    if is_left(items, picks, index) and index != pick.index { has_index(others, index) }
-  }
-
-  claim tracks(after, items, ranked, picks + [pick])
-}
-
 proof fn roots_keep_order(a: F64, b: F64) {
   require 0.0 <= a <= b
   claim 0.0 <= a.sqrt() <= b.sqrt()
   claim if a == b { a.sqrt() == b.sqrt() }
-}
-
-proof fn worst_is_true(entries: [Entry], items: [Item], ranked: [Size], picks: [Pick], worst: F64) {
-  require tracks(entries, items, ranked, picks), tree.is_worst(worst, entries)
-  claim is_worst_distance(items, picks, worst.sqrt())
-
-  prove every entry in entries {
-    gap = squared_gap(items, picks, entry.candidate.index)
-    gap.sqrt() <= worst.sqrt()
-      and if entry.candidate.squared == worst { gap.sqrt() == worst.sqrt() }
-  }
 }
 
 proof fn positions_compare(a: [F64], b: [F64]) {

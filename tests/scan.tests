@@ -5,7 +5,7 @@ import random
 
 type Shape = grid | few_positions | cloud | clusters | every_scale
 type Dimensions = Int where 1 <= it <= 4
-type Importance = equal | varied
+type Importance = equal | varied | steep
 type Finished = nothing_yet | scattered | first_half
 
 fn coordinate(edit rng: random.Rng, shape: Shape) -> F64 {
@@ -71,6 +71,14 @@ fn random_items(
     }
 
     items.push(item)
+  }
+
+  // The picks then start on one side, and most distances have to be corrected later.
+  if importance is :steep {
+    for at in 0..count {
+      lower = items.count(other => other.position < items[at].position)
+      items[at].importance = F64(0.5).powi(lower)
+    }
   }
 
   items

@@ -6,7 +6,7 @@ import tasks
 const side = 250
 const count = side * side
 
-// An item takes about 5us with equal importances, and 100us with the steepest, in a picture.
+// An item takes about 5us with equal importances, and 70us with the steepest, in a picture.
 const time_per_item = 120us
 
 fn expect_quick(items: [Item]) {
@@ -72,4 +72,9 @@ test "no layout and no shape of importance makes the order slow" (
   doublings: Doublings,
 ) {
   expect_quick(landscape(layout, falloff, focus, F64(2).powi(doublings)))
+}
+
+// Correcting the crowd's distances one at a time, after each step toward it, would be slow.
+test "picks that keep coming nearer to a crowd that doesn't matter" {
+  expect_quick(landscape(each(:zoomed, :half_repeated), :bell, each(75, 100), 128.0))
 }

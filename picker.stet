@@ -24,56 +24,132 @@ type Picker {
 
 fn Picker.new(items: [Item]) -> Picker {
   proved require are_acceptable(items)
-  claim result.follows(items, []) and result.left() <= items.size
+  claim result.follows(items, [])
 
   ranked = indexes_by_position(items)
   waiting = waiting_tree(items, ranked)
   farthest = waiting.leader(:farthest)
+  proof farthest_is_worst(waiting.entries(), items, ranked, [], F64.infinity(), farthest)
   Picker { waiting, trusted: F64.infinity(), farthest, ranked: proof_only(ranked) }
 }
 
 // Adds the next pick, or returns false if no item is left.
 fn Picker.add_pick(edit self, items: [Item], edit picks: List<Pick>) -> Bool {
+  proved require @follows(items, picks)
+  claim if result {
+    is_one_more(picks, old picks, items)
+      and @follows(items, picks)
+      and @left() == (old self).left() - 1
+  } else {
+    identical(picks, old picks) and is_complete(items, picks)
+  }
+
   @correct(:best, items, picks)
+  spec earlier = picks
+  spec before = @waiting.entries()
+  spec taken = @waiting.taken()
   best = @waiting.take_best() else return false
-  picks.push(Pick { index: best.index, worst_distance: 0.0 })
+  proof best_is_next(before, items, @ranked, picks, @trusted, best)
+  pick = Pick { index: best.index, worst_distance: 0.0 }
+  proof taking_keeps_the_picks(
+    taken,
+    @waiting.taken(),
+    before,
+    items,
+    @ranked,
+    picks,
+    @trusted,
+    best,
+    pick,
+  )
 
   position = items[best.index].position
   reach = best.squared * (reach_factor * reach_factor)
+  spec others = @waiting.entries()
   @waiting.cover(position, reach)
+  proof picking_keeps_track(
+    before,
+    others,
+    @waiting.entries(),
+    items,
+    @ranked,
+    picks,
+    @trusted,
+    best,
+    pick,
+    reach,
+  )
   @trusted = min(@trusted, reach)
+  picks.push(pick)
 
   worst = @farthest else never
   if worst.index == best.index
       or squared_distance(items[worst.index].position, position) < worst.squared {
     @correct(:farthest, items, picks)
     @farthest = @waiting.leader(:farthest)
+    proof farthest_is_worst(@waiting.entries(), items, @ranked, picks, @trusted, @farthest)
+  } else {
+    proof farthest_stays(worst, items, earlier, pick)
   }
 
-  picks[picks.size - 1].worst_distance = (@farthest?.squared else 0.0).sqrt()
+  worst_distance = (@farthest?.squared else 0.0).sqrt()
+  picks[picks.size - 1].worst_distance = worst_distance
+  proof distance_is_ignored(self, items, earlier, pick, Pick { index: best.index, worst_distance })
+  proof worst_is_true(@farthest, items, picks)
   true
 }
 
 // Corrects one leader after another, until the item that leads has its true distance.
 fn Picker.correct(edit self, lead: Lead, items: [Item], picks: [Pick]) {
-  patience = items.size / correction_cost + 1
+  proved require @keeps_track(items, picks)
+  claim @keeps_track(items, picks) and @left() == (old self).left()
+  claim if @waiting.leader(lead) is some(leader) { is_true(leader, items, picks) }
+  claim identical(self, Picker { ..old self, waiting: @waiting })
 
-  // No item needs correcting twice.
+  patience = items.size / correction_cost + 1
   for count in 0..items.size {
+    // No item needs correcting twice.
+    invariant count + untrue(@waiting.entries(), items, picks) <= items.size
+    invariant @keeps_track(items, picks) and @left() == (old self).left()
+
     leader = @waiting.leader(lead) else return
     if leader.squared <= @trusted { return }
 
     point = items[leader.index].position
     squared = @waiting.nearest(:taken, point, leader.squared)
+    proof nearest_pick_gives_the_gap(@waiting.taken(), items, picks, @trusted, leader, squared)
     if squared == leader.squared { return }
+
+    spec before = @waiting.entries()
     @waiting.correct(lead, squared)
+    proof correcting_keeps_track(
+      before,
+      @waiting.entries(),
+      items,
+      @ranked,
+      picks,
+      @trusted,
+      leader,
+      squared,
+    )
 
     // A crowd of items may have missed the same pick, and it's quicker to let that reach them all.
     if (count + 1) % patience == 0 {
-      missed = picks.last_where(
-        pick => squared_distance(point, items[pick.index].position) == squared
-      ) else never
+      missed = picks.last_where(pick => {
+        squared_distance(point, items[pick.index].position) == squared
+      }) else never
+
+      spec corrected = @waiting.entries()
       @waiting.cover(items[missed.index].position, F64.infinity())
+      proof covering_again_keeps_track(
+        corrected,
+        @waiting.entries(),
+        items,
+        @ranked,
+        picks,
+        @trusted,
+        missed.index,
+      )
     }
   }
 }

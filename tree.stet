@@ -142,7 +142,7 @@ pub fn Tree.leader(self, lead: Lead) -> Candidate? {
 
 // Gives the leader a new squared distance.
 pub fn Tree.correct(edit self, lead: Lead, squared: F64) {
-  proved require squared >= 0.0
+  proved require squared >= 0.0 and not @entries().is_empty()
   claim if (old self).leader(lead) is some(leader) {
     is_corrected(@entries(), (old self).entries(), leader.rank, squared)
   }
@@ -152,7 +152,7 @@ pub fn Tree.correct(edit self, lead: Lead, squared: F64) {
   claim @height == old @height
   decreases @height
 
-  leader = @leader(lead) else return
+  leader = @leader(lead) else never
   match edit @contents {
     :leaf(entries, _) => {
       at = entries.find_where(entry => entry.candidate.rank == leader.rank) else never
@@ -190,17 +190,24 @@ pub fn Tree.take_best(edit self) -> Candidate? {
   match edit @contents {
     :leaf(entries, taken) => {
       at = entries.find_where(entry => entry.candidate.rank == best.rank) else never
+      spec earlier = taken
+      spec entry = entries[at]
       taken.push(entries.remove(at))
+      prove identical(taken[earlier.size], entry)
+        and identical(earlier, taken.without(earlier.size))
     }
     :branch(lower, upper) => {
       spec of_lower = lower.entries()
       spec of_upper = upper.entries()
+      spec (from_lower, from_upper) = (lower.taken(), upper.taken())
       if lower.leader(:best)?.rank == best.rank {
         _ = lower.take_best()
         proof removing_from_a_half(of_lower, of_upper, lower.entries(), best.rank)
+        proof adding_to_a_half(from_lower, from_upper, lower.taken(), of_lower, of_upper, best.rank)
       } else {
         _ = upper.take_best()
         proof removing_from_a_half(of_lower, of_upper, upper.entries(), best.rank)
+        proof adding_to_a_half(from_lower, from_upper, upper.taken(), of_lower, of_upper, best.rank)
       }
     }
   }
@@ -380,7 +387,13 @@ pub spec fn is_removed(after: [Entry], before: [Entry], rank: Int) -> Bool {
 // `after` has the entries of `before`, and one of `waiting` that has this rank.
 pub spec fn is_added(after: [Entry], before: [Entry], waiting: [Entry], rank: Int) -> Bool {
   any entry in waiting {
-    entry.candidate.rank == rank and is_permutation(after, before + [entry])
+    entry.candidate.rank == rank and is_inserted(after, before, entry)
+  }
+}
+
+pub spec fn is_inserted(after: [Entry], before: [Entry], entry: Entry) -> Bool {
+  any at in 0..after.size {
+    identical(after[at], entry) and identical(before, after.without(at))
   }
 }
 
@@ -448,4 +461,21 @@ proof fn merging_describes_both(a: Summary?, of_a: [Entry], b: Summary?, of_b: [
 proof fn removing_from_a_half(lower: [Entry], upper: [Entry], rest: [Entry], rank: Int) {
   claim if is_removed(rest, lower, rank) { is_removed(rest + upper, lower + upper, rank) }
   claim if is_removed(rest, upper, rank) { is_removed(lower + rest, lower + upper, rank) }
+}
+
+proof fn adding_to_a_half(
+  lower: [Entry],
+  upper: [Entry],
+  more: [Entry],
+  in_lower: [Entry],
+  in_upper: [Entry],
+  rank: Int,
+) {
+  claim if is_added(more, lower, in_lower, rank) {
+    is_added(more + upper, lower + upper, in_lower + in_upper, rank)
+  }
+
+  claim if is_added(more, upper, in_upper, rank) {
+    is_added(lower + more, lower + upper, in_lower + in_upper, rank)
+  }
 }

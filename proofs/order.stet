@@ -76,6 +76,7 @@ spec fn Picker.keeps_track(self, items: [Item], picks: [Pick]) -> Bool {
   are_acceptable(items)
     and is_ranking(@ranked, items)
     and @trusted >= 0.0
+    and @left() <= items.size
     and (every item in items { @waiting.is_in_space(item.position) })
     and tracks(@waiting.entries(), items, @ranked, picks, @trusted)
     and are_picks(@waiting.taken(), items, picks)
@@ -93,6 +94,18 @@ spec fn is_estimate(candidate: Candidate, items: [Item], picks: [Pick], trusted:
 
 spec fn is_true(candidate: Candidate, items: [Item], picks: [Pick]) -> Bool {
   candidate.squared == squared_gap(items, picks, candidate.index)
+}
+
+spec fn untrue(entries: [Entry], items: [Item], picks: [Pick]) -> Int {
+  entries.count(entry => not is_true(entry.candidate, items, picks))
+}
+
+// The picks are the earlier ones and the one that should follow them.
+spec fn is_one_more(picks: [Pick], earlier: [Pick], items: [Item]) -> Bool {
+  last = picks.last() else return false
+  identical(picks, earlier + [last])
+    and is_next(items, earlier, last.index)
+    and is_worst_distance(items, picks, last.worst_distance)
 }
 
 // The entries are at the positions of the picks.
@@ -170,6 +183,260 @@ proof fn equal_distances_weigh_the_same(importance: F64, a: F64, b: F64) {
     scale = 2.037035976334486e90
     prove 0.0 < importance * scale <= 1e130 * scale
     prove 0.0 <= a.sqrt() * scale == b.sqrt() * scale
+  }
+}
+
+proof fn best_is_next(
+  entries: [Entry],
+  items: [Item],
+  ranked: [Size],
+  picks: [Pick],
+  trusted: F64,
+  best: Candidate,
+) {
+  require is_ranking(ranked, items), tracks(entries, items, ranked, picks, trusted)
+  require tree.is_best(best, entries), is_true(best, items, picks)
+  claim is_next(items, picks, best.index)
+
+  equal_distances_weigh_the_same(
+    best.importance,
+    best.squared,
+    squared_gap(items, picks, best.index),
+  )
+  prove every entry in entries {
+    if entry.candidate.index != best.index {
+      outranks(items, picks, best.index, entry.candidate.index)
+    }
+  } by {
+    spec exact = Candidate {
+      ..entry.candidate,
+      squared: squared_gap(items, picks, entry.candidate.index),
+    }
+
+    candidate.nearer_is_no_sooner(exact, entry.candidate)
+    candidate.order_is_consistent(exact, entry.candidate, best)
+    prove not exact.goes_before(best)
+    equal_distances_weigh_the_same(exact.importance, exact.squared, exact.squared)
+  }
+}
+
+proof fn taking_keeps_the_picks(
+  before: [Entry],
+  after: [Entry],
+  entries: [Entry],
+  items: [Item],
+  ranked: [Size],
+  picks: [Pick],
+  trusted: F64,
+  best: Candidate,
+  pick: Pick,
+) {
+  require tracks(entries, items, ranked, picks, trusted), tree.is_best(best, entries)
+  require are_picks(before, items, picks), tree.is_added(after, before, entries, best.rank)
+  require pick.index == best.index
+  claim are_picks(after, items, picks + [pick])
+}
+
+proof fn picking_keeps_track(
+  before: [Entry],
+  others: [Entry],
+  after: [Entry],
+  items: [Item],
+  ranked: [Size],
+  picks: [Pick],
+  trusted: F64,
+  best: Candidate,
+  pick: Pick,
+  reach: F64,
+) {
+  require tracks(before, items, ranked, picks, trusted), tree.is_best(best, before)
+  require pick.index == best.index, best.index < items.size, trusted >= 0.0, reach >= 0.0
+  require tree.is_removed(others, before, best.rank)
+  require tree.is_covered(after, others, items[best.index].position, reach)
+  claim tracks(after, items, ranked, picks + [pick], min(trusted, reach))
+
+  prove every at in 0..before.size {
+    if before[at].candidate.rank == best.rank and identical(others, before.without(at)) {
+      tracks(after, items, ranked, picks + [pick], min(trusted, reach))
+    }
+  } by {
+    covering_keeps_track(others, after, items, ranked, picks, trusted, pick, reach)
+  }
+}
+
+proof fn covering_keeps_track(
+  others: [Entry],
+  after: [Entry],
+  items: [Item],
+  ranked: [Size],
+  picks: [Pick],
+  trusted: F64,
+  pick: Pick,
+  reach: F64,
+) {
+  require pick.index < items.size,
+    is_point(items[pick.index].position),
+    trusted >= 0.0,
+    reach >= 0.0
+  require tree.is_covered(after, others, items[pick.index].position, reach), are_distinct(others)
+  require every entry in others {
+    stands_for_item(entry, items, ranked)
+      and entry.candidate.index != pick.index
+      and is_left(items, picks, entry.candidate.index)
+      and is_estimate(entry.candidate, items, picks, trusted)
+  }
+
+  require every index in 0..items.size {
+    if is_left(items, picks, index) and index != pick.index { has_index(others, index) }
+  }
+
+  claim tracks(after, items, ranked, picks + [pick], min(trusted, reach))
+
+  prove every at in 0..after.size {
+    is_estimate(after[at].candidate, items, picks + [pick], min(trusted, reach))
+  }
+}
+
+proof fn gap_is_to_a_pick(items: [Item], picks: [Pick], index: Size) {
+  require index < items.size, every pick in picks { pick.index < items.size }
+  require every item in items { is_point(item.position) }
+
+  spec gap = squared_gap(items, picks, index)
+  claim gap >= 0.0
+  claim every pick in picks {
+    gap <= squared_apart(items[index].position, items[pick.index].position)
+  }
+
+  claim gap == squared_gap(items, [], index)
+    or any pick in picks { is_apart_by(items[index], items[pick.index], gap) }
+
+  if picks.size > 0 {
+    gap_is_to_a_pick(items, picks[..picks.size - 1], index)
+  } else {
+    finished_gap_is_least(items, items[index].position)
+  }
+}
+
+proof fn nearest_pick_gives_the_gap(
+  taken: [Entry],
+  items: [Item],
+  picks: [Pick],
+  trusted: F64,
+  leader: Candidate,
+  squared: F64,
+) {
+  require are_acceptable(items), are_picks(taken, items, picks), leader.index < items.size
+  require is_estimate(leader, items, picks, trusted)
+  require tree.is_nearest(squared, taken, items[leader.index].position, leader.squared)
+  claim squared == squared_gap(items, picks, leader.index)
+  claim squared == leader.squared or any pick in picks {
+    pick.index < items.size and is_apart_by(items[leader.index], items[pick.index], squared)
+  }
+
+  gap_is_to_a_pick(items, picks, leader.index)
+}
+
+proof fn correcting_keeps_track(
+  before: [Entry],
+  after: [Entry],
+  items: [Item],
+  ranked: [Size],
+  picks: [Pick],
+  trusted: F64,
+  leader: Candidate,
+  squared: F64,
+) {
+  require tracks(before, items, ranked, picks, trusted),
+    any entry in before { identical(entry.candidate, leader) }
+  require squared == squared_gap(items, picks, leader.index), squared != leader.squared
+  require tree.is_corrected(after, before, leader.rank, squared)
+  claim tracks(after, items, ranked, picks, trusted)
+  claim after.size == before.size and untrue(after, items, picks) < untrue(before, items, picks)
+}
+
+proof fn covering_again_keeps_track(
+  before: [Entry],
+  after: [Entry],
+  items: [Item],
+  ranked: [Size],
+  picks: [Pick],
+  trusted: F64,
+  index: Size,
+) {
+  require are_acceptable(items), tracks(before, items, ranked, picks, trusted)
+  require every pick in picks { pick.index < items.size }, any pick in picks { pick.index == index }
+  require tree.is_covered(after, before, items[index].position, F64.infinity())
+  claim tracks(after, items, ranked, picks, trusted)
+  claim untrue(after, items, picks) <= untrue(before, items, picks)
+
+  prove every at in 0..after.size {
+    is_estimate(after[at].candidate, items, picks, trusted)
+      and if is_true(before[at].candidate, items, picks) {
+        is_true(after[at].candidate, items, picks)
+      }
+  } by {
+    gap_is_to_a_pick(items, picks, before[at].candidate.index)
+  }
+
+  no_more_are_untrue(before, after, items, picks)
+}
+
+proof fn no_more_are_untrue(before: [Entry], after: [Entry], items: [Item], picks: [Pick]) {
+  require after.size == before.size,
+    every at in 0..after.size {
+      if is_true(before[at].candidate, items, picks) { is_true(after[at].candidate, items, picks) }
+    }
+
+  claim untrue(after, items, picks) <= untrue(before, items, picks)
+
+  if after.size > 0 {
+    no_more_are_untrue(before[..before.size - 1], after[..after.size - 1], items, picks)
+  }
+}
+
+proof fn farthest_is_worst(
+  entries: [Entry],
+  items: [Item],
+  ranked: [Size],
+  picks: [Pick],
+  trusted: F64,
+  farthest: Candidate?,
+) {
+  require tracks(entries, items, ranked, picks, trusted),
+    tree.is_leader(farthest, :farthest, entries)
+  require if farthest is some(worst) { is_true(worst, items, picks) }
+  claim is_worst_covered(farthest, items, picks)
+}
+
+proof fn farthest_stays(worst: Candidate, items: [Item], picks: [Pick], pick: Pick) {
+  require are_acceptable(items), is_worst_covered(worst, items, picks)
+  require pick.index < items.size, pick.index != worst.index
+  require not (squared_apart(items[worst.index].position, items[pick.index].position)
+    < worst.squared)
+  claim is_worst_covered(worst, items, picks + [pick])
+}
+
+// No rule depends on the distance that a pick reported.
+proof fn distance_is_ignored(picker: Picker, items: [Item], picks: [Pick], a: Pick, b: Pick) {
+  require picker.follows(items, picks + [a]), a.index == b.index
+  claim picker.follows(items, picks + [b])
+
+  prove are_alike(items, picks + [a], picks + [b])
+}
+
+proof fn worst_is_true(farthest: Candidate?, items: [Item], picks: [Pick]) {
+  require is_worst_covered(farthest, items, picks)
+  claim is_worst_distance(items, picks, (farthest?.squared else 0.0).sqrt())
+
+  if farthest is some(worst) {
+    roots_keep_order(squared_gap(items, picks, worst.index), worst.squared)
+    prove every index in 0..items.size {
+      if is_left(items, picks, index) {
+        squared_gap(items, picks, index).sqrt() <= worst.squared.sqrt()
+      }
+    } by {
+      roots_keep_order(squared_gap(items, picks, index), worst.squared)
+    }
   }
 }
 

@@ -49,13 +49,6 @@ pub proof fn order_is_consistent(a: Candidate, b: Candidate, c: Candidate) {
   farther_is_more_urgent(b, c)
 }
 
-// So a distance that's too large can only bring a candidate forward.
-pub proof fn nearer_is_no_sooner(near: Candidate, far: Candidate) {
-  require near.is_valid(), identical(near, Candidate { ..far, squared: near.squared })
-  require near.squared <= far.squared
-  claim not near.goes_before(far)
-}
-
 proof fn farther_is_more_urgent(a: Candidate, b: Candidate) {
   require a.is_valid(), b.is_valid()
   claim a.urgency().0 >= 0.0 and a.urgency().1 >= 0.0

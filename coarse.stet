@@ -77,6 +77,7 @@ pub fn order(items: [Item], limit: Size? = none) -> List<Pick> fails Problem {
   check_items(items)
   var picker = Picker.new(items), picks = List<Pick>()
   for count in 0..(limit else items.size) {
+    // The picks so far are right, and the picker holds just the items that they leave.
     invariant picker.follows(items, picks) and is_coarse_to_fine(items, picks)
     invariant picks.size == count and count + picker.left() <= items.size
 

@@ -29,7 +29,6 @@ fn Picker.new(items: [Item]) -> Picker {
   ranked = indexes_by_position(items)
   waiting = waiting_tree(items, ranked)
   farthest = waiting.leader(:farthest)
-  proof farthest_is_worst(waiting.entries(), items, ranked, [], F64.infinity(), farthest)
   Picker { waiting, trusted: F64.infinity(), farthest, ranked: proof_only(ranked) }
 }
 

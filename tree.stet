@@ -302,10 +302,7 @@ fn summary_of(contents: Contents) -> Summary? {
 
       summary
     }
-    :branch(lower, upper) => {
-      proof merging_describes_both(lower.summary, lower.entries(), upper.summary, upper.entries())
-      merged(lower.summary, upper.summary)
-    }
+    :branch(lower, upper) => merged(lower.summary, upper.summary)
   }
 }
 

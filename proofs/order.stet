@@ -213,9 +213,7 @@ proof fn best_is_next(
       squared: squared_gap(items, picks, entry.candidate.index),
     }
 
-    candidate.nearer_is_no_sooner(exact, entry.candidate)
     candidate.order_is_consistent(exact, entry.candidate, best)
-    prove not exact.goes_before(best)
     equal_distances_weigh_the_same(exact.importance, exact.squared, exact.squared)
   }
 }
@@ -291,10 +289,6 @@ proof fn covering_keeps_track(
   }
 
   claim tracks(after, items, ranked, picks + [pick], min(trusted, reach))
-
-  prove every at in 0..after.size {
-    is_estimate(after[at].candidate, items, picks + [pick], min(trusted, reach))
-  }
 }
 
 proof fn gap_is_to_a_pick(items: [Item], picks: [Pick], index: Size) {
@@ -310,11 +304,7 @@ proof fn gap_is_to_a_pick(items: [Item], picks: [Pick], index: Size) {
   claim gap == squared_gap(items, [], index)
     or any pick in picks { is_apart_by(items[index], items[pick.index], gap) }
 
-  if picks.size > 0 {
-    gap_is_to_a_pick(items, picks[..picks.size - 1], index)
-  } else {
-    finished_gap_is_least(items, items[index].position)
-  }
+  if picks.size > 0 { gap_is_to_a_pick(items, picks[..picks.size - 1], index) }
 }
 
 proof fn nearest_pick_gives_the_gap(
@@ -377,21 +367,6 @@ proof fn covering_again_keeps_track(
   } by {
     gap_is_to_a_pick(items, picks, before[at].candidate.index)
   }
-
-  no_more_are_untrue(before, after, items, picks)
-}
-
-proof fn no_more_are_untrue(before: [Entry], after: [Entry], items: [Item], picks: [Pick]) {
-  require after.size == before.size,
-    every at in 0..after.size {
-      if is_true(before[at].candidate, items, picks) { is_true(after[at].candidate, items, picks) }
-    }
-
-  claim untrue(after, items, picks) <= untrue(before, items, picks)
-
-  if after.size > 0 {
-    no_more_are_untrue(before[..before.size - 1], after[..after.size - 1], items, picks)
-  }
 }
 
 proof fn farthest_is_worst(
@@ -430,13 +405,6 @@ proof fn worst_is_true(farthest: Candidate?, items: [Item], picks: [Pick]) {
 
   if farthest is some(worst) {
     roots_keep_order(squared_gap(items, picks, worst.index), worst.squared)
-    prove every index in 0..items.size {
-      if is_left(items, picks, index) {
-        squared_gap(items, picks, index).sqrt() <= worst.squared.sqrt()
-      }
-    } by {
-      roots_keep_order(squared_gap(items, picks, index), worst.squared)
-    }
   }
 }
 

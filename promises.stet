@@ -139,6 +139,19 @@ pub proof fn indexes_are_ordered_as_items_are(
   }
 }
 
+// An argument that's left out means no limit, nothing finished, and equal importances.
+pub proof fn plain_calls_order_every_item(keys: List<F64>, count: Size) {
+  claim if order_by_key(keys) returns picks {
+    items = keyed_items(keys, [], none)
+    is_coarse_to_fine(items, picks) and is_complete(items, picks)
+  }
+
+  claim if order_by_index(count) returns picks {
+    items = keyed_items(index_keys(count), [], none)
+    is_coarse_to_fine(items, picks) and is_complete(items, picks)
+  }
+}
+
 // With keys or indexes, a run is resumed by adding its picks to `finished`, in any order.
 pub proof fn listing_the_picks_resumes_a_run(
   keys: List<F64>,

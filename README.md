@@ -36,38 +36,39 @@ fn main() {
 | `order(items, limit)` | Orders Items, each with a `position`, and optionally an `importance` and `is_finished`. |
 | `order_by_key(keys, finished, importance, limit)` | Orders a list by one number for each item. `finished` lists indexes, and `importance` has a number for every item. |
 | `order_by_index(count, finished, importance, limit)` | The same, with each item's index as its key. |
-| `rounds(picks, size)` | Groups the picks into rounds of `size`, for parallel work. The last may be smaller. |
+| `rounds(picks, size)` | Groups the picks into rounds of `size`, for parallel work. The last may be smaller. `size` has to be at least 1. |
 
 An order needs only its first argument. Each Pick has the item's `index` in your list, and the `worst_distance` that's left after it, which is the farthest that any remaining item is from its nearest picked or finished one. demo/main.stet is a longer example.
 
 - **Distances** are straight lines, in F64. Scale the dimensions to match, and pass logarithms for a parameter that spans several decades.
-- **Ties** go to the lowest position, comparing the first coordinate first, and then to the lowest index. So an even grid is filled a level at a time, each from one side to the other.
-- **Importance** multiplies an item's distance when picks are compared. It's 1 unless you say otherwise, and items with 0 come last. With nothing finished, the most important item starts.
+- **Ties** go to the lowest position, comparing the first coordinate first, and then to the lowest index.
+- **Importance** multiplies an item's distance when picks are compared. It's 1 unless you say otherwise, and items with 0 come last. If two products are equal, the more important item goes first, then the farther one, and only then the lower position. With nothing finished, the most important item starts.
 - **To resume** a stopped run, call again with the same items, and mark those that were done as finished.
 - **A call fails** with a `Problem` if positions differ in length, a finished index or the list of importances doesn't fit the list, or a number is out of range. A coordinate must be 0 or between 1e-130 and 1e130 in size, so that squared distances fit an F64, and an importance must be from 0 to 1e130.
-- **Time** is about n log n in a few dimensions, and nears n² in dozens. In bench/main.stet, a million items on a line took 1 s, the pixels of a 1920 by 1080 picture took 4 s and 500 MB, and 20,000 points in 30 dimensions took 7 s.
+- **Time** is usually about n log n in a few dimensions, and nears n² in dozens. In bench/main.stet, a million items on a line took 1 s, the pixels of a 1920 by 1080 picture took 5 s, and 20,000 points in 30 dimensions took 6 s. Importance that spans hundreds of decades takes nearer n^1.5, and 30 s for that picture. It can still reach n² if many items are about equally far from many that are done, as a tight cluster is inside a finished ring.
+- **Memory** is about 250 bytes for each item in one or two dimensions, even with a small `limit`.
 
 ## What's proved
 These hold for every call of `order`, with distances as F64 rounds them. rules.stet defines a right order, and promises.stet has the promises that follow from it.
 - With no limit, every unfinished item appears exactly once, and no finished one does.
 - Without importance, each pick is as far as possible from the earlier picks and the finished items, and ties go by position. With importance, each pick follows the rule above.
-- An item that has some importance and some distance, however little, goes before any that lacks either.
+- An item with no importance, or on top of one that's done, is never picked while one with some importance and some distance is left, however little.
 - Each `worst_distance` is the true one, and it never grows. Wherever you stop, every item that's left is within that distance of one that's done.
 - A limit gives that many picks from the start of the whole order, or all of them if there are fewer.
 - A run that's stopped, and resumed with its picks marked as finished, does the rest in the same order and with the same distances.
 - It refuses just the inputs described above, and the `Problem` names the first bad item and a fault that it has.
 
-`order_by_key` and `order_by_index` give what `order` gives for items with those positions, importances and finished indexes, so all of that holds for them too. Before they look at the items, they report the first finished index that doesn't fit, and then a wrong number of importances. `rounds` keeps every pick in its order, with the right distance for each round.
+`order_by_key` and `order_by_index` give what `order` gives for items with those positions, importances and finished indexes, so all of that holds for them too, and with no other arguments they order every item. Before they look at the items, they report the first finished index that doesn't fit, and then a wrong number of importances. `rounds` keeps every pick in its order, with the right distance for each round.
 
-Every call ends, and none panics. A few indexes are still checked as it runs, but those checks are proved never to fail.
+Every call ends, and none panics. A few indexes are still checked as it runs, but those checks are proved never to fail. The types of `size`, `count` and `limit` are checked in your code, which panics if it passes a `size` under 1, or a `count` or `limit` that isn't a Size, such as a negative one.
 
 The proofs stop here:
 - They don't cover running out of memory, as `order_by_index` will with a huge `count`, or a stack that the caller has nearly used up. The package's own recursion is at most 57 calls deep.
 - They take the claims of Stet's libraries as given, such as that its sort sorts.
-- They don't say how near a rounded distance is to the exact one.
 
 ## What's only tested
 - That each `Problem` has the right message.
-- That the tree which finds the picks is split evenly across its widest axis. The speed depends on that, and the answers don't. The times above were measured by hand.
+- That rounding moves a distance by at most 1e-15 of itself, in three dimensions, and that scaling the coordinates or the importances by a power of two doesn't change the order.
+- The speed. tests/work.tests limits the steps for several layouts and shapes of importance, and tree.tests checks that the tree which finds the picks is split evenly. The times and the memory above were measured by hand.
 
 The tests also compare the order with a whole-number model of the spec, whose distances are exact, and with a plain scan on floats. test/install.sh adds the package to a new program, and runs the example above.

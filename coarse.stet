@@ -65,7 +65,8 @@ Problem is Shown {
 }
 
 // Returns the unfinished items from coarse to fine, or only the first `limit` of them. A tie goes
-// to the lowest position, comparing the first coordinate first, and then to the lowest index.
+// to the more important item, then to the lowest position, comparing the first coordinate first,
+// and then to the lowest index.
 pub fn order(items: [Item], limit: Size? = none) -> List<Pick> fails Problem {
   claim terminates
   claim succeeds == are_acceptable(items)

@@ -65,6 +65,10 @@ test "importance multiplies an item's distance, but not the worst distance" {
   expect distances(picks) == [6.0, 6.0, 0.0]
 }
 
+test "when importance times distance ties, the more important item goes first" {
+  expect indexes(order_by_key([0.0, -2.0, 1.0], [0], [1.0, 1.0, 2.0])) == [2, 1]
+}
+
 test "with nothing finished, the most important item starts" {
   expect indexes(order(weighted([(0.0, 1.0), (1.0, 1.5), (9.0, 1.0)]))) == [1, 2, 0]
 }

@@ -21,7 +21,7 @@
 9. A run that's stopped, and resumed with its picks marked as finished, does the rest in the same order and with the same distances.
 10. No input that fits the parameters' types makes a call panic or hang, unless memory runs out.
 11. However small an item's importance and distance are, their product doesn't vanish.
-12. Steep importance doesn't make a long list take quadratic time.
+12. Steep importance alone doesn't make a long list take quadratic time.
 
 ## Other rules
 - If an item has several faults, its number of coordinates is reported first, then its position, and then its importance.

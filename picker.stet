@@ -49,6 +49,8 @@ fn Picker.add_pick(edit self, items: [Item], edit picks: List<Pick>) -> Bool {
   spec taken = @waiting.taken()
   best = @waiting.take_best() else return false
   proof best_is_next(before, items, @ranked, picks, @trusted, best)
+
+  // Its worst distance is filled in at the end, since finding that needs this pick in the list.
   pick = Pick { index: best.index, worst_distance: 0.0 }
   proof taking_keeps_the_picks(
     taken,
@@ -81,6 +83,7 @@ fn Picker.add_pick(edit self, items: [Item], edit picks: List<Pick>) -> Bool {
   @trusted = min(@trusted, reach)
   picks.push(pick)
 
+  // The worst distance can only change if this pick takes the farthest item, or comes nearer to it.
   worst = @farthest else never
   if worst.index == best.index
       or squared_distance(items[worst.index].position, position) < worst.squared {

@@ -99,7 +99,8 @@ fn split_at(edit entries: [Entry], middle: Size, bounds: Bounds) {
   }
 }
 
-// Returns the squared distance from a point to the nearest entry, or `limit` if that's less.
+// Returns the squared distance from a point to the nearest of those entries, or `limit` if that's
+// less.
 pub fn Tree.nearest(self, among: Among, point: [F64], limit: F64) -> F64 {
   proved require @is_in_space(point) and limit >= 0.0
   claim is_nearest(result, if among is :taken { @taken() } else { @entries() }, point, limit)

@@ -6,10 +6,11 @@ pub module
 must not panic
 must terminate
 
-part picker, rules, promises, proofs/order, proofs/promises, proofs/resuming
+part halves, picker, rules, promises, proofs/order, proofs/promises, proofs/resuming
 
 import ./candidate { Candidate }
-import ./geometry { is_coordinate, is_point, squared_apart, squared_distance }
+import ./geometry { Bounds, is_coordinate, is_point, squared_apart, squared_distance }
+import ./group { lower_size }
 import ./tree { Entry, Lead, Tree }
 
 pub data Item {

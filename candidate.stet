@@ -35,6 +35,11 @@ pub fn Candidate.goes_before(self, other: Candidate) -> Bool {
   mine > theirs or (mine == theirs and @importance > other.importance)
 }
 
+// Whether `goes_before` has only their ranks to go by.
+pub fn Candidate.ties_with(self, other: Candidate) -> Bool {
+  @importance == other.importance and @squared == other.squared
+}
+
 pub spec fn Candidate.is_valid(self) -> Bool { 0.0 <= @importance <= 1e130 and @squared >= 0.0 }
 
 // The tree finds the best candidate by comparing the best of each part, which only works because

@@ -11,3 +11,8 @@ pub fn lower_size(size: Size) -> Size { (size + 1) / 2 }
 pub fn Group.lower(self) -> Group { Group { start: @start, end: @start + lower_size(@size()) } }
 
 pub fn Group.upper(self) -> Group { Group { start: @lower().end, end: @end } }
+
+// Whether the upper half has fewer items done than the lower, given how many are waiting in each.
+pub fn Group.is_upper_behind(self, lower_waiting: Size, upper_waiting: Size) -> Bool {
+  @upper().size() - upper_waiting < @lower().size() - lower_waiting
+}

@@ -1,8 +1,12 @@
 // A k-d tree of items. Each node knows its best candidate and its farthest one, so a pick only
 // visits the nodes that it can change.
+//
+// For balanced ties, each node is a group and its children are that group's halves. So a node can
+// settle a tie between its children's best candidates, by how many items each has done.
 import sorted
 import ./candidate { Candidate, order_is_consistent }
 import ./geometry { Bounds, is_point, squared_apart, squared_distance }
+import ./group { Group }
 
 // A leaf has up to this many entries.
 const leaf_size = 32
@@ -31,6 +35,10 @@ pub type Tree {
   contents: Contents,
   height: Height,
   has_taken: Bool = false,
+  waiting_count: Size,
+
+  // Without a group, a tie goes to the lowest rank.
+  group: Group?,
 } where if contents is :branch(lower, upper) { lower.height < height and upper.height < height }
   claim every entry in entries_in(@contents) { entry.is_valid() and @bounds.holds(entry.position) }
   claim every entry in taken_in(@contents) { @bounds.holds(entry.position) }
@@ -58,7 +66,7 @@ fn build(edit entries: [Entry]) -> Tree {
   bounds = bounds_of(entries)
 
   // Copying a leaf's entries puts their positions side by side in memory.
-  if entries.size <= leaf_size { return node(bounds, :leaf(copy entries, [])) }
+  if entries.size <= leaf_size { return node(bounds, :leaf(copy entries, []), none) }
 
   middle = entries.size / 2
   split_at(edit entries, middle, bounds)
@@ -68,7 +76,30 @@ fn build(edit entries: [Entry]) -> Tree {
   lower = build(edit entries[..middle])
   prove identical(entries[middle..], split[middle..])
   upper = build(edit entries[middle..])
-  node(bounds, :branch(lower, upper))
+  node(bounds, :branch(lower, upper), none)
+}
+
+// Makes a tree that balances ties. The entries are in order of rank, and a rank of the group that
+// has no entry counts as done.
+pub fn Tree.balanced(entries: [Entry], group: Group) -> Tree {
+  build_halves(entries, group, bounds_of(entries))
+}
+
+fn build_halves(entries: [Entry], group: Group, outer: Bounds) -> Tree {
+  decreases group.size()
+
+  // A half may be finished already, and its box still needs as many axes as the others.
+  bounds = if entries.is_empty() { outer } else { bounds_of(entries) }
+  if entries.size <= leaf_size { return node(bounds, :leaf(copy entries, []), group) }
+
+  middle = count_in_lower(entries, group)
+  lower = build_halves(entries[..middle], group.lower(), bounds)
+  upper = build_halves(entries[middle..], group.upper(), bounds)
+  node(bounds, :branch(lower, upper), group)
+}
+
+fn count_in_lower(entries: [Entry], group: Group) -> Size {
+  entries.partition_point(entry => entry.candidate.rank < group.lower().end)
 }
 
 // Moves the entries that are lowest on the widest axis to the places before `middle`.
@@ -168,7 +199,7 @@ pub fn Tree.correct(edit self, lead: Lead, squared: F64) {
     }
   }
 
-  @summary = summary_of(@contents)
+  @summary = summary_of(@contents, @group)
 }
 
 // Returns the candidate that goes before all the others, and moves it to the taken entries.
@@ -214,7 +245,8 @@ pub fn Tree.take_best(edit self) -> Candidate? {
   }
 
   @has_taken = true
-  @summary = summary_of(@contents)
+  @waiting_count -= 1
+  @summary = summary_of(@contents, @group)
   best
 }
 
@@ -258,11 +290,11 @@ pub fn Tree.cover(edit self, point: [F64], reach: F64) -> ignorable Bool {
     }
   }
 
-  if changed { @summary = summary_of(@contents) }
+  if changed { @summary = summary_of(@contents, @group) }
   changed
 }
 
-fn node(take bounds: Bounds, take contents: Contents) -> Tree {
+fn node(take bounds: Bounds, take contents: Contents, group: Group?) -> Tree {
   proved require every entry in entries_in(contents) {
     entry.is_valid() and bounds.holds(entry.position)
   }
@@ -271,8 +303,13 @@ fn node(take bounds: Bounds, take contents: Contents) -> Tree {
   proved require if contents is :branch(lower, upper) { lower.height < 56 and upper.height < 56 }
   claim identical(result.entries(), entries_in(old contents)) and result.taken().is_empty()
 
-  height = if contents is :branch(lower, upper) { max(lower.height, upper.height) + 1 } else { 0 }
-  Tree { bounds, summary: summary_of(contents), contents, height }
+  (height, waiting_count) = match contents {
+    :leaf(entries, _) => (0, entries.size)
+    :branch(lower, upper) =>
+      (max(lower.height, upper.height) + 1, lower.waiting_count + upper.waiting_count)
+  }
+
+  Tree { bounds, summary: summary_of(contents, group), contents, height, waiting_count, group }
 }
 
 // With no entries, the box has no axes, and every point is at distance 0 from it.
@@ -288,12 +325,14 @@ fn bounds_of(entries: [Entry]) -> Bounds {
   bounds
 }
 
-fn summary_of(contents: Contents) -> Summary? {
+fn summary_of(contents: Contents, group: Group?) -> Summary? {
   proved require every entry in entries_in(contents) { entry.is_valid() }
   claim describes(result, entries_in(contents)) and comes_from(result, contents)
 
   match contents {
     :leaf(entries, _) => {
+      if group is some(whole) { return summary_by_halves(entries, whole) }
+
       var summary: Summary? = none
       for at, entry in entries {
         single = Summary { best: entry.candidate, farthest: entry.candidate }
@@ -303,16 +342,38 @@ fn summary_of(contents: Contents) -> Summary? {
 
       summary
     }
-    :branch(lower, upper) => merged(lower.summary, upper.summary)
+    :branch(lower, upper) => {
+      is_upper_behind =
+        group is some(whole) and whole.is_upper_behind(lower.waiting_count, upper.waiting_count)
+      merged(lower.summary, upper.summary, is_upper_behind)
+    }
   }
 }
 
-fn merged(a: Summary?, b: Summary?) -> Summary? {
+// The halves go on inside a leaf, down to single entries.
+fn summary_by_halves(entries: [Entry], group: Group) -> Summary? {
+  decreases group.size()
+
+  first = try entries.first()
+  if entries.size == 1 {
+    return Summary { best: first.candidate, farthest: first.candidate }
+  }
+
+  middle = count_in_lower(entries, group)
+  lower = summary_by_halves(entries[..middle], group.lower())
+  upper = summary_by_halves(entries[middle..], group.upper())
+  merged(lower, upper, group.is_upper_behind(middle, entries.size - middle))
+}
+
+// A tie goes to the lower rank, unless `b` is favored.
+fn merged(a: Summary?, b: Summary?, favors_b: Bool = false) -> Summary? {
   first = a else return b
   second = b else return a
+  is_second_best =
+    second.best.goes_before(first.best) or (favors_b and second.best.ties_with(first.best))
   is_second_farther = second.farthest.squared > first.farthest.squared
   Summary {
-    best: if second.best.goes_before(first.best) { second.best } else { first.best },
+    best: if is_second_best { second.best } else { first.best },
     farthest: if is_second_farther { second.farthest } else { first.farthest },
   }
 }

@@ -3,7 +3,8 @@
 pub data Candidate {
   index: Size,
 
-  // Its place among the items when they're sorted by position, and then by index.
+  // Its place among the items when they're sorted by position and then by index, or by halves if
+  // ties are balanced.
   rank: Size,
   importance: F64,
 

@@ -10,7 +10,7 @@ part halves, picker, rules, promises, proofs/order, proofs/promises, proofs/resu
 
 import ./candidate { Candidate }
 import ./geometry { Bounds, is_coordinate, is_point, squared_apart, squared_distance }
-import ./group { lower_size }
+import ./group { Group, lower_size }
 import ./tree { Entry, Lead, Tree }
 
 pub data Item {
@@ -42,6 +42,13 @@ pub data Round {
   worst_distance: F64,
 }
 
+// Who wins when distance and importance leave several items equal.
+pub type Ties =
+  // The lowest position, comparing the first coordinate first, and then the lowest index.
+  | lowest
+  // The items are halved again and again, and the half with fewer items done wins each time.
+  | balanced
+
 pub type RoundSize = Int where it >= 1
 
 // Each number is the index that's at fault.
@@ -66,9 +73,8 @@ Problem is Shown {
 }
 
 // Returns the unfinished items from coarse to fine, or only the first `limit` of them. A tie goes
-// to the more important item, then to the lowest position, comparing the first coordinate first,
-// and then to the lowest index.
-pub fn order(items: [Item], limit: Size? = none) -> List<Pick> fails Problem {
+// to the more important item, and then `ties` decides.
+pub fn order(items: [Item], limit: Size? = none, ties: Ties = :lowest) -> List<Pick> fails Problem {
   claim terminates
   claim succeeds == are_acceptable(items)
   claim if fails problem { is_first_problem(problem, items) }
@@ -77,7 +83,7 @@ pub fn order(items: [Item], limit: Size? = none) -> List<Pick> fails Problem {
   }
 
   check_items(items)
-  var picker = Picker.new(items), picks = List<Pick>()
+  var picker = Picker.new(items, ties), picks = List<Pick>()
   for count in 0..(limit else items.size) {
     // The picks so far are right, and the picker holds just the items that they leave.
     invariant picker.follows(items, picks) and is_coarse_to_fine(items, picks)
@@ -96,6 +102,7 @@ pub fn order_by_key(
   finished: [Int] = [],
   importance: [F64]? = none,
   limit: Size? = none,
+  ties: Ties = :lowest,
 ) -> List<Pick> fails Problem {
   spec items = keyed_items(keys, finished, importance)
   claim succeeds == (lists_fit(keys.size, finished, importance) and are_acceptable(items))
@@ -104,7 +111,7 @@ pub fn order_by_key(
     is_coarse_to_fine(items, result) and stops_on_time(items, result, limit)
   }
 
-  order(items_of_keys(keys, finished, importance), limit)
+  order(items_of_keys(keys, finished, importance), limit, ties)
 }
 
 // Orders a list of `count` items by their places in it.
@@ -113,6 +120,7 @@ pub fn order_by_index(
   finished: [Int] = [],
   importance: [F64]? = none,
   limit: Size? = none,
+  ties: Ties = :lowest,
 ) -> List<Pick> fails Problem {
   spec items = keyed_items(index_keys(count), finished, importance)
   claim succeeds
@@ -126,7 +134,7 @@ pub fn order_by_index(
     is_coarse_to_fine(items, result) and stops_on_time(items, result, limit)
   }
 
-  order_by_key(List.filled_by(count, index => F64(index)), finished, importance, limit)
+  order_by_key(List.filled_by(count, index => F64(index)), finished, importance, limit, ties)
 }
 
 // Groups picks into rounds of `size`, in their order. The last round may be smaller.
@@ -192,7 +200,7 @@ fn indexes_by_position(items: [Item]) -> List<Size> {
 }
 
 // Returns the unfinished items, each with its distance from the nearest finished one.
-fn waiting_tree(items: [Item], ranked: [Size]) -> Tree {
+fn waiting_tree(items: [Item], ranked: [Size], ties: Ties) -> Tree {
   proved require are_acceptable(items) and is_ranking(ranked, items)
   claim tracks(result.entries(), items, ranked, [], F64.infinity())
   claim result.entries().size <= items.size and result.taken().is_empty()
@@ -214,7 +222,11 @@ fn waiting_tree(items: [Item], ranked: [Size]) -> Tree {
   }
 
   spec measured = entries
-  waiting = Tree.new(entries)
+  waiting = match ties {
+    :lowest => Tree.new(entries)
+    :balanced => Tree.balanced(entries, Group { start: 0, end: items.size })
+  }
+
   proof order_is_ignored(waiting.entries(), measured, items, ranked, false)
   waiting
 }

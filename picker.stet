@@ -22,12 +22,16 @@ type Picker {
   ranked: ProofOnly<List<Size>>,
 }
 
-fn Picker.new(items: [Item]) -> Picker {
+fn Picker.new(items: [Item], ties: Ties) -> Picker {
   proved require are_acceptable(items)
   claim result.follows(items, [])
 
-  ranked = indexes_by_position(items)
-  waiting = waiting_tree(items, ranked)
+  ranked = match ties {
+    :lowest => indexes_by_position(items)
+    :balanced => indexes_by_halves(items)
+  }
+
+  waiting = waiting_tree(items, ranked, ties)
   farthest = waiting.leader(:farthest)
   Picker { waiting, trusted: F64.infinity(), farthest, ranked: proof_only(ranked) }
 }

@@ -1,6 +1,8 @@
 // Compares the package with a slow model that's written from the spec. The model works on whole
 // numbers, so its distances and ties are exact.
-import coarse { Item, Pick }
+import coarse { Item, Pick, Ties }
+import random
+import ./tiebreak
 
 // The range is small, so that ties and repeated positions are common.
 type Coordinate = Int where -6 <= it <= 6
@@ -53,16 +55,20 @@ fn unfinished(points: [Point]) -> List<Size> {
   List.filled_by(points.size, index => Size(index)).filter(index => not points[index].is_finished)
 }
 
-fn model_order(take points: List<Point>) -> List<Pick> {
+fn merit(points: [Point], index: Size) -> (Int, Int, Int) {
+  squared = squared_to_nearest(points, index)
+  importance = points[index].importance
+  (squared * importance * importance, importance, squared)
+}
+
+fn model_order(take points: List<Point>, ties: Ties) -> List<Pick> {
+  positions = items_of(points).map(item => item.position)
   var picks = List<Pick>()
   loop {
-    best = unfinished(points).min_by(index => {
-      squared = squared_to_nearest(points, index)
-      importance = points[index].importance
-      (-squared * importance * importance, -importance, -squared, points[index].position[..], index)
-    })
-
-    index = best else return picks
+    left = unfinished(points)
+    best = left.map(index => merit(points, index)).max() else return picks
+    tied = left.filter(index => merit(points, index) == best)
+    index = tiebreak.winner(ties, positions, tied, left)
     points[index].is_finished = true
     worst = unfinished(points).map(other => squared_to_nearest(points, other)).max() else 0
     picks.push(Pick { index, worst_distance: F64(worst).sqrt() })
@@ -70,16 +76,18 @@ fn model_order(take points: List<Point>) -> List<Pick> {
 }
 
 test "the order matches the model" (samples: List<Sample>, dimensions: Dimensions) {
+  ties = each(Ties.all)
   points = points_of(samples, dimensions)
-  expect coarse.order(items_of(points)) == model_order(points)
+  expect coarse.order(items_of(points), ties: ties) == model_order(points, ties)
 }
 
 test "without importance, the order matches the model" (
   samples: List<Sample>,
   dimensions: Dimensions,
 ) {
+  ties = each(Ties.all)
   points = points_of(samples.map(sample => Sample { ..sample, importance: :plain }), dimensions)
-  expect coarse.order(items_of(points)) == model_order(points)
+  expect coarse.order(items_of(points), ties: ties) == model_order(points, ties)
 }
 
 // These powers of two take the samples to both ends of what's accepted, and never round them.
@@ -96,6 +104,7 @@ test "the order doesn't depend on the units of distance or importance" (
   for_distance: DistanceExponent,
   for_importance: ImportanceExponent,
 ) {
+  ties = each(Ties.all)
   points = points_of(samples, dimensions)
   distance_exponent = each(for_distance, -431, 429)
   importance_exponent = each(for_importance, -1074, 429)
@@ -105,7 +114,7 @@ test "the order doesn't depend on the units of distance or importance" (
     is_finished: item.is_finished,
   })
 
-  expect coarse.order(items) == model_order(points).map(pick => Pick {
+  expect coarse.order(items, ties: ties) == model_order(points, ties).map(pick => Pick {
     index: pick.index,
     worst_distance: times_two_to(pick.worst_distance, distance_exponent),
   })
@@ -118,36 +127,43 @@ fn finished_indexes(points: [Point]) -> List<Int> {
 }
 
 test "the order by key matches the model" (samples: List<Sample>, limit: Limit?) {
+  ties = each(Ties.all)
   points = points_of(samples, 1)
   keys = points.map(point => F64(point.position[0]))
   importance = points.map(point => F64(point.importance))
-  picks = coarse.order_by_key(keys, finished_indexes(points), importance, limit)
-  expect picks == model_order(points).first_items(limit else points.size)
+  picks = coarse.order_by_key(keys, finished_indexes(points), importance, limit, ties)
+  expect picks == model_order(points, ties).first_items(limit else points.size)
 }
 
 test "the order by index matches the model" (samples: List<Sample>, limit: Limit?) {
+  ties = each(Ties.all)
   var points = points_of(samples, 1)
   for index in 0..points.size { points[index].position = [index] }
   importance = points.map(point => F64(point.importance))
-  picks = coarse.order_by_index(points.size, finished_indexes(points), importance, limit)
-  expect picks == model_order(points).first_items(limit else points.size)
+  picks = coarse.order_by_index(points.size, finished_indexes(points), importance, limit, ties)
+  expect picks == model_order(points, ties).first_items(limit else points.size)
 }
 
 test "every unfinished item appears exactly once" (samples: List<Sample>, dimensions: Dimensions) {
+  ties = each(Ties.all)
   points = points_of(samples, dimensions)
-  expect coarse.order(items_of(points)).map(pick => pick.index).sorted() == unfinished(points)
+  expect coarse.order(items_of(points), ties: ties).map(pick => pick.index).sorted()
+    == unfinished(points)
 }
 
 test "the worst distance never grows" (samples: List<Sample>, dimensions: Dimensions) {
-  picks = coarse.order(items_of(points_of(samples, dimensions)))
+  ties = each(Ties.all)
+  picks = coarse.order(items_of(points_of(samples, dimensions)), ties: ties)
   for at in 1..picks.size {
     expect picks[at].worst_distance <= picks[at - 1].worst_distance
   }
 }
 
 test "fewer picks are a prefix" (samples: List<Sample>, dimensions: Dimensions, limit: u8) {
+  ties = each(Ties.all)
   items = items_of(points_of(samples, dimensions))
-  expect coarse.order(items, Size(limit)) == coarse.order(items).first_items(limit)
+  expect coarse.order(items, Size(limit), ties)
+    == coarse.order(items, ties: ties).first_items(limit)
 }
 
 test "a run that's stopped and resumed does the rest in the same order" (
@@ -155,9 +171,25 @@ test "a run that's stopped and resumed does the rest in the same order" (
   dimensions: Dimensions,
   stop: u8,
 ) {
+  ties = each(Ties.all)
   var items = items_of(points_of(samples, dimensions))
-  whole = coarse.order(items)
+  whole = coarse.order(items, ties: ties)
   done = whole.first_items(stop)
   for pick in done { items[pick.index].is_finished = true }
-  expect coarse.order(items) == whole[done.size..]
+  expect coarse.order(items, ties: ties) == whole[done.size..]
+}
+
+test "where all positions differ, shuffling the list doesn't alter the positions that are picked" (
+  samples: List<Sample>,
+  dimensions: Dimensions,
+  seed: u32,
+) {
+  ties = each(Ties.all)
+  var items = items_of(points_of(samples, dimensions)).sorted_by(item => item.position[..])
+  items.dedup_by(item => item.position)
+  before = coarse.order(items, ties: ties).map(pick => items[pick.index].position)
+
+  var rng = random.new(seed)
+  rng.shuffle(edit items)
+  expect coarse.order(items, ties: ties).map(pick => items[pick.index].position) == before
 }

@@ -1,7 +1,8 @@
 // Compares the package with a plain scan of every item, on lists that are long enough for a tree of
 // several levels, and on floats that round.
-import coarse { Item, Pick }
+import coarse { Item, Pick, Ties }
 import random
+import ./tiebreak
 
 type Shape = grid | few_positions | cloud | clusters | every_scale
 type Dimensions = Int where 1 <= it <= 4
@@ -24,7 +25,13 @@ fn distance_squared(a: Item, b: Item) -> F64 {
   total
 }
 
-fn scan_order(items: [Item]) -> List<Pick> {
+fn merit(item: Item, squared: F64) -> (F64, F64, F64) {
+  urgency = if item.importance > 0.0 { item.importance * squared.sqrt() } else { 0.0 }
+  (urgency, item.importance, squared)
+}
+
+fn scan_order(items: [Item], ties: Ties) -> List<Pick> {
+  positions = items.map(item => item.position)
   var nearest = List.filled(items.size, F64.infinity()), picks = List<Pick>()
   var left = List.filled_by(items.size, at => Size(at)).filter(at => not items[at].is_finished)
   for item in items.filter(item => item.is_finished) {
@@ -34,13 +41,9 @@ fn scan_order(items: [Item]) -> List<Pick> {
   }
 
   loop {
-    best = left.min_by(at => {
-      importance = items[at].importance
-      urgency = if importance > 0.0 { importance * nearest[at].sqrt() } else { 0.0 }
-      (-urgency, -importance, -nearest[at], items[at].position[..], at)
-    })
-
-    index = best else return picks
+    best = left.map(at => merit(items[at], nearest[at])).max() else return picks
+    tied = left.filter(at => merit(items[at], nearest[at]) == best)
+    index = tiebreak.winner(ties, positions, tied, left)
     left.retain(at => at != index)
     for at in left {
       nearest[at] = min(nearest[at], distance_squared(items[at], items[index]))
@@ -91,8 +94,9 @@ test "the order matches a plain scan" (
   importance: Importance,
   finished: Finished,
 ) {
+  ties = each(Ties.all)
   items = random_items(seed, shape, dimensions, importance, finished)
-  expect coarse.order(items) == scan_order(items)
+  expect coarse.order(items, ties: ties) == scan_order(items, ties)
 }
 
 test "a run that's stopped and resumed many times gives the picks of one that isn't" (
@@ -102,13 +106,14 @@ test "a run that's stopped and resumed many times gives the picks of one that is
   importance: Importance,
   finished: Finished,
 ) {
+  ties = each(Ties.all)
   var items = random_items(seed, shape, dimensions, importance, finished)
-  whole = coarse.order(items)
+  whole = coarse.order(items, ties: ties)
 
   // Each run is twice as long as the one before.
   var done = List<Pick>()
   while items.any(item => not item.is_finished) {
-    picks = coarse.order(items, limit: done.size + 1)
+    picks = coarse.order(items, done.size + 1, ties)
     expect not picks.is_empty()
     for pick in picks { items[pick.index].is_finished = true }
     done.extend(picks)
@@ -123,9 +128,10 @@ test "a sweep by key resumes from the indexes that it has done" (
   importance: Importance,
   stop: u8,
 ) {
+  ties = each(Ties.all)
   items = random_items(seed, shape, 1, importance, :nothing_yet)
   (keys, weights) = (items.map(item => item.position[0]), items.map(item => item.importance))
-  done = coarse.order_by_key(keys, [], weights, limit: Size(stop))
-  rest = coarse.order_by_key(keys, done.map(pick => Int(pick.index)), weights)
-  expect done + rest == scan_order(items)
+  done = coarse.order_by_key(keys, [], weights, Size(stop), ties)
+  rest = coarse.order_by_key(keys, done.map(pick => Int(pick.index)), weights, ties: ties)
+  expect done + rest == scan_order(items, ties)
 }

@@ -6,12 +6,12 @@ pub module
 must not panic
 must terminate
 
-part halves, picker, rules, promises, proofs/order, proofs/promises, proofs/resuming
+part balance, halves, picker, rules, promises, proofs/order, proofs/promises, proofs/resuming
 
 import ./candidate { Candidate }
 import ./geometry { Bounds, is_coordinate, is_point, squared_apart, squared_distance }
-import ./group { Group, lower_size }
-import ./tree { Entry, Lead, Tree }
+import ./tally { State, Tally, lower_size }
+import ./tree { Address, Entry, Lead, Route, Tree }
 
 pub data Item {
   // One number for each dimension. Distances are straight lines, so scale the dimensions to match.
@@ -200,7 +200,7 @@ fn indexes_by_position(items: [Item]) -> List<Size> {
 }
 
 // Returns the unfinished items, each with its distance from the nearest finished one.
-fn waiting_tree(items: [Item], ranked: [Size], ties: Ties) -> Tree {
+fn waiting_tree(items: [Item], ranked: [Size]) -> Tree {
   proved require are_acceptable(items) and is_ranking(ranked, items)
   claim tracks(result.entries(), items, ranked, [], F64.infinity())
   claim result.entries().size <= items.size and result.taken().is_empty()
@@ -222,11 +222,7 @@ fn waiting_tree(items: [Item], ranked: [Size], ties: Ties) -> Tree {
   }
 
   spec measured = entries
-  waiting = match ties {
-    :lowest => Tree.new(entries)
-    :balanced => Tree.balanced(entries, Group { start: 0, end: items.size })
-  }
-
+  waiting = Tree.new(entries)
   proof order_is_ignored(waiting.entries(), measured, items, ranked, false)
   waiting
 }

@@ -19,6 +19,9 @@ type Picker {
 
   // The worst covered item, with its true distance.
   farthest: Candidate?,
+
+  // This is none if ties go to the lowest rank, as they do in the tree.
+  balance: Balance?,
   ranked: ProofOnly<List<Size>>,
 }
 
@@ -31,9 +34,11 @@ fn Picker.new(items: [Item], ties: Ties) -> Picker {
     :balanced => indexes_by_halves(items)
   }
 
-  waiting = waiting_tree(items, ranked, ties)
+  waiting = waiting_tree(items, ranked)
   farthest = waiting.leader(:farthest)
-  Picker { waiting, trusted: F64.infinity(), farthest, ranked: proof_only(ranked) }
+  balance = if ties is :balanced { Balance.new(items, ranked) } else { none }
+
+  Picker { waiting, trusted: F64.infinity(), farthest, balance, ranked: proof_only(ranked) }
 }
 
 // Adds the next pick, or returns false if no item is left.
@@ -51,7 +56,13 @@ fn Picker.add_pick(edit self, items: [Item], edit picks: List<Pick>) -> Bool {
   spec earlier = picks
   spec before = @waiting.entries()
   spec taken = @waiting.taken()
-  best = @waiting.take_best() else return false
+  var best = @waiting.leader(:best) else return false
+  var address = Address { rank: best.rank }
+  if edit @balance is some(balance) {
+    (best, address) = balance.settle(best, @waiting, @trusted, items)
+  }
+
+  @waiting.take_entry(address)
   proof best_is_next(before, items, @ranked, picks, @trusted, best)
 
   // Its worst distance is filled in at the end, since finding that needs this pick in the list.

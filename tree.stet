@@ -1,23 +1,25 @@
 // A k-d tree of items. Each node knows its best candidate and its farthest one, so a pick only
 // visits the nodes that it can change.
-//
-// For balanced ties, each node is a group and its children are that group's halves. So a node can
-// settle a tie between its children's best candidates, by how many items each has done.
 import sorted
 import ./candidate { Candidate, order_is_consistent }
 import ./geometry { Bounds, is_point, squared_apart, squared_distance }
-import ./group { Group }
 
 // A leaf has up to this many entries.
 const leaf_size = 32
 
 pub data Entry { position: List<F64>, candidate: Candidate }
 
-// The entries that are waiting, or those that `take_best` has taken.
+// The entries that are waiting, or those that have been taken.
 pub type Among = waiting | taken
 
 // The candidate that goes before all the others, or the one with the greatest distance.
 pub type Lead = best | farthest
+
+// The way to an entry. Bit n is set if it's in the upper child of a node whose height is n.
+pub type Route = u64
+
+// Which entry is meant, and where to look for it first. The best one needs no route.
+pub data Address { rank: Size, route: Route? = none }
 
 // What a node knows about the entries that are waiting under it.
 data Summary { best: Candidate, farthest: Candidate }
@@ -35,10 +37,6 @@ pub type Tree {
   contents: Contents,
   height: Height,
   has_taken: Bool = false,
-  waiting_count: Size,
-
-  // Without a group, a tie goes to the lowest rank.
-  group: Group?,
 } where if contents is :branch(lower, upper) { lower.height < height and upper.height < height }
   claim every entry in entries_in(@contents) { entry.is_valid() and @bounds.holds(entry.position) }
   claim every entry in taken_in(@contents) { @bounds.holds(entry.position) }
@@ -66,7 +64,7 @@ fn build(edit entries: [Entry]) -> Tree {
   bounds = bounds_of(entries)
 
   // Copying a leaf's entries puts their positions side by side in memory.
-  if entries.size <= leaf_size { return node(bounds, :leaf(copy entries, []), none) }
+  if entries.size <= leaf_size { return node(bounds, :leaf(copy entries, [])) }
 
   middle = entries.size / 2
   split_at(edit entries, middle, bounds)
@@ -76,30 +74,7 @@ fn build(edit entries: [Entry]) -> Tree {
   lower = build(edit entries[..middle])
   prove identical(entries[middle..], split[middle..])
   upper = build(edit entries[middle..])
-  node(bounds, :branch(lower, upper), none)
-}
-
-// Makes a tree that balances ties. The entries are in order of rank, and a rank of the group that
-// has no entry counts as done.
-pub fn Tree.balanced(entries: [Entry], group: Group) -> Tree {
-  build_halves(entries, group, bounds_of(entries))
-}
-
-fn build_halves(entries: [Entry], group: Group, outer: Bounds) -> Tree {
-  decreases group.size()
-
-  // A half may be finished already, and its box still needs as many axes as the others.
-  bounds = if entries.is_empty() { outer } else { bounds_of(entries) }
-  if entries.size <= leaf_size { return node(bounds, :leaf(copy entries, []), group) }
-
-  middle = count_in_lower(entries, group)
-  lower = build_halves(entries[..middle], group.lower(), bounds)
-  upper = build_halves(entries[middle..], group.upper(), bounds)
-  node(bounds, :branch(lower, upper), group)
-}
-
-fn count_in_lower(entries: [Entry], group: Group) -> Size {
-  entries.partition_point(entry => entry.candidate.rank < group.lower().end)
+  node(bounds, :branch(lower, upper))
 }
 
 // Moves the entries that are lowest on the widest axis to the places before `middle`.
@@ -199,29 +174,76 @@ pub fn Tree.correct(edit self, lead: Lead, squared: F64) {
     }
   }
 
-  @summary = summary_of(@contents, @group)
+  @summary = summary_of(@contents)
 }
 
-// Returns the candidate that goes before all the others, and moves it to the taken entries.
-pub fn Tree.take_best(edit self) -> Candidate? {
+// Lists the rank and the route of each waiting entry that ties with the best, including the best.
+pub fn Tree.ties(self) -> List<(Size, Route)> {
+  var ties = List<(Size, Route)>()
+  if @leader(:best) is some(best) { @add_ties(best, 0, edit ties) }
+  ties
+}
+
+fn Tree.add_ties(self, best: Candidate, route: Route, edit ties: List<(Size, Route)>) {
+  decreases @height
+
+  if not (@leader(:best) is some(leader) and leader.ties_with(best)) { return }
+
+  match @contents {
+    :leaf(entries, _) => {
+      for entry in entries {
+        if entry.candidate.ties_with(best) { ties.push((entry.candidate.rank, route)) }
+      }
+    }
+    :branch(lower, upper) => {
+      lower.add_ties(best, route, edit ties)
+      upper.add_ties(best, route | (1 << @height), edit ties)
+    }
+  }
+}
+
+// Returns none if that entry isn't waiting.
+pub fn Tree.find(self, address: Address) -> Candidate? {
+  decreases @height
+
+  match @contents {
+    :leaf(entries, _) =>
+      entries.first_where(entry => entry.candidate.rank == address.rank)?.candidate
+    :branch(lower, upper) => {
+      if address.points_to(lower, @height) {
+        lower.find(address) else upper.find(address)
+      } else {
+        upper.find(address) else lower.find(address)
+      }
+    }
+  }
+}
+
+// Whether to look in the lower child of a node of this height before the upper one.
+fn Address.points_to(self, lower: Tree, height: Height) -> Bool {
+  route = @route else return lower.leader(:best)?.rank == @rank
+  (route & (1 << height)) == 0
+}
+
+// Moves an entry to the taken ones, and says whether it was waiting.
+pub fn Tree.take_entry(edit self, address: Address) -> ignorable Bool {
+  spec rank = address.rank
   spec before = (old self).entries()
 
   claim @dimensions() == (old self).dimensions()
   claim @height == old @height
-  claim identical(result, (old self).leader(:best))
-  claim if result is some(best) {
-    is_removed(@entries(), before, best.rank)
-      and is_added(@taken(), (old self).taken(), before, best.rank)
+  claim result == any entry in before { entry.candidate.rank == rank }
+  claim if result {
+    is_removed(@entries(), before, rank) and is_added(@taken(), (old self).taken(), before, rank)
   } else {
-    before.is_empty() and @entries().is_empty()
+    identical(self, old self)
   }
 
   decreases @height
 
-  best = try @leader(:best)
   match edit @contents {
     :leaf(entries, taken) => {
-      at = entries.find_where(entry => entry.candidate.rank == best.rank) else never
+      at = entries.find_where(entry => entry.candidate.rank == address.rank) else return false
       spec earlier = taken
       spec entry = entries[at]
       taken.push(entries.remove(at))
@@ -232,22 +254,23 @@ pub fn Tree.take_best(edit self) -> Candidate? {
       spec of_lower = lower.entries()
       spec of_upper = upper.entries()
       spec (from_lower, from_upper) = (lower.taken(), upper.taken())
-      if lower.leader(:best)?.rank == best.rank {
-        _ = lower.take_best()
-        proof removing_from_a_half(of_lower, of_upper, lower.entries(), best.rank)
-        proof adding_to_a_half(from_lower, from_upper, lower.taken(), of_lower, of_upper, best.rank)
+      is_found = if address.points_to(lower, @height) {
+        lower.take_entry(address) or upper.take_entry(address)
       } else {
-        _ = upper.take_best()
-        proof removing_from_a_half(of_lower, of_upper, upper.entries(), best.rank)
-        proof adding_to_a_half(from_lower, from_upper, upper.taken(), of_lower, of_upper, best.rank)
+        upper.take_entry(address) or lower.take_entry(address)
       }
+
+      if not is_found { return false }
+      proof removing_from_a_half(of_lower, of_upper, lower.entries(), rank)
+      proof adding_to_a_half(from_lower, from_upper, lower.taken(), of_lower, of_upper, rank)
+      proof removing_from_a_half(of_lower, of_upper, upper.entries(), rank)
+      proof adding_to_a_half(from_lower, from_upper, upper.taken(), of_lower, of_upper, rank)
     }
   }
 
   @has_taken = true
-  @waiting_count -= 1
-  @summary = summary_of(@contents, @group)
-  best
+  @summary = summary_of(@contents)
+  true
 }
 
 // Lowers the distance of each entry that's nearer to this point than to any before it, and says
@@ -290,11 +313,11 @@ pub fn Tree.cover(edit self, point: [F64], reach: F64) -> ignorable Bool {
     }
   }
 
-  if changed { @summary = summary_of(@contents, @group) }
+  if changed { @summary = summary_of(@contents) }
   changed
 }
 
-fn node(take bounds: Bounds, take contents: Contents, group: Group?) -> Tree {
+fn node(take bounds: Bounds, take contents: Contents) -> Tree {
   proved require every entry in entries_in(contents) {
     entry.is_valid() and bounds.holds(entry.position)
   }
@@ -303,13 +326,8 @@ fn node(take bounds: Bounds, take contents: Contents, group: Group?) -> Tree {
   proved require if contents is :branch(lower, upper) { lower.height < 56 and upper.height < 56 }
   claim identical(result.entries(), entries_in(old contents)) and result.taken().is_empty()
 
-  (height, waiting_count) = match contents {
-    :leaf(entries, _) => (0, entries.size)
-    :branch(lower, upper) =>
-      (max(lower.height, upper.height) + 1, lower.waiting_count + upper.waiting_count)
-  }
-
-  Tree { bounds, summary: summary_of(contents, group), contents, height, waiting_count, group }
+  height = if contents is :branch(lower, upper) { max(lower.height, upper.height) + 1 } else { 0 }
+  Tree { bounds, summary: summary_of(contents), contents, height }
 }
 
 // With no entries, the box has no axes, and every point is at distance 0 from it.
@@ -325,14 +343,12 @@ fn bounds_of(entries: [Entry]) -> Bounds {
   bounds
 }
 
-fn summary_of(contents: Contents, group: Group?) -> Summary? {
+fn summary_of(contents: Contents) -> Summary? {
   proved require every entry in entries_in(contents) { entry.is_valid() }
   claim describes(result, entries_in(contents)) and comes_from(result, contents)
 
   match contents {
     :leaf(entries, _) => {
-      if group is some(whole) { return summary_by_halves(entries, whole) }
-
       var summary: Summary? = none
       for at, entry in entries {
         single = Summary { best: entry.candidate, farthest: entry.candidate }
@@ -342,38 +358,16 @@ fn summary_of(contents: Contents, group: Group?) -> Summary? {
 
       summary
     }
-    :branch(lower, upper) => {
-      is_upper_behind =
-        group is some(whole) and whole.is_upper_behind(lower.waiting_count, upper.waiting_count)
-      merged(lower.summary, upper.summary, is_upper_behind)
-    }
+    :branch(lower, upper) => merged(lower.summary, upper.summary)
   }
 }
 
-// The halves go on inside a leaf, down to single entries.
-fn summary_by_halves(entries: [Entry], group: Group) -> Summary? {
-  decreases group.size()
-
-  first = try entries.first()
-  if entries.size == 1 {
-    return Summary { best: first.candidate, farthest: first.candidate }
-  }
-
-  middle = count_in_lower(entries, group)
-  lower = summary_by_halves(entries[..middle], group.lower())
-  upper = summary_by_halves(entries[middle..], group.upper())
-  merged(lower, upper, group.is_upper_behind(middle, entries.size - middle))
-}
-
-// A tie goes to the lower rank, unless `b` is favored.
-fn merged(a: Summary?, b: Summary?, favors_b: Bool = false) -> Summary? {
+fn merged(a: Summary?, b: Summary?) -> Summary? {
   first = a else return b
   second = b else return a
-  is_second_best =
-    second.best.goes_before(first.best) or (favors_b and second.best.ties_with(first.best))
   is_second_farther = second.farthest.squared > first.farthest.squared
   Summary {
-    best: if is_second_best { second.best } else { first.best },
+    best: if second.best.goes_before(first.best) { second.best } else { first.best },
     farthest: if is_second_farther { second.farthest } else { first.farthest },
   }
 }

@@ -1,6 +1,7 @@
 // Long lists have to be ordered in about n log n time, whatever their importances are. A test
 // counts CPU time in steps, so these limits don't depend on the machine.
-import coarse { Item }
+import coarse { Item, Ties }
+import random
 import tasks
 
 const side = 250
@@ -10,8 +11,10 @@ const count = side * side
 const time_per_item = 120us
 
 fn expect_quick(items: [Item]) {
-  limits = tasks.Limits { cpu: :total(time_per_item * items.size) }
-  expect tasks.isolated(limits: limits, () => coarse.order(items).size) == items.size
+  ties = each(Ties.all)
+  left = items.count(item => not item.is_finished)
+  limits = tasks.Limits { cpu: :total(time_per_item * left) }
+  expect tasks.isolated(limits: limits, () => coarse.order(items, ties: ties).size) == left
 }
 
 test "a picture that matters most at its center" {
@@ -71,10 +74,24 @@ test "no layout and no shape of importance makes the order slow" (
   focus: Percent,
   doublings: Doublings,
 ) {
+  set_time_limit(240s)
   expect_quick(landscape(layout, falloff, focus, F64(2).powi(doublings)))
 }
 
 // Correcting the crowd's distances one at a time, after each step toward it, would be slow.
 test "picks that keep coming nearer to a crowd that doesn't matter" {
   expect_quick(landscape(each(:zoomed, :half_repeated), :bell, each(75, 100), 128.0))
+}
+
+// The corners make the line's noise decide its halves, so each half is scattered all along it.
+test "a noisy line, among finished corners that are far away in many dimensions" {
+  var rng = random.new(1), items = List<Item>()
+  for at in 0..count / 2 {
+    noise = List.filled_by(12, _ => rng.float() / 100.0)
+    corner = List.filled_by(12, _ => if rng.chance(0.5) { 1e9 } else { -1e9 })
+    items.push(Item { position: [F64(at)] + noise, is_finished: at % 1000 == 0 })
+    items.push(Item { position: [F64(at)] + corner, is_finished: true })
+  }
+
+  expect_quick(items)
 }

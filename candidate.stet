@@ -55,6 +55,17 @@ pub proof fn order_is_consistent(a: Candidate, b: Candidate, c: Candidate) {
   farther_is_more_urgent(b, c)
 }
 
+// Only a candidate that ties with both can come between two that tie.
+pub proof fn ties_stay_together(first: Candidate, between: Candidate, last: Candidate) {
+  require first.is_valid(), between.is_valid(), last.is_valid(), last.ties_with(first)
+  require not between.goes_before(first), not last.goes_before(between)
+  claim between.ties_with(first)
+
+  farther_is_more_urgent(first, last)
+  farther_is_more_urgent(last, first)
+  farther_is_more_urgent(between, first)
+}
+
 proof fn farther_is_more_urgent(a: Candidate, b: Candidate) {
   require a.is_valid(), b.is_valid()
   claim a.urgency().0 >= 0.0 and a.urgency().1 >= 0.0

@@ -6,7 +6,15 @@ pub module
 must not panic
 must terminate
 
-part balance, halves, picker, rules, promises, proofs/order, proofs/promises, proofs/resuming
+part balance
+part halves
+part picker
+part rules
+part promises
+part proofs/halves
+part proofs/order
+part proofs/promises
+part proofs/resuming
 
 import ./candidate { Candidate }
 import ./geometry { Bounds, is_coordinate, is_point, squared_apart, squared_distance }
@@ -185,7 +193,7 @@ fn items_of_keys(keys: [F64], finished: [Int], importance: [F64]?) -> List<Item>
 
 fn indexes_by_position(items: [Item]) -> List<Size> {
   proved require are_acceptable(items)
-  claim is_ranking(result, items)
+  claim is_ranking(result, items) and is_by_position(result, items)
 
   var ranked = List.filled_by(items.size, index => Size(index))
   ranked.sort_with((a, b) => items[a].position < items[b].position)

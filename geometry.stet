@@ -32,6 +32,10 @@ pub fn Bounds.of_point(point: [F64]) -> Bounds { Bounds { low: point, high: poin
 pub fn Bounds.include(edit self, point: [F64]) {
   proved require is_point(point) and @fits(point.size)
   claim @holds(point) and @encloses(old self)
+  claim every axis, x in point {
+    identical(@low[axis], min((old @low)[axis], x))
+      and identical(@high[axis], max((old @high)[axis], x))
+  }
 
   for axis, x in point {
     @low[axis] = min(@low[axis], x)
@@ -39,12 +43,22 @@ pub fn Bounds.include(edit self, point: [F64]) {
   }
 }
 
-// Returns none if the box is a single point.
+// Returns the first of the widest, or none if the box is a single point.
 pub fn Bounds.widest_axis(self) -> Size? {
   claim if result is some(axis) { axis < @low.size }
+  claim if @is_ordered() { @is_widest(result, @low.size) }
 
   var widest: Size? = none, width = 0.0
   for axis, low in @low {
+    invariant if widest is some(found) {
+      found < axis and identical(width, @width(found))
+    } else {
+      width == 0.0
+    }
+
+    invariant if @is_ordered() { @is_widest(widest, axis) }
+
+    proof width_is_a_size(low, @high[axis])
     if @high[axis] - low > width { (widest, width) = (axis, @high[axis] - low) }
   }
 
@@ -132,6 +146,26 @@ pub spec fn Bounds.encloses(self, inner: Bounds) -> Bool {
   @fits(inner.low.size) and inner.fits(@low.size) and every axis in 0..@low.size {
     @low[axis] <= inner.low[axis] and inner.high[axis] <= @high[axis]
   }
+}
+
+pub spec fn Bounds.is_ordered(self) -> Bool {
+  @fits(@low.size) and every axis, low in @low { low <= @high[axis] }
+}
+
+pub spec fn Bounds.width(self, axis: Int) -> F64 {
+  if 0 <= axis < @low.size { @high[axis] - @low[axis] } else { 0.0 }
+}
+
+// Of the first `axes` axes, this is the first of the widest. None means that they have no width.
+pub spec fn Bounds.is_widest(self, widest: Size?, axes: Int) -> Bool {
+  found = widest else return every axis in 0..axes { @width(axis) == 0.0 }
+  found < axes and @width(found) > 0.0 and every axis in 0..axes {
+    @width(axis) <= @width(found) and if axis < found { @width(axis) < @width(found) }
+  }
+}
+
+proof fn width_is_a_size(low: F64, high: F64) {
+  claim if -1e130 <= low <= high <= 1e130 { high - low >= 0.0 }
 }
 
 // Rounding can make two different sums equal, but it never swaps them.

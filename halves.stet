@@ -7,40 +7,81 @@ data Member { coordinate: F64, rank: Size, index: Size }
 
 // Lists every index, so that each group is a run, with its lower half first.
 fn indexes_by_halves(items: [Item]) -> List<Size> {
-  var ranks = List.filled(items.size, Size(0))
-  for rank, index in indexes_by_position(items) { ranks[index] = rank }
+  proved require are_acceptable(items)
+  claim is_ranking(result, items) and identical(result, whole_group(items))
 
+  by_position = indexes_by_position(items)
+  var ranks = List.filled(items.size, Size(0))
+  for rank, index in by_position {
+    invariant ranks.size == items.size
+      and every earlier in 0..rank { ranks[by_position[earlier]] == earlier }
+
+    ranks[index] = rank
+  }
+
+  proof inverse_has_the_order(by_position, ranks, items)
+  all = List.filled_by(items.size, index => Size(index))
+  prove identical(all, every_index(items.size))
   var ranked = List<Size>()
-  add_halves(items, ranks, List.filled_by(items.size, index => Size(index)), edit ranked)
+  add_halves(items, ranks, all, edit ranked)
+  prove is_permutation(ranked, all)
   ranked
 }
 
 // `ranks` has each item's place by position, and then by index.
 fn add_halves(items: [Item], ranks: [Size], group: [Size], edit ranked: List<Size>) {
+  proved require are_acceptable(items) and are_places(ranks, items) and is_group(group, items)
+  claim identical(ranked, old ranked + by_halves(positions_of(items), group))
+  claim is_permutation(by_halves(positions_of(items), group), group)
   decreases group.size
 
   if group.size < 2 { return ranked.extend(group) }
 
   line = line_up(items, ranks, group)
-  middle = lower_size(line.size)
+  middle = lower_size(group.size)
   add_halves(items, ranks, line[..middle], edit ranked)
-  add_halves(items, ranks, line[middle..], edit ranked)
+  add_halves(items, ranks, line[middle..group.size], edit ranked)
 }
 
 fn line_up(items: [Item], ranks: [Size], group: [Size]) -> List<Size> {
-  var bounds = Bounds.of_point(items[group[0]].position)
-  for index in group { bounds.include(items[index].position) }
+  proved require are_acceptable(items) and are_places(ranks, items) and is_group(group, items)
+  proved require not group.is_empty()
+  spec points = positions_of(items)
+  claim is_permutation(result, group) and is_group(result, items)
+  claim identical(result, lined_up(points, widest_axis_of(points, group), group))
 
-  // There's no widest axis if the items are all in one place, and then their ranks decide.
-  widest = bounds.widest_axis()
+  // Items with no coordinates have only their ranks to go by.
+  axis = widest_axis(items, group)
   var members = group.map(index => Member {
-    coordinate: if widest is some(axis) { items[index].position[axis] } else { 0.0 },
+    coordinate: items[index].position.get(axis) else 0.0,
     rank: ranks[index],
     index,
   })
 
+  spec unsorted = members
+  prove every member in unsorted { is_member(member, items, ranks, axis) }
   members.sort_with(is_ahead)
-  members.map(member => member.index)
+  line = members.map(member => member.index)
+  proof sorting_lines_up(members, unsorted, line, group, items, ranks, axis)
+  line
+}
+
+// If the items are all in one place, every axis is as wide as the first.
+fn widest_axis(items: [Item], group: [Size]) -> Size {
+  proved require are_acceptable(items) and is_group(group, items) and not group.is_empty()
+  claim result == widest_axis_of(positions_of(items), group)
+
+  var bounds = Bounds.of_point(items[group[0]].position)
+  for at in 1..group.size {
+    invariant bounds.fits(items[0].position.size)
+      and is_box_of(bounds, positions_of(items), group[..at])
+
+    bounds.include(items[group[at]].position)
+  }
+
+  widest = bounds.widest_axis()
+  proof box_has_the_widths(bounds, positions_of(items), group, widest)
+  widest else 0
 }
 
 fn is_ahead(a: Member, b: Member) -> Bool {

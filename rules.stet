@@ -85,12 +85,117 @@ pub spec fn weighted(importance: F64, squared: F64) -> (F64, F64) {
   ((importance * scale) * (squared.sqrt() * scale), importance * squared.sqrt())
 }
 
-// Whether item a wins a tie with item b.
+// By position, and then by index.
 pub spec fn is_lower(items: [Item], a: Int, b: Int) -> Bool {
   0 <= a < items.size
     and 0 <= b < items.size
     and (items[a].position < items[b].position
       or (items[a].position == items[b].position and a < b))
+}
+
+// Whether item a wins a tie with item b.
+pub spec fn wins_tie(items: [Item], picks: [Pick], ties: Ties, a: Int, b: Int) -> Bool {
+  match ties {
+    :lowest => is_lower(items, a, b)
+    :balanced => is_favored(items, picks, whole_group(items), a, b)
+  }
+}
+
+// Goes down to the group in which the two items part. There, the half with fewer items done wins,
+// or the lower half if they have equally many.
+pub spec fn is_favored(items: [Item], picks: [Pick], group: [Size], a: Int, b: Int) -> Bool {
+  opaque
+
+  decreases group.size
+
+  if group.size < 2 { return false }
+
+  (lower, upper) = (lower_half(group), upper_half(group))
+  (is_a_lower, is_b_lower) = (is_among(a, lower), is_among(b, lower))
+  if is_a_lower and is_b_lower { return is_favored(items, picks, lower, a, b) }
+  if not is_a_lower and not is_b_lower { return is_favored(items, picks, upper, a, b) }
+  is_a_lower == (done_in(items, picks, lower) <= done_in(items, picks, upper))
+}
+
+pub spec fn is_among(index: Int, group: [Size]) -> Bool {
+  any member in group { member == index }
+}
+
+pub spec fn done_in(items: [Item], picks: [Pick], group: [Size]) -> Int {
+  group.count(index => not is_left(items, picks, index))
+}
+
+pub spec fn lower_half(group: [Size]) -> [Size] { group[..(group.size + 1) / 2] }
+
+pub spec fn upper_half(group: [Size]) -> [Size] { group[(group.size + 1) / 2..] }
+
+// Every index, listed by halves. Only the positions count.
+pub spec fn whole_group(items: [Item]) -> [Size] {
+  opaque
+
+  by_halves(positions_of(items), every_index(items.size))
+}
+
+pub spec fn positions_of(items: [Item]) -> [List<F64>] { items.map(item => item.position) }
+
+pub spec fn every_index(count: Int) -> [Size] {
+  claim if 0 <= count <= 1 << 56 {
+    result.size == count and every at, index in result { index == at }
+  }
+
+  if 0 < count <= 1 << 56 { every_index(count - 1) + [Size(count - 1)] } else { [] }
+}
+
+// Lists a group's lower half and then its upper half, each of them by halves in turn.
+pub spec fn by_halves(points: [List<F64>], group: [Size]) -> [Size] {
+  opaque
+
+  decreases group.size
+
+  if group.size < 2 { return group }
+
+  line = lined_up(points, widest_axis_of(points, group), group)
+  by_halves(points, lower_half(line)) + by_halves(points, upper_half(line))
+}
+
+pub spec fn lined_up(points: [List<F64>], axis: Int, group: [Size]) -> [Size] {
+  claim result.size <= group.size
+  decreases group.size
+
+  at = group.find_where(a => every b in group { not precedes(points, axis, b, a) }) else return []
+  [group[at]] + lined_up(points, axis, group.without(at))
+}
+
+// By the coordinate on this axis, then by whole position, and then by index.
+pub spec fn precedes(points: [List<F64>], axis: Int, a: Size, b: Size) -> Bool {
+  if not (a < points.size and b < points.size) { return false }
+
+  (x, y) = (coordinate_of(points, a, axis), coordinate_of(points, b, axis))
+  x < y or (x == y and (points[a] < points[b] or (points[a] == points[b] and a < b)))
+}
+
+// The first axis that no other is wider than.
+pub spec fn widest_axis_of(points: [List<F64>], group: [Size]) -> Int {
+  axes = range_list(0, points.first()?.size else 0)
+  widths = axes.map(axis => highest(points, group, axis) - lowest(points, group, axis))
+  widths.find_where(width => every other in widths { other <= width }) else 0
+}
+
+pub spec fn lowest(points: [List<F64>], group: [Size], axis: Int) -> F64 {
+  last = group.last() else return F64.infinity()
+  x = coordinate_of(points, last, axis)
+  if group.size == 1 { x } else { min(lowest(points, group[..group.size - 1], axis), x) }
+}
+
+pub spec fn highest(points: [List<F64>], group: [Size], axis: Int) -> F64 {
+  last = group.last() else return -F64.infinity()
+  x = coordinate_of(points, last, axis)
+  if group.size == 1 { x } else { max(highest(points, group[..group.size - 1], axis), x) }
+}
+
+// Items with no coordinates are all level.
+pub spec fn coordinate_of(points: [List<F64>], index: Size, axis: Int) -> F64 {
+  points.get(index)?.get(axis) else 0.0
 }
 
 pub spec fn is_worst_distance(items: [Item], picks: [Pick], distance: F64) -> Bool {

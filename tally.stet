@@ -15,12 +15,15 @@ type Height = Int where 0 <= it <= 56
 
 pub type Tally { contents: Contents, size: Size, totals: Totals, height: Height }
   where if contents is :branch(lower, upper) { lower.height < height and upper.height < height }
+  claim @size == states_in(@contents).size and are_totals(@totals, states_in(@contents))
+  claim is_halved(@contents)
 
 // The middle item of an odd number goes in the lower half.
 pub fn lower_size(size: Size) -> Size { (size + 1) / 2 }
 
 // Takes a state for each rank.
 pub fn Tally.new(states: [State]) -> Tally {
+  claim result.states() == states
   claim result.height == 0 or (1 << result.height) < states.size
   decreases states.size
 
@@ -36,7 +39,8 @@ pub fn Tally.new(states: [State]) -> Tally {
 }
 
 pub fn Tally.set(edit self, rank: Size, state: State) {
-  proved require rank < @size
+  proved require rank < @states().size
+  claim @states() == (old self).states().with_item_at(rank, state)
   claim @height == old @height
   decreases @height
 
@@ -58,7 +62,8 @@ pub fn Tally.set(edit self, rank: Size, state: State) {
 
 // Returns the rank of the tied item that wins.
 pub fn Tally.winner(self) -> Size {
-  proved require @totals.has_tie
+  proved require @states().has(:tied)
+  claim is_winner(@states(), result)
   decreases @height
 
   match @contents {
@@ -72,7 +77,8 @@ pub fn Tally.winner(self) -> Size {
 }
 
 fn winner_among(states: [State]) -> Size {
-  proved require states.size <= leaf_size
+  proved require states.size <= leaf_size and states.has(:tied)
+  claim is_winner(states, result)
   decreases states.size
 
   if states.size < 2 { return 0 }
@@ -91,5 +97,50 @@ fn is_lower_next(lower: Totals, upper: Totals) -> Bool {
 }
 
 fn totals_of(states: [State]) -> Totals {
+  claim are_totals(result, states)
+
   Totals { done: states.count(state => state is :done), has_tie: states.has(:tied) }
+}
+
+// The claims are written in terms of these definitions, which are never compiled.
+
+pub spec fn Tally.states(self) -> [State] { states_in(@contents) }
+
+pub spec fn is_winner(states: [State], rank: Int) -> Bool {
+  0 <= rank < states.size and states[rank] is :tied and every other, state in states {
+    if other != rank and state is :tied { beats(states, rank, other) }
+  }
+}
+
+// Whether rank a is in the half that goes first, in the group where it parts from rank b.
+pub spec fn beats(states: [State], a: Int, b: Int) -> Bool {
+  decreases states.size
+
+  if states.size < 2 { return false }
+
+  middle = (states.size + 1) / 2
+  (lower, upper) = (states[..middle], states[middle..])
+  if a < middle and b < middle { return beats(lower, a, b) }
+  if a >= middle and b >= middle { return beats(upper, a - middle, b - middle) }
+  (a < middle) == (count_done(lower) <= count_done(upper))
+}
+
+pub spec fn count_done(states: [State]) -> Int { states.count(state => state is :done) }
+
+spec fn states_in(contents: Contents) -> [State] {
+  match contents {
+    :leaf(states) => states
+    :branch(lower, upper) => states_in(lower.contents) + states_in(upper.contents)
+  }
+}
+
+spec fn are_totals(totals: Totals, states: [State]) -> Bool {
+  totals.done == count_done(states) and totals.has_tie == states.has(:tied)
+}
+
+spec fn is_halved(contents: Contents) -> Bool {
+  match contents {
+    :leaf(states) => states.size <= leaf_size
+    :branch(lower, upper) => 0 < upper.size <= lower.size <= upper.size + 1
+  }
 }

@@ -1,7 +1,7 @@
 // A k-d tree of items. Each node knows its best candidate and its farthest one, so a pick only
 // visits the nodes that it can change.
 import sorted
-import ./candidate { Candidate, order_is_consistent }
+import ./candidate { Candidate, order_is_consistent, ties_stay_together }
 import ./geometry { Bounds, is_point, squared_apart, squared_distance }
 
 // A leaf has up to this many entries.
@@ -179,15 +179,27 @@ pub fn Tree.correct(edit self, lead: Lead, squared: F64) {
 
 // Lists the rank and the route of each waiting entry that ties with the best, including the best.
 pub fn Tree.ties(self) -> List<(Size, Route)> {
+  claim if @leader(:best) is some(best) { result.map(tie => tie.0) == tied_ranks(@entries(), best) }
+
   var ties = List<(Size, Route)>()
   if @leader(:best) is some(best) { @add_ties(best, 0, edit ties) }
   ties
 }
 
 fn Tree.add_ties(self, best: Candidate, route: Route, edit ties: List<(Size, Route)>) {
+  proved require best.is_valid()
+    and every entry in @entries() { not entry.candidate.goes_before(best) }
+  claim ties.map(tie => tie.0) == (old ties).map(tie => tie.0) + tied_ranks(@entries(), best)
   decreases @height
 
-  if not (@leader(:best) is some(leader) and leader.ties_with(best)) { return }
+  leader = @leader(:best) else return
+  if not leader.ties_with(best) {
+    prove every entry in @entries() { not entry.candidate.ties_with(best) } by {
+      if entry.candidate.ties_with(best) { ties_stay_together(best, leader, entry.candidate) }
+    }
+
+    return
+  }
 
   match @contents {
     :leaf(entries, _) => {
@@ -204,6 +216,11 @@ fn Tree.add_ties(self, best: Candidate, route: Route, edit ties: List<(Size, Rou
 
 // Returns none if that entry isn't waiting.
 pub fn Tree.find(self, address: Address) -> Candidate? {
+  claim match result {
+    some(found) => found.rank == address.rank and has_candidate(@entries(), found)
+    none => every entry in @entries() { entry.candidate.rank != address.rank }
+  }
+
   decreases @height
 
   match @contents {
@@ -462,6 +479,14 @@ pub spec fn is_nearest(squared: F64, entries: [Entry], point: [F64], limit: F64)
     and (every entry in entries { squared <= squared_apart(point, entry.position) })
     and (squared == limit
       or any entry in entries { squared == squared_apart(point, entry.position) })
+}
+
+pub spec fn has_candidate(entries: [Entry], candidate: Candidate) -> Bool {
+  any entry in entries { identical(entry.candidate, candidate) }
+}
+
+pub spec fn tied_ranks(entries: [Entry], best: Candidate) -> [Size] {
+  entries.filter(entry => entry.candidate.ties_with(best)).map(entry => entry.candidate.rank)
 }
 
 pub spec fn is_best(best: Candidate, entries: [Entry]) -> Bool {

@@ -2,7 +2,7 @@
 // them has too small a distance, so one that leads with its true distance really does lead.
 part of coarse
 
-// `ranked` has every index, in the order that settles ties.
+// `ranked` has every index once.
 spec fn is_ranking(ranked: [Size], items: [Item]) -> Bool {
   ranked.size == items.size
     and (every index in ranked { index < items.size })
@@ -10,10 +10,14 @@ spec fn is_ranking(ranked: [Size], items: [Item]) -> Bool {
       any rank in 0..ranked.size { ranked[rank] == index }
     })
     and every later in 0..ranked.size {
-      every earlier in 0..later {
-        ranked[earlier] != ranked[later] and is_lower(items, ranked[earlier], ranked[later])
-      }
+      every earlier in 0..later { ranked[earlier] != ranked[later] }
     }
+}
+
+spec fn is_by_position(ranked: [Size], items: [Item]) -> Bool {
+  every later in 0..ranked.size {
+    every earlier in 0..later { is_lower(items, ranked[earlier], ranked[later]) }
+  }
 }
 
 spec fn stands_for_item(entry: Entry, items: [Item], ranked: [Size]) -> Bool {

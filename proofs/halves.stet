@@ -1,0 +1,121 @@
+// Why the code's halves are those of the rules: a group has only one order that lines it up.
+part of coarse
+
+// `ranks` has a number for each item, and they're in order of position and index.
+spec fn are_places(ranks: [Size], items: [Item]) -> Bool {
+  ranks.size == items.size and every a in 0..items.size {
+    every b in 0..items.size {
+      (ranks[a] < ranks[b]) == is_lower(items, a, b) and (ranks[a] == ranks[b]) == (a == b)
+    }
+  }
+}
+
+spec fn is_group(group: [Size], items: [Item]) -> Bool {
+  (every index in group { index < items.size }) and every later in 0..group.size {
+    every earlier in 0..later { group[earlier] != group[later] }
+  }
+}
+
+spec fn is_member(member: Member, items: [Item], ranks: [Size], axis: Int) -> Bool {
+  member.index < ranks.size
+    and member.rank == ranks[member.index]
+    and identical(member.coordinate, coordinate_of(positions_of(items), member.index, axis))
+    and -1e130 <= member.coordinate <= 1e130
+}
+
+spec fn is_box_of(bounds: Bounds, points: [List<F64>], group: [Size]) -> Bool {
+  bounds.is_ordered() and every axis in 0..bounds.low.size {
+    identical(bounds.low[axis], lowest(points, group, axis))
+      and identical(bounds.high[axis], highest(points, group, axis))
+  }
+}
+
+spec fn is_in_line(line: [Size], points: [List<F64>], axis: Int) -> Bool {
+  every later in 0..line.size {
+    every earlier in 0..=later {
+      precedes(points, axis, line[earlier], line[later]) == (earlier < later)
+        and not precedes(points, axis, line[later], line[earlier])
+    }
+  }
+}
+
+proof fn inverse_has_the_order(ranked: [Size], ranks: [Size], items: [Item]) {
+  require are_acceptable(items), is_ranking(ranked, items), is_by_position(ranked, items)
+  require ranks.size == items.size, every rank, index in ranked { ranks[index] == rank }
+  claim are_places(ranks, items)
+
+  prove every a in 0..items.size { ranks[a] < items.size and ranked[ranks[a]] == a }
+  prove every a in 0..items.size {
+    every b in 0..items.size { (ranks[a] < ranks[b]) == is_lower(items, a, b) }
+  } by {
+    positions_compare(items[a].position, items[b].position)
+  }
+}
+
+proof fn box_has_the_widths(bounds: Bounds, points: [List<F64>], group: [Size], widest: Size?) {
+  require is_box_of(bounds, points, group), bounds.is_widest(widest, bounds.low.size)
+  require points.size > 0, points[0].size == bounds.low.size
+  claim widest_axis_of(points, group) == (widest else 0)
+
+  spec widths = range_list(0, bounds.low.size)
+    .map(axis => highest(points, group, axis) - lowest(points, group, axis))
+  prove every axis, width in widths { identical(width, bounds.width(axis)) }
+  spec first = widest else 0
+  if bounds.low.size > 0 {
+    prove every other in widths { other <= widths[first] }
+    prove every axis in 0..first { not (widths[first] <= widths[axis]) }
+    prove widths.find_where(width => every other in widths { other <= width }) == first
+  }
+}
+
+proof fn sorting_lines_up(
+  members: [Member],
+  unsorted: [Member],
+  line: [Size],
+  group: [Size],
+  items: [Item],
+  ranks: [Size],
+  axis: Int,
+) {
+  require are_places(ranks, items), is_group(group, items)
+  require every member in unsorted { is_member(member, items, ranks, axis) }
+  require is_permutation(members, unsorted)
+  require every later in 0..members.size {
+    every earlier in 0..later { not is_ahead(members[later], members[earlier]) }
+  }
+
+  require identical(group, unsorted.map(member => member.index))
+  require identical(line, members.map(member => member.index))
+  claim is_permutation(line, group) and is_group(line, items)
+  claim identical(line, lined_up(positions_of(items), axis, group))
+
+  permutation_map(members, unsorted, member => member.index)
+  prove is_permutation(line, group)
+  prove is_group(line, items)
+  prove every member in members { is_member(member, items, ranks, axis) }
+  prove every a in members {
+    every b in members {
+      is_ahead(a, b) == precedes(positions_of(items), axis, a.index, b.index)
+    }
+  }
+
+  prove is_in_line(line, positions_of(items), axis)
+  only_one_line(line, group, positions_of(items), axis)
+}
+
+proof fn only_one_line(line: [Size], group: [Size], points: [List<F64>], axis: Int) {
+  require is_permutation(line, group), is_in_line(line, points, axis)
+  claim identical(line, lined_up(points, axis, group))
+  decreases line.size
+
+  if line.size > 0 {
+    prove group.has(line[0])
+    prove every b in group { not precedes(points, axis, b, line[0]) }
+    prove every a in group { a == line[0] or precedes(points, axis, line[0], a) }
+    if group.find_where(a => every b in group { not precedes(points, axis, b, a) }) is some(at) {
+      prove group[at] == line[0]
+      prove is_permutation(line[1..], group.without(at))
+      only_one_line(line[1..], group.without(at), points, axis)
+    }
+  }
+}

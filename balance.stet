@@ -16,43 +16,117 @@ type Balance {
 }
 
 fn Balance.new(items: [Item], ranked: [Size]) -> Balance {
+  proved require is_ranking(ranked, items)
+  claim result.follows(items, ranked, [])
+
   states = ranked.map(index => if items[index].is_finished { State.done } else { State.waiting })
   Balance { tally: Tally.new(states), marked_for: none, routes: List.filled(items.size, Route(0)) }
 }
 
-// Returns the winner among the items that tie with the tree's best, and counts it as done.
-fn Balance.settle(
+// Returns the next pick, which is the tree's leader or an item that ties with it.
+fn Picker.settle_tie(
   edit self,
-  best: Candidate,
-  waiting: Tree,
-  trusted: F64,
+  leader: Candidate,
   items: [Item],
+  picks: [Pick],
 ) -> (Candidate, Address) {
-  // Distances only shrink, so no item joins a tie once it's marked.
-  if not (@marked_for is some(earlier) and earlier.ties_with(best)) {
-    for (rank, route) in waiting.ties() {
-      @tally.set(rank, :tied)
-      @routes[rank] = route
-    }
+  proved require @keeps_track(items, picks) and @can_settle(items, picks)
+  proved require tree.is_best(leader, @waiting.entries()) and is_true(leader, items, picks)
+  claim tree.has_candidate(@waiting.entries(), result.0) and result.1.rank == result.0.rank
+  claim is_next(items, picks, @ties(), result.0.index)
+  claim @can_settle(items, picks + [Pick { index: result.0.index, worst_distance: 0.0 }])
+  claim identical(self, Picker { ..old self, balance: @balance }) and @ties() == (old self).ties()
 
-    @marked_for = best
+  spec entries = @waiting.entries()
+  edit balance = @balance else {
+    proof best_is_next(entries, items, @ranked, picks, @trusted, leader)
+    return (leader, Address { rank: leader.rank })
+  }
+
+  // Distances only shrink, so no item joins a tie once it's marked.
+  if not (balance.marked_for is some(earlier) and earlier.ties_with(leader)) {
+    spec unmarked = balance.tally.states()
+    balance.mark_ties(@waiting)
+    proof marking_finds_the_ties(
+      unmarked,
+      balance.tally.states(),
+      entries,
+      items,
+      @ranked,
+      picks,
+      @trusted,
+      leader,
+    )
   }
 
   loop {
-    rank = @tally.winner()
-    address = Address { rank, route: @routes[rank] }
-    marked = waiting.find(address) else never
-    if marked.ties_with(best) and has_true_distance(marked, waiting, trusted, items) {
-      @tally.set(rank, :done)
+    invariant balance.follows(items, @ranked, picks)
+    invariant balance.marked_for is some(earlier) and earlier.ties_with(leader)
+    decreases balance.tally.states().count_of(:tied)
+
+    spec states = balance.tally.states()
+    prove are_marked(states, leader, items, @ranked, picks)
+    prove states[leader.rank] is :tied
+    rank = balance.tally.winner()
+    address = Address { rank, route: balance.routes[rank] }
+    prove has_index(entries, @ranked[rank])
+    marked = @waiting.find(address) else never
+    if marked.ties_with(leader) and has_true_distance(marked, @waiting, @trusted, items, picks) {
+      balance.tally.set(rank, :done)
+      proof winner_is_next(states, entries, items, @ranked, picks, @trusted, leader, marked)
+      proof picking_keeps_the_marks(states, leader, items, @ranked, picks, rank, Pick {
+        index: marked.index,
+        worst_distance: 0.0,
+      })
+
       return (marked, address)
     }
 
-    @tally.set(rank, :waiting)
+    balance.tally.set(rank, :waiting)
+    proof dropping_keeps_the_marks(states, entries, items, @ranked, picks, @trusted, leader, marked)
   }
 }
 
-fn has_true_distance(candidate: Candidate, waiting: Tree, trusted: F64, items: [Item]) -> Bool {
-  candidate.squared <= trusted
-    or waiting.nearest(:taken, items[candidate.index].position, candidate.squared)
-      == candidate.squared
+// Marks the items that tie with the tree's best.
+fn Balance.mark_ties(edit self, waiting: Tree) {
+  proved require @routes.size == @tally.states().size and not waiting.entries().is_empty()
+  proved require every entry in waiting.entries() { entry.candidate.rank < @routes.size }
+  claim @routes.size == (old @routes).size and identical(@marked_for, waiting.leader(:best))
+  claim if @marked_for is some(best) {
+    is_marking(@tally.states(), (old @tally).states(), tree.tied_ranks(waiting.entries(), best))
+  }
+
+  ties = waiting.ties()
+  spec ranks = ties.map(tie => tie.0)
+  prove every rank in ranks { rank < @routes.size }
+  for at, (rank, route) in ties {
+    invariant @routes.size == (old @routes).size
+    invariant is_marking(@tally.states(), (old @tally).states(), ranks[..at])
+
+    prove ranks[at] == rank
+    @tally.set(rank, :tied)
+    @routes[rank] = route
+  }
+
+  @marked_for = waiting.leader(:best)
+}
+
+fn has_true_distance(
+  candidate: Candidate,
+  waiting: Tree,
+  trusted: F64,
+  items: [Item],
+  picks: [Pick],
+) -> Bool {
+  proved require are_acceptable(items) and candidate.index < items.size
+  proved require waiting.is_in_space(items[candidate.index].position)
+  proved require are_picks(waiting.taken(), items, picks)
+    and is_estimate(candidate, items, picks, trusted)
+  claim result == is_true(candidate, items, picks)
+
+  if candidate.squared <= trusted { return true }
+
+  squared = waiting.nearest(:taken, items[candidate.index].position, candidate.squared)
+  proof nearest_pick_gives_the_gap(waiting.taken(), items, picks, trusted, candidate, squared)
+  squared == candidate.squared
 }

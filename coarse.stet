@@ -11,6 +11,7 @@ part halves
 part picker
 part rules
 part promises
+part proofs/balance
 part proofs/halves
 part proofs/order
 part proofs/promises
@@ -87,14 +88,15 @@ pub fn order(items: [Item], limit: Size? = none, ties: Ties = :lowest) -> List<P
   claim succeeds == are_acceptable(items)
   claim if fails problem { is_first_problem(problem, items) }
   claim if succeeds {
-    is_coarse_to_fine(items, result) and stops_on_time(items, result, limit)
+    is_coarse_to_fine(items, result, ties) and stops_on_time(items, result, limit)
   }
 
   check_items(items)
   var picker = Picker.new(items, ties), picks = List<Pick>()
   for count in 0..(limit else items.size) {
     // The picks so far are right, and the picker holds just the items that they leave.
-    invariant picker.follows(items, picks) and is_coarse_to_fine(items, picks)
+    invariant picker.follows(items, picks) and is_coarse_to_fine(items, picks, ties)
+    invariant picker.ties() == ties
     invariant picks.size == count and count + picker.left() <= items.size
 
     if not picker.add_pick(items, edit picks) { break }
@@ -116,7 +118,7 @@ pub fn order_by_key(
   claim succeeds == (lists_fit(keys.size, finished, importance) and are_acceptable(items))
   claim if fails problem { is_keyed_problem(problem, items, finished, importance) }
   claim if succeeds {
-    is_coarse_to_fine(items, result) and stops_on_time(items, result, limit)
+    is_coarse_to_fine(items, result, ties) and stops_on_time(items, result, limit)
   }
 
   order(items_of_keys(keys, finished, importance), limit, ties)
@@ -139,7 +141,7 @@ pub fn order_by_index(
 
   claim if fails problem { is_keyed_problem(problem, items, finished, importance) }
   claim if succeeds {
-    is_coarse_to_fine(items, result) and stops_on_time(items, result, limit)
+    is_coarse_to_fine(items, result, ties) and stops_on_time(items, result, limit)
   }
 
   order_by_key(List.filled_by(count, index => F64(index)), finished, importance, limit, ties)

@@ -27,7 +27,7 @@ type Picker {
 
 fn Picker.new(items: [Item], ties: Ties) -> Picker {
   proved require are_acceptable(items)
-  claim result.follows(items, [])
+  claim result.follows(items, []) and result.ties() == ties
 
   ranked = match ties {
     :lowest => indexes_by_position(items)
@@ -44,8 +44,9 @@ fn Picker.new(items: [Item], ties: Ties) -> Picker {
 // Adds the next pick, or returns false if no item is left.
 fn Picker.add_pick(edit self, items: [Item], edit picks: List<Pick>) -> Bool {
   proved require @follows(items, picks)
+  claim @ties() == (old self).ties()
   claim if result {
-    is_one_more(picks, old picks, items)
+    is_one_more(picks, old picks, items, @ties())
       and @follows(items, picks)
       and @left() == (old self).left() - 1
   } else {
@@ -56,14 +57,9 @@ fn Picker.add_pick(edit self, items: [Item], edit picks: List<Pick>) -> Bool {
   spec earlier = picks
   spec before = @waiting.entries()
   spec taken = @waiting.taken()
-  var best = @waiting.leader(:best) else return false
-  var address = Address { rank: best.rank }
-  if edit @balance is some(balance) {
-    (best, address) = balance.settle(best, @waiting, @trusted, items)
-  }
-
+  leader = @waiting.leader(:best) else return false
+  (best, address) = @settle_tie(leader, items, picks)
   @waiting.take_entry(address)
-  proof best_is_next(before, items, @ranked, picks, @trusted, best)
 
   // Its worst distance is filled in at the end, since finding that needs this pick in the list.
   pick = Pick { index: best.index, worst_distance: 0.0 }

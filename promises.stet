@@ -1,8 +1,8 @@
 // The package's promises, each stated about calls of `order` itself.
 part of coarse
 
-pub proof fn every_unfinished_item_appears_once(items: List<Item>) {
-  claim if order(items) returns picks {
+pub proof fn every_unfinished_item_appears_once(items: List<Item>, ties: Ties) {
+  claim if order(items, none, ties) returns picks {
     (every pick in picks {
       pick.index < items.size and not items[pick.index].is_finished
     })
@@ -15,23 +15,29 @@ pub proof fn every_unfinished_item_appears_once(items: List<Item>) {
   }
 }
 
-pub proof fn without_importance_each_pick_is_farthest(items: List<Item>, at: Size, other: Size) {
+pub proof fn without_importance_each_pick_is_farthest(
+  items: List<Item>,
+  ties: Ties,
+  at: Size,
+  other: Size,
+) {
   require every item in items { item.importance == 1.0 }
 
-  claim if order(items) returns picks
+  claim if order(items, none, ties) returns picks
       and at < picks.size
       and other != picks[at].index
       and is_left(items, picks[..at], other) {
     picked = squared_gap(items, picks[..at], picks[at].index)
     passed_over = squared_gap(items, picks[..at], other)
-    picked > passed_over or (picked == passed_over and is_lower(items, picks[at].index, other))
+    picked > passed_over
+      or (picked == passed_over and wins_tie(items, picks[..at], ties, picks[at].index, other))
   }
 }
 
 // However small its importance and its distance are, an item that has some of each never waits for
 // one that has no importance, or that's on top of one that's done.
-pub proof fn no_pick_is_wasted(items: List<Item>, at: Size, other: Size) {
-  claim if order(items) returns picks
+pub proof fn no_pick_is_wasted(items: List<Item>, ties: Ties, at: Size, other: Size) {
+  claim if order(items, none, ties) returns picks
       and at < picks.size
       and is_left(items, picks[..at], other)
       and items[other].importance > 0.0
@@ -40,7 +46,7 @@ pub proof fn no_pick_is_wasted(items: List<Item>, at: Size, other: Size) {
       and squared_gap(items, picks[..at], picks[at].index) > 0.0
   }
 
-  if order(items) returns picks and at < picks.size and other < items.size {
+  if order(items, none, ties) returns picks and at < picks.size and other < items.size {
     spec next = picks[at].index
     gap_is_to_the_nearest(items, picks[..at], next)
     gap_is_to_the_nearest(items, picks[..at], other)
@@ -49,19 +55,24 @@ pub proof fn no_pick_is_wasted(items: List<Item>, at: Size, other: Size) {
   }
 }
 
-pub proof fn the_worst_distance_never_grows(items: List<Item>, at: Size) {
-  claim if order(items) returns picks and at + 1 < picks.size {
+pub proof fn the_worst_distance_never_grows(items: List<Item>, ties: Ties, at: Size) {
+  claim if order(items, none, ties) returns picks and at + 1 < picks.size {
     picks[at + 1].worst_distance <= picks[at].worst_distance
   }
 
-  if order(items) returns picks and at + 1 < picks.size {
+  if order(items, none, ties) returns picks and at + 1 < picks.size {
     worst_shrinks(items, picks[..at + 2], picks[at].worst_distance, picks[at + 1].worst_distance)
   }
 }
 
 // Wherever a run stops, each item that's left is within the reported distance of one that's done.
-pub proof fn a_stopped_run_leaves_no_larger_hole(items: List<Item>, at: Size, index: Size) {
-  claim if order(items) returns picks
+pub proof fn a_stopped_run_leaves_no_larger_hole(
+  items: List<Item>,
+  ties: Ties,
+  at: Size,
+  index: Size,
+) {
+  claim if order(items, none, ties) returns picks
       and at < picks.size
       and is_left(items, picks[..at + 1], index) {
     any done, item in items {
@@ -70,41 +81,48 @@ pub proof fn a_stopped_run_leaves_no_larger_hole(items: List<Item>, at: Size, in
     }
   }
 
-  if order(items) returns picks and at < picks.size and is_left(items, picks[..at + 1], index) {
+  if order(items, none, ties) returns picks
+      and at < picks.size
+      and is_left(items, picks[..at + 1], index) {
     hole_is_covered(items, picks[..at + 1], index, picks[at].worst_distance)
   }
 }
 
-pub proof fn fewer_picks_are_a_prefix(items: List<Item>, limit: Size) {
-  claim if order(items) returns whole and order(items, limit) returns fewer {
+pub proof fn fewer_picks_are_a_prefix(items: List<Item>, ties: Ties, limit: Size) {
+  claim if order(items, none, ties) returns whole and order(items, limit, ties) returns fewer {
     fewer == whole[..min(limit, whole.size)]
   }
 
-  if order(items) returns whole and order(items, limit) returns fewer {
+  if order(items, none, ties) returns whole and order(items, limit, ties) returns fewer {
     spec count = min(fewer.size, whole.size)
-    orders_agree(items, fewer, whole, count)
+    orders_agree(items, ties, fewer, whole, count)
   }
 }
 
 // A run that's stopped, and started again with its picks marked as finished, is accepted. The two
 // parts have the picks and the distances of a run that never stopped.
-pub proof fn a_resumed_run_does_the_rest(items: List<Item>, stop: Size, resumed: List<Item>) {
-  claim if order(items, stop) returns done and is_resumed(resumed, items, done) {
+pub proof fn a_resumed_run_does_the_rest(
+  items: List<Item>,
+  ties: Ties,
+  stop: Size,
+  resumed: List<Item>,
+) {
+  claim if order(items, stop, ties) returns done and is_resumed(resumed, items, done) {
     are_acceptable(resumed)
   }
 
-  claim if order(items) returns whole
-      and order(items, stop) returns done
+  claim if order(items, none, ties) returns whole
+      and order(items, stop, ties) returns done
       and is_resumed(resumed, items, done)
-      and order(resumed) returns rest {
+      and order(resumed, none, ties) returns rest {
     done.size <= whole.size and done == whole[..done.size] and rest == whole[done.size..]
   }
 
-  if order(items) returns whole
-      and order(items, stop) returns done
+  if order(items, none, ties) returns whole
+      and order(items, stop, ties) returns done
       and is_resumed(resumed, items, done)
-      and order(resumed) returns rest {
-    parts_make_the_whole(items, resumed, whole, done, rest)
+      and order(resumed, none, ties) returns rest {
+    parts_make_the_whole(items, resumed, ties, whole, done, rest)
   }
 }
 
@@ -115,11 +133,12 @@ pub proof fn keys_are_ordered_as_items_are(
   importance: List<F64>?,
   items: List<Item>,
   limit: Size?,
+  ties: Ties,
 ) {
   require identical(items, keyed_items(keys, finished, importance))
 
-  claim if order_by_key(keys, finished, importance, limit) returns by_key
-      and order(items, limit) returns picks {
+  claim if order_by_key(keys, finished, importance, limit, ties) returns by_key
+      and order(items, limit, ties) returns picks {
     by_key == picks
   }
 }
@@ -130,25 +149,30 @@ pub proof fn indexes_are_ordered_as_items_are(
   importance: List<F64>?,
   items: List<Item>,
   limit: Size?,
+  ties: Ties,
 ) {
   require identical(items, keyed_items(index_keys(count), finished, importance))
 
-  claim if order_by_index(count, finished, importance, limit) returns by_index
-      and order(items, limit) returns picks {
+  claim if order_by_index(count, finished, importance, limit, ties) returns by_index
+      and order(items, limit, ties) returns picks {
     by_index == picks
   }
 }
 
-// An argument that's left out means no limit, nothing finished, and equal importances.
-pub proof fn plain_calls_order_every_item(keys: List<F64>, count: Size) {
+// An argument that's left out means no limit, nothing finished, equal importances and lowest ties.
+pub proof fn plain_calls_order_every_item(listed: List<Item>, keys: List<F64>, count: Size) {
+  claim if order(listed) returns picks {
+    is_coarse_to_fine(listed, picks, :lowest) and is_complete(listed, picks)
+  }
+
   claim if order_by_key(keys) returns picks {
     items = keyed_items(keys, [], none)
-    is_coarse_to_fine(items, picks) and is_complete(items, picks)
+    is_coarse_to_fine(items, picks, :lowest) and is_complete(items, picks)
   }
 
   claim if order_by_index(count) returns picks {
     items = keyed_items(index_keys(count), [], none)
-    is_coarse_to_fine(items, picks) and is_complete(items, picks)
+    is_coarse_to_fine(items, picks, :lowest) and is_complete(items, picks)
   }
 }
 

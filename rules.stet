@@ -34,9 +34,9 @@ pub spec fn is_first_bad(items: [Item], at: Int) -> Bool {
 }
 
 // Each pick is the one that should follow those before it, and has the true worst distance.
-pub spec fn is_coarse_to_fine(items: [Item], picks: [Pick]) -> Bool {
+pub spec fn is_coarse_to_fine(items: [Item], picks: [Pick], ties: Ties) -> Bool {
   every at, pick in picks {
-    is_next(items, picks[..at], pick.index)
+    is_next(items, picks[..at], ties, pick.index)
       and is_worst_distance(items, picks[..at + 1], pick.worst_distance)
   }
 }
@@ -57,19 +57,21 @@ pub spec fn is_left(items: [Item], picks: [Pick], index: Int) -> Bool {
     and every pick in picks { pick.index != index }
 }
 
-pub spec fn is_next(items: [Item], picks: [Pick], index: Int) -> Bool {
+pub spec fn is_next(items: [Item], picks: [Pick], ties: Ties, index: Int) -> Bool {
   is_left(items, picks, index) and every other in 0..items.size {
-    if other != index and is_left(items, picks, other) { outranks(items, picks, index, other) }
+    if other != index and is_left(items, picks, other) {
+      outranks(items, picks, ties, index, other)
+    }
   }
 }
 
-pub spec fn outranks(items: [Item], picks: [Pick], a: Int, b: Int) -> Bool {
+pub spec fn outranks(items: [Item], picks: [Pick], ties: Ties, a: Int, b: Int) -> Bool {
   if not (0 <= a < items.size and 0 <= b < items.size) { return false }
 
   (gap_a, gap_b) = (squared_gap(items, picks, a), squared_gap(items, picks, b))
   (weight_a, weight_b) = (items[a].importance, items[b].importance)
   if weight_a == weight_b {
-    return gap_a > gap_b or (gap_a == gap_b and is_lower(items, a, b))
+    return gap_a > gap_b or (gap_a == gap_b and wins_tie(items, picks, ties, a, b))
   }
 
   (score_a, score_b) = (weighted(weight_a, gap_a), weighted(weight_b, gap_b))

@@ -87,7 +87,19 @@ spec fn Picker.keeps_track(self, items: [Item], picks: [Pick]) -> Bool {
 }
 
 spec fn Picker.follows(self, items: [Item], picks: [Pick]) -> Bool {
-  @keeps_track(items, picks) and is_worst_covered(@farthest, items, picks)
+  @keeps_track(items, picks)
+    and is_worst_covered(@farthest, items, picks)
+    and @can_settle(items, picks)
+}
+
+spec fn Picker.ties(self) -> Ties {
+  if @balance is none { :lowest } else { :balanced }
+}
+
+// The ranks, and the tally if there is one, are what its kind of ties needs.
+spec fn Picker.can_settle(self, items: [Item], picks: [Pick]) -> Bool {
+  balance = @balance else return is_by_position(@ranked, items)
+  identical(@ranked, whole_group(items)) and balance.follows(items, @ranked, picks)
 }
 
 spec fn is_estimate(candidate: Candidate, items: [Item], picks: [Pick], trusted: F64) -> Bool {
@@ -105,10 +117,10 @@ spec fn untrue(entries: [Entry], items: [Item], picks: [Pick]) -> Int {
 }
 
 // The picks are the earlier ones and the one that should follow them.
-spec fn is_one_more(picks: [Pick], earlier: [Pick], items: [Item]) -> Bool {
+spec fn is_one_more(picks: [Pick], earlier: [Pick], items: [Item], ties: Ties) -> Bool {
   last = picks.last() else return false
   identical(picks, earlier + [last])
-    and is_next(items, earlier, last.index)
+    and is_next(items, earlier, ties, last.index)
     and is_worst_distance(items, picks, last.worst_distance)
 }
 
@@ -198,9 +210,10 @@ proof fn best_is_next(
   trusted: F64,
   best: Candidate,
 ) {
-  require is_ranking(ranked, items), tracks(entries, items, ranked, picks, trusted)
+  require is_ranking(ranked, items), is_by_position(ranked, items)
+  require tracks(entries, items, ranked, picks, trusted)
   require tree.is_best(best, entries), is_true(best, items, picks)
-  claim is_next(items, picks, best.index)
+  claim is_next(items, picks, :lowest, best.index)
 
   equal_distances_weigh_the_same(
     best.importance,
@@ -209,7 +222,7 @@ proof fn best_is_next(
   )
   prove every entry in entries {
     if entry.candidate.index != best.index {
-      outranks(items, picks, best.index, entry.candidate.index)
+      outranks(items, picks, :lowest, best.index, entry.candidate.index)
     }
   } by {
     spec exact = Candidate {
@@ -233,7 +246,7 @@ proof fn taking_keeps_the_picks(
   best: Candidate,
   pick: Pick,
 ) {
-  require tracks(entries, items, ranked, picks, trusted), tree.is_best(best, entries)
+  require tracks(entries, items, ranked, picks, trusted), tree.has_candidate(entries, best)
   require are_picks(before, items, picks), tree.is_added(after, before, entries, best.rank)
   require pick.index == best.index
   claim are_picks(after, items, picks + [pick])
@@ -251,7 +264,7 @@ proof fn picking_keeps_track(
   pick: Pick,
   reach: F64,
 ) {
-  require tracks(before, items, ranked, picks, trusted), tree.is_best(best, before)
+  require tracks(before, items, ranked, picks, trusted), tree.has_candidate(before, best)
   require pick.index == best.index, best.index < items.size, trusted >= 0.0, reach >= 0.0
   require tree.is_removed(others, before, best.rank)
   require tree.is_covered(after, others, items[best.index].position, reach)

@@ -87,8 +87,10 @@ proof fn worst_shrinks(items: [Item], picks: [Pick], earlier: F64, later: F64) {
 }
 
 // The rules allow only one order. Distances are left out, since no rule depends on earlier ones.
-proof fn orders_agree(items: [Item], a: [Pick], b: [Pick], count: Int) {
-  require are_acceptable(items), is_coarse_to_fine(items, a), is_coarse_to_fine(items, b)
+proof fn orders_agree(items: [Item], ties: Ties, a: [Pick], b: [Pick], count: Int) {
+  require are_acceptable(items),
+    is_coarse_to_fine(items, a, ties),
+    is_coarse_to_fine(items, b, ties)
   require 0 <= count <= min(a.size, b.size)
   claim every at in 0..count {
     a[at].index == b[at].index and a[at].worst_distance == b[at].worst_distance
@@ -99,8 +101,8 @@ proof fn orders_agree(items: [Item], a: [Pick], b: [Pick], count: Int) {
 
   if count > 0 {
     spec at = count - 1
-    orders_agree(items, a, b, at)
-    only_one_is_next(items, a[..at], b[..at], a[at].index, b[at].index)
+    orders_agree(items, ties, a, b, at)
+    only_one_is_next(items, ties, a[..at], b[..at], a[at].index, b[at].index)
 
     prove are_alike(items, a[..count], b[..count])
   }
@@ -114,10 +116,30 @@ spec fn are_alike(items: [Item], a: [Pick], b: [Pick]) -> Bool {
   }
 }
 
-proof fn only_one_is_next(items: [Item], a: [Pick], b: [Pick], after_a: Size, after_b: Size) {
+proof fn only_one_is_next(
+  items: [Item],
+  ties: Ties,
+  a: [Pick],
+  b: [Pick],
+  after_a: Size,
+  after_b: Size,
+) {
   require are_acceptable(items),
     are_alike(items, a, b),
-    is_next(items, a, after_a),
-    is_next(items, b, after_b)
+    is_next(items, a, ties, after_a),
+    is_next(items, b, ties, after_b)
   claim after_a == after_b
+
+  level_ties_agree(items, a, items, b, whole_group(items), after_a, after_b)
+  only_one_is_favored(items, b, whole_group(items), after_a, after_b)
+}
+
+proof fn only_one_is_favored(items: [Item], picks: [Pick], group: [Size], a: Int, b: Int) {
+  claim not (is_favored(items, picks, group, a, b) and is_favored(items, picks, group, b, a))
+  decreases group.size
+
+  if group.size >= 2 {
+    only_one_is_favored(items, picks, lower_half(group), a, b)
+    only_one_is_favored(items, picks, upper_half(group), a, b)
+  }
 }

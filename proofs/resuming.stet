@@ -39,18 +39,65 @@ proof fn level_gaps_are_equal(items: [Item], picks: [Pick], others: [Item], othe
   }
 }
 
+proof fn level_ties_agree(
+  items: [Item],
+  picks: [Pick],
+  others: [Item],
+  other_picks: [Pick],
+  group: [Size],
+  a: Int,
+  b: Int,
+) {
+  require are_level(items, picks, others, other_picks)
+  claim is_favored(items, picks, group, a, b) == is_favored(others, other_picks, group, a, b)
+  decreases group.size
+
+  if group.size >= 2 {
+    level_counts_agree(items, picks, others, other_picks, lower_half(group))
+    level_counts_agree(items, picks, others, other_picks, upper_half(group))
+    level_ties_agree(items, picks, others, other_picks, lower_half(group), a, b)
+    level_ties_agree(items, picks, others, other_picks, upper_half(group), a, b)
+  }
+}
+
+proof fn level_counts_agree(
+  items: [Item],
+  picks: [Pick],
+  others: [Item],
+  other_picks: [Pick],
+  group: [Size],
+) {
+  require are_level(items, picks, others, other_picks)
+  claim done_in(items, picks, group) == done_in(others, other_picks, group)
+
+  count_same(
+    group,
+    index => not is_left(items, picks, index),
+    index => not is_left(others, other_picks, index),
+  )
+}
+
 proof fn level_picks_are_alike(
   items: [Item],
   picks: [Pick],
   others: [Item],
   other_picks: [Pick],
+  ties: Ties,
   next: Size,
 ) {
   require are_acceptable(items),
     are_acceptable(others),
     are_level(items, picks, others, other_picks)
-  require is_next(items, picks, next)
-  claim is_next(others, other_picks, next)
+  require is_next(items, picks, ties, next)
+  claim is_next(others, other_picks, ties, next)
+
+  prove identical(positions_of(items), positions_of(others))
+  prove identical(whole_group(items), whole_group(others))
+  prove every other in 0..items.size {
+    wins_tie(items, picks, ties, next, other) == wins_tie(others, other_picks, ties, next, other)
+  } by {
+    level_ties_agree(items, picks, others, other_picks, whole_group(items), next, other)
+  }
 
   level_gaps_are_equal(items, picks, others, other_picks)
   prove every index, item in items {
@@ -84,21 +131,21 @@ proof fn level_distances_are_alike(
   }
 }
 
-proof fn the_rest_is_right(items: [Item], resumed: [Item], whole: [Pick], stop: Int) {
+proof fn the_rest_is_right(items: [Item], resumed: [Item], ties: Ties, whole: [Pick], stop: Int) {
   require are_acceptable(items), are_acceptable(resumed)
-  require is_coarse_to_fine(items, whole), is_complete(items, whole)
+  require is_coarse_to_fine(items, whole, ties), is_complete(items, whole)
   require 0 <= stop <= whole.size, is_resumed(resumed, items, whole[..stop])
 
   spec rest = whole[stop..]
-  claim is_coarse_to_fine(resumed, rest) and is_complete(resumed, rest)
+  claim is_coarse_to_fine(resumed, rest, ties) and is_complete(resumed, rest)
 
   prove every at, pick in rest {
-    is_next(resumed, rest[..at], pick.index)
+    is_next(resumed, rest[..at], ties, pick.index)
       and is_worst_distance(resumed, rest[..at + 1], pick.worst_distance)
   } by {
     // The resumed run starts level with the whole one at `stop`, and each pick keeps it so.
     prove are_level(items, whole[..stop + at], resumed, rest[..at])
-    level_picks_are_alike(items, whole[..stop + at], resumed, rest[..at], pick.index)
+    level_picks_are_alike(items, whole[..stop + at], resumed, rest[..at], ties, pick.index)
     level_distances_are_alike(
       items,
       whole[..stop + at + 1],
@@ -109,28 +156,31 @@ proof fn the_rest_is_right(items: [Item], resumed: [Item], whole: [Pick], stop: 
   }
 }
 
-proof fn is_prefix_of_whole(items: [Item], whole: [Pick], some_picks: [Pick]) {
-  require are_acceptable(items), is_coarse_to_fine(items, whole), is_complete(items, whole)
-  require is_coarse_to_fine(items, some_picks)
+proof fn is_prefix_of_whole(items: [Item], ties: Ties, whole: [Pick], some_picks: [Pick]) {
+  require are_acceptable(items), is_coarse_to_fine(items, whole, ties), is_complete(items, whole)
+  require is_coarse_to_fine(items, some_picks, ties)
   claim some_picks.size <= whole.size and some_picks == whole[..some_picks.size]
   claim if is_complete(items, some_picks) { some_picks.size == whole.size }
 
-  orders_agree(items, some_picks, whole, min(some_picks.size, whole.size))
+  orders_agree(items, ties, some_picks, whole, min(some_picks.size, whole.size))
 }
 
 proof fn parts_make_the_whole(
   items: [Item],
   resumed: [Item],
+  ties: Ties,
   whole: [Pick],
   done: [Pick],
   rest: [Pick],
 ) {
-  require are_acceptable(items), is_coarse_to_fine(items, whole), is_complete(items, whole)
-  require is_coarse_to_fine(items, done), is_resumed(resumed, items, done)
-  require are_acceptable(resumed), is_coarse_to_fine(resumed, rest), is_complete(resumed, rest)
+  require are_acceptable(items), is_coarse_to_fine(items, whole, ties), is_complete(items, whole)
+  require is_coarse_to_fine(items, done, ties), is_resumed(resumed, items, done)
+  require are_acceptable(resumed),
+    is_coarse_to_fine(resumed, rest, ties),
+    is_complete(resumed, rest)
   claim done.size <= whole.size and done == whole[..done.size] and rest == whole[done.size..]
 
-  is_prefix_of_whole(items, whole, done)
-  the_rest_is_right(items, resumed, whole, done.size)
-  is_prefix_of_whole(resumed, whole[done.size..], rest)
+  is_prefix_of_whole(items, ties, whole, done)
+  the_rest_is_right(items, resumed, ties, whole, done.size)
+  is_prefix_of_whole(resumed, ties, whole[done.size..], rest)
 }

@@ -1,0 +1,189 @@
+// Why a balanced pick follows the rules: every item that ties with the leader is marked, so the one
+// that beats all the marked items beats all the tied ones.
+part of coarse
+
+spec fn Balance.follows(self, items: [Item], ranked: [Size], picks: [Pick]) -> Bool {
+  @routes.size == ranked.size
+    and shows_done(@tally.states(), items, ranked, picks)
+    and if @marked_for is some(best) { are_marked(@tally.states(), best, items, ranked, picks) }
+}
+
+spec fn shows_done(states: [State], items: [Item], ranked: [Size], picks: [Pick]) -> Bool {
+  states.size == ranked.size and every rank, index in ranked {
+    (states[rank] is :done) == (not is_left(items, picks, index))
+  }
+}
+
+// Every item that's left, as important as `best` and at least as far away, is marked.
+spec fn are_marked(
+  states: [State],
+  best: Candidate,
+  items: [Item],
+  ranked: [Size],
+  picks: [Pick],
+) -> Bool {
+  states.size == ranked.size and every rank, index in ranked {
+    if is_left(items, picks, index)
+        and items[index].importance == best.importance
+        and squared_gap(items, picks, index) >= best.squared {
+      states[rank] is :tied
+    }
+  }
+}
+
+spec fn is_marking(after: [State], before: [State], ranks: [Size]) -> Bool {
+  after.size == before.size and every rank, state in after {
+    state == if is_among(rank, ranks) { State.tied } else { before[rank] }
+  }
+}
+
+proof fn marking_finds_the_ties(
+  before: [State],
+  after: [State],
+  entries: [Entry],
+  items: [Item],
+  ranked: [Size],
+  picks: [Pick],
+  trusted: F64,
+  best: Candidate,
+) {
+  require is_ranking(ranked, items), tracks(entries, items, ranked, picks, trusted)
+  require tree.is_best(best, entries), shows_done(before, items, ranked, picks)
+  require is_marking(after, before, tree.tied_ranks(entries, best))
+  claim shows_done(after, items, ranked, picks)
+  claim are_marked(after, best, items, ranked, picks)
+
+  spec ranks = tree.tied_ranks(entries, best)
+  prove every rank in ranks { rank < ranked.size and is_left(items, picks, ranked[rank]) }
+  prove every entry in entries {
+    if entry.candidate.ties_with(best) { is_among(entry.candidate.rank, ranks) }
+  }
+
+  prove every entry in entries {
+    if entry.candidate.importance == best.importance
+        and squared_gap(items, picks, entry.candidate.index) >= best.squared {
+      after[entry.candidate.rank] is :tied
+    }
+  }
+}
+
+proof fn dropping_keeps_the_marks(
+  states: [State],
+  entries: [Entry],
+  items: [Item],
+  ranked: [Size],
+  picks: [Pick],
+  trusted: F64,
+  best: Candidate,
+  dropped: Candidate,
+) {
+  require tracks(entries, items, ranked, picks, trusted)
+  require tree.is_best(best, entries), tree.has_candidate(entries, dropped)
+  require not (dropped.ties_with(best) and is_true(dropped, items, picks))
+  require shows_done(states, items, ranked, picks), are_marked(states, best, items, ranked, picks)
+  require dropped.rank < states.size
+  claim shows_done(states.with_item_at(dropped.rank, :waiting), items, ranked, picks)
+  claim are_marked(states.with_item_at(dropped.rank, :waiting), best, items, ranked, picks)
+}
+
+proof fn picking_keeps_the_marks(
+  states: [State],
+  best: Candidate,
+  items: [Item],
+  ranked: [Size],
+  picks: [Pick],
+  rank: Size,
+  pick: Pick,
+) {
+  require is_ranking(ranked, items), rank < ranked.size, pick.index == ranked[rank]
+  require shows_done(states, items, ranked, picks), are_marked(states, best, items, ranked, picks)
+  claim shows_done(states.with_item_at(rank, :done), items, ranked, picks + [pick])
+  claim are_marked(states.with_item_at(rank, :done), best, items, ranked, picks + [pick])
+}
+
+proof fn winner_is_next(
+  states: [State],
+  entries: [Entry],
+  items: [Item],
+  ranked: [Size],
+  picks: [Pick],
+  trusted: F64,
+  best: Candidate,
+  winner: Candidate,
+) {
+  require is_ranking(ranked, items), identical(ranked, whole_group(items))
+  require tracks(entries, items, ranked, picks, trusted)
+  require tree.is_best(best, entries), tree.has_candidate(entries, winner)
+  require winner.ties_with(best), is_true(winner, items, picks)
+  require shows_done(states, items, ranked, picks), are_marked(states, best, items, ranked, picks)
+  require tally.is_winner(states, winner.rank)
+  claim is_next(items, picks, :balanced, winner.index)
+
+  prove winner.is_valid() and best.is_valid()
+
+  equal_distances_weigh_the_same(
+    winner.importance,
+    winner.squared,
+    squared_gap(items, picks, winner.index),
+  )
+  prove every entry in entries {
+    if entry.candidate.index != winner.index {
+      outranks(items, picks, :balanced, winner.index, entry.candidate.index)
+    }
+  } by {
+    spec exact = Candidate {
+      ..entry.candidate,
+      squared: squared_gap(items, picks, entry.candidate.index),
+    }
+
+    if exact.ties_with(best) {
+      beating_is_being_favored(states, items, ranked, picks, winner.rank, exact.rank)
+    } else {
+      candidate.order_is_consistent(exact, entry.candidate, best)
+      prove not exact.goes_before(best)
+      prove winner.goes_before(exact) by {
+        if not winner.goes_before(exact) { candidate.ties_stay_together(best, exact, winner) }
+      }
+
+      equal_distances_weigh_the_same(exact.importance, exact.squared, exact.squared)
+    }
+  }
+}
+
+proof fn beating_is_being_favored(
+  states: [State],
+  items: [Item],
+  group: [Size],
+  picks: [Pick],
+  a: Int,
+  b: Int,
+) {
+  require is_group(group, items), shows_done(states, items, group, picks)
+  require 0 <= a < group.size, 0 <= b < group.size, tally.beats(states, a, b)
+  claim is_favored(items, picks, group, group[a], group[b])
+  decreases group.size
+
+  spec middle = (group.size + 1) / 2
+  spec (lower, upper) = (group[..middle], group[middle..])
+  prove is_among(group[a], lower) == (a < middle) and is_among(group[b], lower) == (b < middle)
+  prove shows_done(states[..middle], items, lower, picks)
+    and shows_done(states[middle..], items, upper, picks)
+  if a < middle and b < middle {
+    beating_is_being_favored(states[..middle], items, lower, picks, a, b)
+  } else if a >= middle and b >= middle {
+    beating_is_being_favored(states[middle..], items, upper, picks, a - middle, b - middle)
+  } else {
+    counts_agree(states[..middle], items, lower, picks)
+    counts_agree(states[middle..], items, upper, picks)
+  }
+}
+
+proof fn counts_agree(states: [State], items: [Item], group: [Size], picks: [Pick]) {
+  require shows_done(states, items, group, picks)
+  claim tally.count_done(states) == done_in(items, picks, group)
+  decreases group.size
+
+  if group.size > 0 {
+    counts_agree(states[..group.size - 1], items, group[..group.size - 1], picks)
+  }
+}

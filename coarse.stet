@@ -91,6 +91,9 @@ pub fn order(items: [Item], limit: Size? = none, ties: Ties = :lowest) -> List<P
     is_coarse_to_fine(items, result, ties) and stops_on_time(items, result, limit)
   }
 
+  // No item is left out of the halves, or counted twice.
+  claim if succeeds and ties is :balanced { is_ranking(whole_group(items), items) }
+
   check_items(items)
   var picker = Picker.new(items, ties), picks = List<Pick>()
   for count in 0..(limit else items.size) {

@@ -55,6 +55,30 @@ pub proof fn no_pick_is_wasted(items: List<Item>, ties: Ties, at: Size, other: S
   }
 }
 
+// In any group, a balanced pick never comes from the half that has more items done, while the other
+// half has an item that ties with it.
+pub proof fn no_tie_goes_to_the_half_that_is_ahead(
+  items: List<Item>,
+  at: Size,
+  other: Size,
+  turns: List<Bool>,
+) {
+  spec group = subgroup(whole_group(items), turns)
+  spec (lower, upper) = (lower_half(group), upper_half(group))
+
+  claim if order(items, ties: :balanced) returns picks
+      and at < picks.size
+      and are_tied_after(items, picks[..at], picks[at].index, other) {
+    (below, above) = (done_in(items, picks[..at], lower), done_in(items, picks[..at], upper))
+    (if is_among(picks[at].index, lower) and is_among(other, upper) { below <= above })
+      and if is_among(picks[at].index, upper) and is_among(other, lower) { above < below }
+  }
+
+  if order(items, ties: :balanced) returns picks and at < picks.size {
+    favor_reaches_the_group(items, picks[..at], whole_group(items), turns, picks[at].index, other)
+  }
+}
+
 pub proof fn the_worst_distance_never_grows(items: List<Item>, ties: Ties, at: Size) {
   claim if order(items, none, ties) returns picks and at + 1 < picks.size {
     picks[at + 1].worst_distance <= picks[at].worst_distance
@@ -197,6 +221,22 @@ pub proof fn listing_the_picks_resumes_a_run(
 
 pub spec fn is_within(a: Item, b: Item, distance: F64) -> Bool {
   squared_apart(a.position, b.position).sqrt() <= distance
+}
+
+// The group that's reached by going into the upper half for each true, and the lower for each
+// false.
+pub spec fn subgroup(group: [Size], turns: [Bool]) -> [Size] {
+  decreases turns.size
+
+  is_upper = turns.first() else return group
+  subgroup(if is_upper { upper_half(group) } else { lower_half(group) }, turns[1..])
+}
+
+pub spec fn are_tied_after(items: [Item], picks: [Pick], a: Size, b: Size) -> Bool {
+  is_left(items, picks, a)
+    and is_left(items, picks, b)
+    and items[a].importance == items[b].importance
+    and squared_gap(items, picks, a) == squared_gap(items, picks, b)
 }
 
 // The same items, with these picks marked as finished too.

@@ -138,6 +138,18 @@ pub spec fn whole_group(items: [Item]) -> [Size] {
   by_halves(positions_of(items), every_index(items.size))
 }
 
+// `ranked` has every index once.
+pub spec fn is_ranking(ranked: [Size], items: [Item]) -> Bool {
+  ranked.size == items.size
+    and (every index in ranked { index < items.size })
+    and (every index in 0..items.size {
+      any rank in 0..ranked.size { ranked[rank] == index }
+    })
+    and every later in 0..ranked.size {
+      every earlier in 0..later { ranked[earlier] != ranked[later] }
+    }
+}
+
 pub spec fn positions_of(items: [Item]) -> [List<F64>] { items.map(item => item.position) }
 
 pub spec fn every_index(count: Int) -> [Size] {

@@ -2,18 +2,6 @@
 // them has too small a distance, so one that leads with its true distance really does lead.
 part of coarse
 
-// `ranked` has every index once.
-spec fn is_ranking(ranked: [Size], items: [Item]) -> Bool {
-  ranked.size == items.size
-    and (every index in ranked { index < items.size })
-    and (every index in 0..items.size {
-      any rank in 0..ranked.size { ranked[rank] == index }
-    })
-    and every later in 0..ranked.size {
-      every earlier in 0..later { ranked[earlier] != ranked[later] }
-    }
-}
-
 spec fn is_by_position(ranked: [Size], items: [Item]) -> Bool {
   every later in 0..ranked.size {
     every earlier in 0..later { is_lower(items, ranked[earlier], ranked[later]) }

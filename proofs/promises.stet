@@ -143,3 +143,28 @@ proof fn only_one_is_favored(items: [Item], picks: [Pick], group: [Size], a: Int
     only_one_is_favored(items, picks, upper_half(group), a, b)
   }
 }
+
+// Two items that are both in a smaller group haven't parted before it.
+proof fn favor_reaches_the_group(
+  items: [Item],
+  picks: [Pick],
+  whole: [Size],
+  turns: [Bool],
+  a: Size,
+  b: Size,
+) {
+  require is_group(whole, items)
+
+  spec group = subgroup(whole, turns)
+  claim is_group(group, items) and every index in group { is_among(index, whole) }
+  claim if is_among(a, group) and is_among(b, group) and is_favored(items, picks, whole, a, b) {
+    is_favored(items, picks, group, a, b)
+  }
+
+  decreases turns.size
+
+  if turns.first() is some(is_upper) {
+    spec half = if is_upper { upper_half(whole) } else { lower_half(whole) }
+    favor_reaches_the_group(items, picks, half, turns[1..], a, b)
+  }
+}

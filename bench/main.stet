@@ -1,12 +1,14 @@
 // Times the package on large inputs, including shapes that would be slow for a simpler design.
-import coarse { Item }
+import coarse { Item, Ties }
 import random
 
 fn time(name: Str, items: [Item]) {
-  start = Clock.monotonic()
-  picks = coarse.order(items)
-  elapsed = Clock.monotonic() - start
-  Console.print("{name}: {picks.size.with_commas()} picks in {elapsed.ms()} ms")
+  for ties in Ties.all {
+    start = Clock.monotonic()
+    picks = coarse.order(items, ties: ties)
+    elapsed = Clock.monotonic() - start
+    Console.print("{name}, {ties.name}: {picks.size.with_commas()} picks in {elapsed.ms()} ms")
+  }
 }
 
 fn line(count: Size) -> List<Item> { List.filled_by(count, at => Item { position: [F64(at)] }) }

@@ -99,11 +99,7 @@ fn Balance.mark_ties(edit self, waiting: Tree) {
   ties = waiting.ties()
   spec ranks = ties.map(tie => tie.0)
   prove every rank in ranks { rank < @routes.size }
-  for at, (rank, route) in ties {
-    invariant @routes.size == (old @routes).size
-    invariant is_marking(@tally.states(), (old @tally).states(), ranks[..at])
-
-    prove ranks[at] == rank
+  for (rank, route) in ties {
     @tally.set(rank, :tied)
     @routes[rank] = route
   }

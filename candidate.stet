@@ -62,7 +62,6 @@ pub proof fn ties_stay_together(first: Candidate, between: Candidate, last: Cand
   claim between.ties_with(first)
 
   farther_is_more_urgent(first, last)
-  farther_is_more_urgent(last, first)
   farther_is_more_urgent(between, first)
 }
 

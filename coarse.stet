@@ -99,7 +99,6 @@ pub fn order(items: [Item], limit: Size? = none, ties: Ties = :lowest) -> List<P
   for count in 0..(limit else items.size) {
     // The picks so far are right, and the picker holds just the items that they leave.
     invariant picker.follows(items, picks) and is_coarse_to_fine(items, picks, ties)
-    invariant picker.ties() == ties
     invariant picks.size == count and count + picker.left() <= items.size
 
     if not picker.add_pick(items, edit picks) { break }

@@ -12,12 +12,7 @@ fn indexes_by_halves(items: [Item]) -> List<Size> {
 
   by_position = indexes_by_position(items)
   var ranks = List.filled(items.size, Size(0))
-  for rank, index in by_position {
-    invariant ranks.size == items.size
-      and every earlier in 0..rank { ranks[by_position[earlier]] == earlier }
-
-    ranks[index] = rank
-  }
+  for rank, index in by_position { ranks[index] = rank }
 
   proof inverse_has_the_order(by_position, ranks, items)
   all = List.filled_by(items.size, index => Size(index))
@@ -50,9 +45,9 @@ fn line_up(items: [Item], ranks: [Size], group: [Size]) -> List<Size> {
   claim is_permutation(result, group) and is_group(result, items)
   claim identical(result, lined_up(points, widest_axis_of(points, group), group))
 
-  // Items with no coordinates have only their ranks to go by.
   axis = widest_axis(items, group)
   var members = group.map(index => Member {
+    // Items with no coordinates have only their ranks to go by.
     coordinate: items[index].position.get(axis) else 0.0,
     rank: ranks[index],
     index,

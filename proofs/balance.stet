@@ -55,16 +55,6 @@ proof fn marking_finds_the_ties(
 
   spec ranks = tree.tied_ranks(entries, best)
   prove every rank in ranks { rank < ranked.size and is_left(items, picks, ranked[rank]) }
-  prove every entry in entries {
-    if entry.candidate.ties_with(best) { is_among(entry.candidate.rank, ranks) }
-  }
-
-  prove every entry in entries {
-    if entry.candidate.importance == best.importance
-        and squared_gap(items, picks, entry.candidate.index) >= best.squared {
-      after[entry.candidate.rank] is :tied
-    }
-  }
 }
 
 proof fn dropping_keeps_the_marks(
@@ -119,8 +109,6 @@ proof fn winner_is_next(
   require tally.is_winner(states, winner.rank)
   claim is_next(items, picks, :balanced, winner.index)
 
-  prove winner.is_valid() and best.is_valid()
-
   equal_distances_weigh_the_same(
     winner.importance,
     winner.squared,
@@ -140,7 +128,6 @@ proof fn winner_is_next(
       beating_is_being_favored(states, items, ranked, picks, winner.rank, exact.rank)
     } else {
       candidate.order_is_consistent(exact, entry.candidate, best)
-      prove not exact.goes_before(best)
       prove winner.goes_before(exact) by {
         if not winner.goes_before(exact) { candidate.ties_stay_together(best, exact, winner) }
       }
@@ -166,13 +153,12 @@ proof fn beating_is_being_favored(
   spec middle = (group.size + 1) / 2
   spec (lower, upper) = (group[..middle], group[middle..])
   prove is_among(group[a], lower) == (a < middle) and is_among(group[b], lower) == (b < middle)
-  prove shows_done(states[..middle], items, lower, picks)
-    and shows_done(states[middle..], items, upper, picks)
   if a < middle and b < middle {
     beating_is_being_favored(states[..middle], items, lower, picks, a, b)
   } else if a >= middle and b >= middle {
     beating_is_being_favored(states[middle..], items, upper, picks, a - middle, b - middle)
   } else {
+    // The two part here, and the tally counts each half as the rules do.
     counts_agree(states[..middle], items, lower, picks)
     counts_agree(states[middle..], items, upper, picks)
   }

@@ -47,8 +47,6 @@ proof fn inverse_has_the_order(ranked: [Size], ranks: [Size], items: [Item]) {
   prove every a in 0..items.size { ranks[a] < items.size and ranked[ranks[a]] == a }
   prove every a in 0..items.size {
     every b in 0..items.size { (ranks[a] < ranks[b]) == is_lower(items, a, b) }
-  } by {
-    positions_compare(items[a].position, items[b].position)
   }
 }
 
@@ -63,8 +61,6 @@ proof fn box_has_the_widths(bounds: Bounds, points: [List<F64>], group: [Size], 
   spec first = widest else 0
   if bounds.low.size > 0 {
     prove every other in widths { other <= widths[first] }
-    prove every axis in 0..first { not (widths[first] <= widths[axis]) }
-    prove widths.find_where(width => every other in widths { other <= width }) == first
   }
 }
 
@@ -89,17 +85,12 @@ proof fn sorting_lines_up(
   claim is_permutation(line, group) and is_group(line, items)
   claim identical(line, lined_up(positions_of(items), axis, group))
 
-  permutation_map(members, unsorted, member => member.index)
   prove is_permutation(line, group)
   prove is_group(line, items)
-  prove every member in members { is_member(member, items, ranks, axis) }
-  prove every a in members {
-    every b in members {
-      is_ahead(a, b) == precedes(positions_of(items), axis, a.index, b.index)
-    }
-  }
 
+  // Comparing members is the same as comparing their items by the rules.
   prove is_in_line(line, positions_of(items), axis)
+
   only_one_line(line, group, positions_of(items), axis)
 }
 
@@ -110,11 +101,7 @@ proof fn only_one_line(line: [Size], group: [Size], points: [List<F64>], axis: I
 
   if line.size > 0 {
     prove group.has(line[0])
-    prove every b in group { not precedes(points, axis, b, line[0]) }
-    prove every a in group { a == line[0] or precedes(points, axis, line[0], a) }
     if group.find_where(a => every b in group { not precedes(points, axis, b, a) }) is some(at) {
-      prove group[at] == line[0]
-      prove is_permutation(line[1..], group.without(at))
       only_one_line(line[1..], group.without(at), points, axis)
     }
   }

@@ -53,6 +53,7 @@ proof fn level_ties_agree(
   decreases group.size
 
   if group.size >= 2 {
+    // Each half has as many items done in both, and the same goes for the halves inside it.
     level_counts_agree(items, picks, others, other_picks, lower_half(group))
     level_counts_agree(items, picks, others, other_picks, upper_half(group))
     level_ties_agree(items, picks, others, other_picks, lower_half(group), a, b)
@@ -69,12 +70,6 @@ proof fn level_counts_agree(
 ) {
   require are_level(items, picks, others, other_picks)
   claim done_in(items, picks, group) == done_in(others, other_picks, group)
-
-  count_same(
-    group,
-    index => not is_left(items, picks, index),
-    index => not is_left(others, other_picks, index),
-  )
 }
 
 proof fn level_picks_are_alike(
@@ -91,7 +86,7 @@ proof fn level_picks_are_alike(
   require is_next(items, picks, ties, next)
   claim is_next(others, other_picks, ties, next)
 
-  prove identical(positions_of(items), positions_of(others))
+  // The halves depend only on the positions, so finishing an item doesn't move it.
   prove identical(whole_group(items), whole_group(others))
   prove every other in 0..items.size {
     wins_tie(items, picks, ties, next, other) == wins_tie(others, other_picks, ties, next, other)

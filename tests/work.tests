@@ -1,6 +1,7 @@
 // Long lists have to be ordered in about n log n time, whatever their importances are. A test
 // counts CPU time in steps, so these limits don't depend on the machine.
 import coarse { Item, Ties }
+import math { tau }
 import random
 import tasks
 
@@ -94,4 +95,18 @@ test "a noisy line, among finished corners that are far away in many dimensions"
   }
 
   expect_quick(items)
+}
+
+// The center is slow to measure, since the whole ring is about equally far from it. It's the lowest
+// of the ties, but its half has the most done, so balanced ties leave it waiting.
+test "the center of an important ring, which ties with a long row" {
+  ring = List.filled_by(count / 2, at => {
+    angle = tau * F64(at) / F64(count / 2)
+    Item { position: [1.000001 * angle.cos(), 1.000001 * angle.sin()], importance: 1e9 }
+  })
+
+  center = Item { position: [0.0, 0.0] }
+  touching = Item { position: [0.0, 1.0], is_finished: true }
+  row = List.filled_by(count, at => Item { position: [F64(at + 9), 0.0], is_finished: at % 2 == 0 })
+  expect_quick(ring + [center, touching] + row)
 }

@@ -23,68 +23,48 @@ fn Balance.new(items: [Item], ranked: [Size]) -> Balance {
   Balance { tally: Tally.new(states), marked_for: none, routes: List.filled(items.size, Route(0)) }
 }
 
-// Returns the next pick, which is the tree's leader or an item that ties with it.
-fn Picker.settle_tie(
-  edit self,
-  leader: Candidate,
-  items: [Item],
-  picks: [Pick],
-) -> (Candidate, Address) {
+// Returns the winner among the marked items, and counts it as done. Returns none if none of them
+// ties with the tree's leader.
+fn Picker.marked_winner(edit self, items: [Item], picks: [Pick]) -> (Candidate, Address)? {
   proved require @keeps_track(items, picks) and @can_settle(items, picks)
-  proved require tree.is_best(leader, @waiting.entries()) and is_true(leader, items, picks)
-  claim tree.has_candidate(@waiting.entries(), result.0) and result.1.rank == result.0.rank
-  claim is_next(items, picks, @ties(), result.0.index)
-  claim @can_settle(items, picks + [Pick { index: result.0.index, worst_distance: 0.0 }])
   claim identical(self, Picker { ..old self, balance: @balance }) and @ties() == (old self).ties()
+  claim match result {
+    some((winner, address)) => @has_chosen(winner, address, items, picks)
+    none => @can_settle(items, picks) and not (old self).has_marked_a_true_leader(items, picks)
+  }
 
   spec entries = @waiting.entries()
-  edit balance = @balance else {
-    proof best_is_next(entries, items, @ranked, picks, @trusted, leader)
-    return (leader, Address { rank: leader.rank })
-  }
+  edit balance = @balance else return none
+  leader = try @waiting.leader(:best)
 
   // Distances only shrink, so no item joins a tie once it's marked.
-  if not (balance.marked_for is some(earlier) and earlier.ties_with(leader)) {
-    spec unmarked = balance.tally.states()
-    balance.mark_ties(@waiting)
-    proof marking_finds_the_ties(
-      unmarked,
-      balance.tally.states(),
-      entries,
-      items,
-      @ranked,
-      picks,
-      @trusted,
-      leader,
-    )
-  }
+  if not (balance.marked_for is some(earlier) and earlier.ties_with(leader)) { return none }
 
-  loop {
+  while balance.tally.has_tie() {
     invariant balance.follows(items, @ranked, picks)
     invariant balance.marked_for is some(earlier) and earlier.ties_with(leader)
     decreases balance.tally.states().count_of(:tied)
 
     spec states = balance.tally.states()
     prove are_marked(states, leader, items, @ranked, picks)
-    prove states[leader.rank] is :tied
     rank = balance.tally.winner()
     address = Address { rank, route: balance.routes[rank] }
     prove has_index(entries, @ranked[rank])
     marked = @waiting.find(address) else never
     if marked.ties_with(leader) and has_true_distance(marked, @waiting, @trusted, items, picks) {
       balance.tally.set(rank, :done)
+      spec pick = Pick { index: marked.index, worst_distance: 0.0 }
       proof winner_is_next(states, entries, items, @ranked, picks, @trusted, leader, marked)
-      proof picking_keeps_the_marks(states, leader, items, @ranked, picks, rank, Pick {
-        index: marked.index,
-        worst_distance: 0.0,
-      })
-
+      proof picking_keeps_the_marks(states, leader, items, @ranked, picks, rank, pick)
       return (marked, address)
     }
 
     balance.tally.set(rank, :waiting)
     proof dropping_keeps_the_marks(states, entries, items, @ranked, picks, @trusted, leader, marked)
   }
+
+  prove if is_true(leader, items, picks) { balance.tally.states()[leader.rank] is :tied }
+  none
 }
 
 // Marks the items that tie with the tree's best.

@@ -33,6 +33,8 @@ fn add_halves(items: [Item], ranks: [Size], group: [Size], edit ranked: List<Siz
   if group.size < 2 { return ranked.extend(group) }
 
   line = line_up(items, ranks, group)
+
+  // Slicing by the group's own size lets the compiler see how deep the recursion goes.
   middle = lower_size(group.size)
   add_halves(items, ranks, line[..middle], edit ranked)
   add_halves(items, ranks, line[middle..group.size], edit ranked)

@@ -53,12 +53,10 @@ fn Picker.add_pick(edit self, items: [Item], edit picks: List<Pick>) -> Bool {
     identical(picks, old picks) and is_complete(items, picks)
   }
 
-  @correct(:best, items, picks)
+  (best, address) = @choose(items, picks) else return false
   spec earlier = picks
   spec before = @waiting.entries()
   spec taken = @waiting.taken()
-  leader = @waiting.leader(:best) else return false
-  (best, address) = @settle_tie(leader, items, picks)
   @waiting.take_entry(address)
 
   // Its worst distance is filled in at the end, since finding that needs this pick in the list.
@@ -110,6 +108,34 @@ fn Picker.add_pick(edit self, items: [Item], edit picks: List<Pick>) -> Bool {
   proof distance_is_ignored(self, items, earlier, pick, Pick { index: best.index, worst_distance })
   proof worst_is_true(@farthest, items, picks)
   true
+}
+
+// Returns the item to pick next, or none if no item is left.
+fn Picker.choose(edit self, items: [Item], picks: [Pick]) -> (Candidate, Address)? {
+  proved require @keeps_track(items, picks) and @can_settle(items, picks)
+  claim @keeps_track(items, picks) and @left() == (old self).left() and @ties() == (old self).ties()
+  claim identical(self, Picker { ..old self, waiting: @waiting, balance: @balance })
+  claim match result {
+    some((best, address)) => @has_chosen(best, address, items, picks)
+    none => is_complete(items, picks)
+  }
+
+  // With balanced ties, one item may lead for many picks, and measuring it at each could be slow.
+  if @marked_winner(items, picks) is some(winner) { return winner }
+
+  @correct(:best, items, picks)
+  spec entries = @waiting.entries()
+  leader = try @waiting.leader(:best)
+  edit balance = @balance else {
+    proof best_is_next(entries, items, @ranked, picks, @trusted, leader)
+    return (leader, Address { rank: leader.rank })
+  }
+
+  spec unmarked = balance.tally.states()
+  balance.mark_ties(@waiting)
+  spec marked = balance.tally.states()
+  proof marking_finds_the_ties(unmarked, marked, entries, items, @ranked, picks, @trusted, leader)
+  @marked_winner(items, picks) else never
 }
 
 // Corrects one leader after another, until the item that leads has its true distance.

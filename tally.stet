@@ -60,6 +60,12 @@ pub fn Tally.set(edit self, rank: Size, state: State) {
   }
 }
 
+pub fn Tally.has_tie(self) -> Bool {
+  claim result == @states().has(:tied)
+
+  @totals.has_tie
+}
+
 // Returns the rank of the tied item that wins.
 pub fn Tally.winner(self) -> Size {
   proved require @states().has(:tied)

@@ -8,6 +8,13 @@ spec fn Balance.follows(self, items: [Item], ranked: [Size], picks: [Pick]) -> B
     and if @marked_for is some(best) { are_marked(@tally.states(), best, items, ranked, picks) }
 }
 
+spec fn Picker.has_marked_a_true_leader(self, items: [Item], picks: [Pick]) -> Bool {
+  @waiting.leader(:best) is some(leader)
+    and is_true(leader, items, picks)
+    and @balance?.marked_for is some(marked)
+    and marked.ties_with(leader)
+}
+
 spec fn shows_done(states: [State], items: [Item], ranked: [Size], picks: [Pick]) -> Bool {
   states.size == ranked.size and every rank, index in ranked {
     (states[rank] is :done) == (not is_left(items, picks, index))

@@ -90,6 +90,20 @@ spec fn Picker.can_settle(self, items: [Item], picks: [Pick]) -> Bool {
   identical(@ranked, whole_group(items)) and balance.follows(items, @ranked, picks)
 }
 
+// This is the next pick and where it is, and the tally already counts it as done.
+spec fn Picker.has_chosen(
+  self,
+  best: Candidate,
+  address: Address,
+  items: [Item],
+  picks: [Pick],
+) -> Bool {
+  tree.has_candidate(@waiting.entries(), best)
+    and address.rank == best.rank
+    and is_next(items, picks, @ties(), best.index)
+    and @can_settle(items, picks + [Pick { index: best.index, worst_distance: 0.0 }])
+}
+
 spec fn is_estimate(candidate: Candidate, items: [Item], picks: [Pick], trusted: F64) -> Bool {
   gap = squared_gap(items, picks, candidate.index)
   0.0 <= gap <= candidate.squared <= squared_gap(items, [], candidate.index)

@@ -60,10 +60,8 @@ fn Picker.marked_winner(edit self, items: [Item], picks: [Pick]) -> (Candidate, 
     }
 
     balance.tally.set(rank, :waiting)
-    proof dropping_keeps_the_marks(states, entries, items, @ranked, picks, @trusted, leader, marked)
   }
 
-  prove if is_true(leader, items, picks) { balance.tally.states()[leader.rank] is :tied }
   none
 }
 

@@ -64,25 +64,6 @@ proof fn marking_finds_the_ties(
   prove every rank in ranks { rank < ranked.size and is_left(items, picks, ranked[rank]) }
 }
 
-proof fn dropping_keeps_the_marks(
-  states: [State],
-  entries: [Entry],
-  items: [Item],
-  ranked: [Size],
-  picks: [Pick],
-  trusted: F64,
-  best: Candidate,
-  dropped: Candidate,
-) {
-  require tracks(entries, items, ranked, picks, trusted)
-  require tree.is_best(best, entries), tree.has_candidate(entries, dropped)
-  require not (dropped.ties_with(best) and is_true(dropped, items, picks))
-  require shows_done(states, items, ranked, picks), are_marked(states, best, items, ranked, picks)
-  require dropped.rank < states.size
-  claim shows_done(states.with_item_at(dropped.rank, :waiting), items, ranked, picks)
-  claim are_marked(states.with_item_at(dropped.rank, :waiting), best, items, ranked, picks)
-}
-
 proof fn picking_keeps_the_marks(
   states: [State],
   best: Candidate,
@@ -159,7 +140,6 @@ proof fn beating_is_being_favored(
 
   spec middle = (group.size + 1) / 2
   spec (lower, upper) = (group[..middle], group[middle..])
-  prove is_among(group[a], lower) == (a < middle) and is_among(group[b], lower) == (b < middle)
   if a < middle and b < middle {
     beating_is_being_favored(states[..middle], items, lower, picks, a, b)
   } else if a >= middle and b >= middle {

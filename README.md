@@ -70,7 +70,7 @@ Distance and importance still decide first. But other ties lead to other later p
 
 - **The halves.** All the items, finished or not, form one group. A group is lined up along its widest axis, or the first of several that are equally wide, then by position, and then by index. The first half of that line, with the middle item if there is one, is its lower half, and the rest is its upper half. Each half is a group in turn.
 - **Who wins.** From the whole group down to one item, the pick comes from the half that has a tied item. If both have one, it comes from the half with fewer items finished or picked, or from the lower half if they have equally many.
-- **Time** grows about as it does with `:lowest`, but is up to several times as long. In bench/main.stet, the line took 4 s and the picture 14 s.
+- **Time** grows about as it does with `:lowest`, but is up to several times as long. In bench/main.stet, the line took 4 s and the picture 12 s.
 
 ## What's proved
 These hold for every call of `order`, with either kind of ties, and with distances and widths as F64 rounds them. rules.stet defines a right order, and promises.stet has the promises that follow from it.

@@ -1,12 +1,12 @@
 # Notes
 
 ## Open questions about the spec
-None.
+- The ticket for `first` doesn't say what happens to a named item that's already finished, or that's named twice. Rule 1 says that neither may be picked again, and rule 9 that a run can be resumed with the same arguments. So a finished one is skipped, and a repeated one goes where it's first listed. Neither is refused.
 
 ## Rules that must always hold
-These hold with either choice of `ties`, unless they name one.
-1. Every unfinished item appears exactly once, and a finished item never does.
-2. Without importance, each pick is as far as possible from the earlier picks and the finished items. With it, each pick is the best by distance and importance. `ties` only chooses among the best.
+These hold with either choice of `ties`, unless they name one, and with any `first`. A named item is one that's listed in `first`.
+1. Every unfinished item appears exactly once, and a finished item never does, even if it's named.
+2. Without importance, each pick that isn't named is as far as possible from the earlier picks and the finished items. With it, each such pick is the best by distance and importance. `ties` only chooses among the best.
 3. The distance reported after a pick is the true worst remaining distance.
 4. The worst remaining distance never grows.
 5. Asking for fewer picks gives a prefix.
@@ -18,10 +18,14 @@ These hold with either choice of `ties`, unless they name one.
 11. However small an item's importance and distance are, their product doesn't vanish.
 12. Steep importance alone doesn't make a long list take quadratic time.
 13. Unless a call asks for balanced ties, a tie goes to the lowest position, and then to the lowest index.
-14. With balanced ties, a pick never comes from a half that has more items done than its other half, while that other half has an item tied with it. If they have equally many done, the lower half wins.
-15. The halves are made from all the items, by position and index alone. Importance, what's finished and the limit don't alter them.
-16. Where all positions differ, shuffling the list doesn't alter which positions are picked, or their order.
+14. With balanced ties, a pick that isn't named never comes from a half that has more items done than its other half, while that other half has an item tied with it. If they have equally many done, the lower half wins.
+15. The halves are made from all the items, by position and index alone. Importance, what's finished, what's named and the limit don't alter them.
+16. Where all positions differ, shuffling the list doesn't alter which positions are picked, or their order, so long as the same items are named.
 17. Balanced ties take about n log n time wherever lowest ties do.
+18. No other item is picked before a named one, and the named picks come in the order listed, whatever their distance or importance.
+19. A named pick has its worst distance, covers its surroundings, counts toward the limit and counts as done in its halves.
+20. An index in `first` that doesn't fit the list is refused, even if the limit is 0. The earliest listed is reported, and only if the call has no other fault.
+21. Naming a few dozen items doesn't make a long list much slower to order.
 
 ## Other rules
 - If an item has several faults, its number of coordinates is reported first, then its position, and then its importance.

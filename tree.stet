@@ -214,6 +214,32 @@ fn Tree.add_ties(self, best: Candidate, route: Route, edit ties: List<(Size, Rou
   }
 }
 
+// Returns the address of each of `count` items by its index, or none for one that isn't waiting.
+pub fn Tree.addresses(self, count: Size) -> List<Address?> {
+  proved require every entry in @entries() { entry.candidate.index < count }
+
+  var addresses = List<Address?>.filled(count, none)
+  @add_addresses(0, edit addresses)
+  addresses
+}
+
+fn Tree.add_addresses(self, route: Route, edit addresses: [Address?]) {
+  proved require every entry in @entries() { entry.candidate.index < addresses.size }
+  decreases @height
+
+  match @contents {
+    :leaf(entries, _) => {
+      for entry in entries {
+        addresses[entry.candidate.index] = Address { rank: entry.candidate.rank, route }
+      }
+    }
+    :branch(lower, upper) => {
+      lower.add_addresses(route, edit addresses)
+      upper.add_addresses(route | (1 << @height), edit addresses)
+    }
+  }
+}
+
 // Returns none if that entry isn't waiting.
 pub fn Tree.find(self, address: Address) -> Candidate? {
   claim match result {

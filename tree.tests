@@ -33,3 +33,21 @@ test "each branch is cut into equal halves, across its widest axis" (seed: u32) 
   steps = each(1, 3, 1000)
   expect check_splits(Tree.new(scattered(seed, 301, steps))) == 301
 }
+
+// Follows the address alone, where `find` would go on to search the whole tree.
+fn leads_to(tree: Tree, address: Address, index: Size) -> Bool {
+  match tree.contents {
+    :leaf(_, _) => tree.find(address)?.index == index
+    :branch(lower, upper) =>
+      leads_to(if address.points_to(lower, tree.height) { lower } else { upper }, address, index)
+  }
+}
+
+test "each waiting entry has an address that leads straight to it" (seed: u32) {
+  var tree = Tree.new(scattered(seed, 260, each(1, 3, 1000)))
+  tree.take_entry(Address { rank: 7 })
+  for index, address in tree.addresses(262) {
+    expect (address is none) == (index == 7 or index >= 260)
+    if address is some(found) { expect leads_to(tree, found, index) }
+  }
+}

@@ -29,7 +29,8 @@ fn Picker.marked_winner(edit self, items: [Item], picks: [Pick]) -> (Candidate, 
   proved require @keeps_track(items, picks) and @can_settle(items, picks)
   claim identical(self, Picker { ..old self, balance: @balance }) and @ties() == (old self).ties()
   claim match result {
-    some((winner, address)) => @has_chosen(winner, address, items, picks)
+    some((winner, address)) =>
+      @has_chosen(winner, address, items, picks) and is_next(items, picks, @ties(), winner.index)
     none => @can_settle(items, picks) and not (old self).has_marked_a_true_leader(items, picks)
   }
 

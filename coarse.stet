@@ -8,6 +8,7 @@ must terminate
 
 part balance
 part halves
+part named
 part picker
 part rules
 part promises
@@ -67,6 +68,7 @@ pub type Problem =
   | bad_importance(Int)
   | no_such_item(Int)
   | wrong_importance_count
+  | no_such_first_item(Int)
 
 Problem is Shown {
   fn text(self) -> Text {
@@ -77,13 +79,20 @@ Problem is Shown {
       :bad_importance(index) => "item {index} has an importance that isn't between 0 and 1e130"
       :no_such_item(index) => "item {index} is listed as finished, but there's no such item"
       :wrong_importance_count => "there isn't exactly one importance for each item"
+      :no_such_first_item(index) => "item {index} is listed to go first, but there's no such item"
     }
   }
 }
 
 // Returns the unfinished items from coarse to fine, or only the first `limit` of them. A tie goes
-// to the more important item, and then `ties` decides.
-pub fn order(items: [Item], limit: Size? = none, ties: Ties = :lowest) -> List<Pick> fails Problem {
+// to the more important item, and then `ties` decides. The indexes in `first` go ahead of the
+// others, in the order listed, and any that's finished or repeated is skipped.
+pub fn order(
+  items: [Item],
+  limit: Size? = none,
+  ties: Ties = :lowest,
+  first: [Int] = [],
+) -> List<Pick> fails Problem {
   claim terminates
   claim succeeds == are_acceptable(items)
   claim if fails problem { is_first_problem(problem, items) }
@@ -95,13 +104,18 @@ pub fn order(items: [Item], limit: Size? = none, ties: Ties = :lowest) -> List<P
   claim if succeeds and ties is :balanced { is_ranking(whole_group(items), items) }
 
   check_items(items)
-  var picker = Picker.new(items, ties), picks = List<Pick>()
-  for count in 0..(limit else items.size) {
+  check_first(first, items.size)
+
+  most = limit else items.size
+  var picker = Picker.new(items, ties)
+  var picks = picker.pick_named(items, first, most)
+  for count in picks.size..most {
     // The picks so far are right, and the picker holds just the items that they leave.
     invariant picker.follows(items, picks) and is_coarse_to_fine(items, picks, ties)
     invariant picks.size == count and count + picker.left() <= items.size
 
-    if not picker.add_pick(items, edit picks) { break }
+    (best, address) = picker.choose(items, picks) else break
+    picker.add_pick(best, address, items, edit picks)
   }
 
   picks
@@ -115,6 +129,7 @@ pub fn order_by_key(
   importance: [F64]? = none,
   limit: Size? = none,
   ties: Ties = :lowest,
+  first: [Int] = [],
 ) -> List<Pick> fails Problem {
   spec items = keyed_items(keys, finished, importance)
   claim succeeds == (lists_fit(keys.size, finished, importance) and are_acceptable(items))
@@ -123,7 +138,7 @@ pub fn order_by_key(
     is_coarse_to_fine(items, result, ties) and stops_on_time(items, result, limit)
   }
 
-  order(items_of_keys(keys, finished, importance), limit, ties)
+  order(items_of_keys(keys, finished, importance), limit, ties, first)
 }
 
 // Orders a list of `count` items by their places in it.
@@ -133,6 +148,7 @@ pub fn order_by_index(
   importance: [F64]? = none,
   limit: Size? = none,
   ties: Ties = :lowest,
+  first: [Int] = [],
 ) -> List<Pick> fails Problem {
   spec items = keyed_items(index_keys(count), finished, importance)
   claim succeeds
@@ -146,7 +162,8 @@ pub fn order_by_index(
     is_coarse_to_fine(items, result, ties) and stops_on_time(items, result, limit)
   }
 
-  order_by_key(List.filled_by(count, index => F64(index)), finished, importance, limit, ties)
+  keys = List.filled_by(count, index => F64(index))
+  order_by_key(keys, finished, importance, limit, ties, first)
 }
 
 // Groups picks into rounds of `size`, in their order. The last round may be smaller.

@@ -41,26 +41,26 @@ fn Picker.new(items: [Item], ties: Ties) -> Picker {
   Picker { waiting, trusted: F64.infinity(), farthest, balance, ranked: proof_only(ranked) }
 }
 
-// Adds the next pick, or returns false if no item is left.
-fn Picker.add_pick(edit self, items: [Item], edit picks: List<Pick>) -> Bool {
-  proved require @follows(items, picks)
-  claim @ties() == (old self).ties()
-  claim if result {
-    is_one_more(picks, old picks, items, @ties())
-      and @follows(items, picks)
-      and @left() == (old self).left() - 1
-  } else {
-    identical(picks, old picks) and is_complete(items, picks)
-  }
+// Picks a waiting item, which the tally has to count as done already.
+fn Picker.add_pick(
+  edit self,
+  chosen: Candidate,
+  address: Address,
+  items: [Item],
+  edit picks: List<Pick>,
+) {
+  proved require @keeps_track(items, picks) and is_worst_covered(@farthest, items, picks)
+  proved require @has_chosen(chosen, address, items, picks)
+  claim @ties() == (old self).ties() and @left() == (old self).left() - 1
+  claim is_one_more(picks, old picks, items, chosen.index) and @follows(items, picks)
 
-  (best, address) = @choose(items, picks) else return false
   spec earlier = picks
   spec before = @waiting.entries()
   spec taken = @waiting.taken()
   @waiting.take_entry(address)
 
   // Its worst distance is filled in at the end, since finding that needs this pick in the list.
-  pick = Pick { index: best.index, worst_distance: 0.0 }
+  pick = Pick { index: chosen.index, worst_distance: 0.0 }
   proof taking_keeps_the_picks(
     taken,
     @waiting.taken(),
@@ -69,12 +69,12 @@ fn Picker.add_pick(edit self, items: [Item], edit picks: List<Pick>) -> Bool {
     @ranked,
     picks,
     @trusted,
-    best,
+    chosen,
     pick,
   )
 
-  position = items[best.index].position
-  reach = best.squared * (reach_factor * reach_factor)
+  position = items[chosen.index].position
+  reach = chosen.squared * (reach_factor * reach_factor)
   spec others = @waiting.entries()
   @waiting.cover(position, reach)
   proof picking_keeps_track(
@@ -85,7 +85,7 @@ fn Picker.add_pick(edit self, items: [Item], edit picks: List<Pick>) -> Bool {
     @ranked,
     picks,
     @trusted,
-    best,
+    chosen,
     pick,
     reach,
   )
@@ -94,7 +94,7 @@ fn Picker.add_pick(edit self, items: [Item], edit picks: List<Pick>) -> Bool {
 
   // The worst distance can only change if this pick takes the farthest item, or comes nearer to it.
   worst = @farthest else never
-  if worst.index == best.index
+  if worst.index == chosen.index
       or squared_distance(items[worst.index].position, position) < worst.squared {
     @correct(:farthest, items, picks)
     @farthest = @waiting.leader(:farthest)
@@ -105,9 +105,12 @@ fn Picker.add_pick(edit self, items: [Item], edit picks: List<Pick>) -> Bool {
 
   worst_distance = (@farthest?.squared else 0.0).sqrt()
   picks[picks.size - 1].worst_distance = worst_distance
-  proof distance_is_ignored(self, items, earlier, pick, Pick { index: best.index, worst_distance })
+  proof distance_is_ignored(self, items, earlier, pick, Pick {
+    index: chosen.index,
+    worst_distance,
+  })
+
   proof worst_is_true(@farthest, items, picks)
-  true
 }
 
 // Returns the item to pick next, or none if no item is left.
@@ -116,7 +119,8 @@ fn Picker.choose(edit self, items: [Item], picks: [Pick]) -> (Candidate, Address
   claim @keeps_track(items, picks) and @left() == (old self).left() and @ties() == (old self).ties()
   claim identical(self, Picker { ..old self, waiting: @waiting, balance: @balance })
   claim match result {
-    some((best, address)) => @has_chosen(best, address, items, picks)
+    some((best, address)) =>
+      @has_chosen(best, address, items, picks) and is_next(items, picks, @ties(), best.index)
     none => is_complete(items, picks)
   }
 

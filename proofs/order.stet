@@ -90,18 +90,17 @@ spec fn Picker.can_settle(self, items: [Item], picks: [Pick]) -> Bool {
   identical(@ranked, whole_group(items)) and balance.follows(items, @ranked, picks)
 }
 
-// This is the next pick and where it is, and the tally already counts it as done.
+// This is a waiting item and where it is, and the tally already counts it as done.
 spec fn Picker.has_chosen(
   self,
-  best: Candidate,
+  chosen: Candidate,
   address: Address,
   items: [Item],
   picks: [Pick],
 ) -> Bool {
-  tree.has_candidate(@waiting.entries(), best)
-    and address.rank == best.rank
-    and is_next(items, picks, @ties(), best.index)
-    and @can_settle(items, picks + [Pick { index: best.index, worst_distance: 0.0 }])
+  tree.has_candidate(@waiting.entries(), chosen)
+    and address.rank == chosen.rank
+    and @can_settle(items, picks + [Pick { index: chosen.index, worst_distance: 0.0 }])
 }
 
 spec fn is_estimate(candidate: Candidate, items: [Item], picks: [Pick], trusted: F64) -> Bool {
@@ -118,11 +117,11 @@ spec fn untrue(entries: [Entry], items: [Item], picks: [Pick]) -> Int {
   entries.count(entry => not is_true(entry.candidate, items, picks))
 }
 
-// The picks are the earlier ones and the one that should follow them.
-spec fn is_one_more(picks: [Pick], earlier: [Pick], items: [Item], ties: Ties) -> Bool {
+// The picks are the earlier ones, and then this item with its true worst distance.
+spec fn is_one_more(picks: [Pick], earlier: [Pick], items: [Item], index: Size) -> Bool {
   last = picks.last() else return false
   identical(picks, earlier + [last])
-    and is_next(items, earlier, ties, last.index)
+    and last.index == index
     and is_worst_distance(items, picks, last.worst_distance)
 }
 

@@ -61,14 +61,15 @@ fn merit(points: [Point], index: Size) -> (Int, Int, Int) {
   (squared * importance * importance, importance, squared)
 }
 
-fn model_order(take points: List<Point>, ties: Ties) -> List<Pick> {
+fn model_order(take points: List<Point>, ties: Ties, first: [Int] = []) -> List<Pick> {
   positions = items_of(points).map(item => item.position)
   var picks = List<Pick>()
   loop {
     left = unfinished(points)
     best = left.map(index => merit(points, index)).max() else return picks
     tied = left.filter(index => merit(points, index) == best)
-    index = tiebreak.winner(ties, positions, tied, left)
+    named = first.first_where(index => not points[index].is_finished)
+    index = Size(named else tiebreak.winner(ties, positions, tied, left))
     points[index].is_finished = true
     worst = unfinished(points).map(other => squared_to_nearest(points, other)).max() else 0
     picks.push(Pick { index, worst_distance: F64(worst).sqrt() })
@@ -88,6 +89,24 @@ test "without importance, the order matches the model" (
   ties = each(Ties.all)
   points = points_of(samples.map(sample => Sample { ..sample, importance: :plain }), dimensions)
   expect coarse.order(items_of(points), ties: ties) == model_order(points, ties)
+}
+
+// These may be finished, or repeated.
+fn named_among(points: [Point], draws: [u8]) -> List<Int> {
+  if points.is_empty() { [] } else { draws.map(draw => draw % points.size) }
+}
+
+test "with named items, the order matches the model" (
+  samples: List<Sample>,
+  dimensions: Dimensions,
+  draws: List<u8>,
+  limit: Limit?,
+) {
+  ties = each(Ties.all)
+  points = points_of(samples, dimensions)
+  first = named_among(points, draws.first_items(each(2, 100)))
+  expect coarse.order(items_of(points), limit, ties, first)
+    == model_order(points, ties, first).first_items(limit else points.size)
 }
 
 // These powers of two take the samples to both ends of what's accepted, and never round them.
@@ -126,22 +145,29 @@ fn finished_indexes(points: [Point]) -> List<Int> {
   indexes.reversed() + indexes.first_items(1)
 }
 
-test "the order by key matches the model" (samples: List<Sample>, limit: Limit?) {
+test "the order by key matches the model" (samples: List<Sample>, limit: Limit?, draws: List<u8>) {
   ties = each(Ties.all)
   points = points_of(samples, 1)
   keys = points.map(point => F64(point.position[0]))
   importance = points.map(point => F64(point.importance))
-  picks = coarse.order_by_key(keys, finished_indexes(points), importance, limit, ties)
-  expect picks == model_order(points, ties).first_items(limit else points.size)
+  first = named_among(points, draws.first_items(each(0, 3)))
+  picks = coarse.order_by_key(keys, finished_indexes(points), importance, limit, ties, first)
+  expect picks == model_order(points, ties, first).first_items(limit else points.size)
 }
 
-test "the order by index matches the model" (samples: List<Sample>, limit: Limit?) {
+test "the order by index matches the model" (
+  samples: List<Sample>,
+  limit: Limit?,
+  draws: List<u8>,
+) {
   ties = each(Ties.all)
   var points = points_of(samples, 1)
   for index in 0..points.size { points[index].position = [index] }
   importance = points.map(point => F64(point.importance))
-  picks = coarse.order_by_index(points.size, finished_indexes(points), importance, limit, ties)
-  expect picks == model_order(points, ties).first_items(limit else points.size)
+  first = named_among(points, draws.first_items(each(0, 3)))
+  picks =
+    coarse.order_by_index(points.size, finished_indexes(points), importance, limit, ties, first)
+  expect picks == model_order(points, ties, first).first_items(limit else points.size)
 }
 
 test "every unfinished item appears exactly once" (samples: List<Sample>, dimensions: Dimensions) {
@@ -187,9 +213,16 @@ test "where all positions differ, shuffling the list doesn't alter the positions
   ties = each(Ties.all)
   var items = items_of(points_of(samples, dimensions)).sorted_by(item => item.position[..])
   items.dedup_by(item => item.position)
-  before = coarse.order(items, ties: ties).map(pick => items[pick.index].position)
+  named = items.last_items(each(0, 2)).map(item => item.position)
+  before = picked_positions(items, ties, named)
 
   var rng = random.new(seed)
   rng.shuffle(edit items)
-  expect coarse.order(items, ties: ties).map(pick => items[pick.index].position) == before
+  expect picked_positions(items, ties, named) == before
+}
+
+fn picked_positions(items: [Item], ties: Ties, named: [List<F64>]) -> List<List<F64>> {
+  positions = items.map(item => item.position)
+  first = named.map(position => Int(positions.find(position) else panic("it isn't an item's")))
+  coarse.order(items, ties: ties, first: first).map(pick => positions[pick.index])
 }

@@ -30,7 +30,7 @@ fn merit(item: Item, squared: F64) -> (F64, F64, F64) {
   (urgency, item.importance, squared)
 }
 
-fn scan_order(items: [Item], ties: Ties) -> List<Pick> {
+fn scan_order(items: [Item], ties: Ties, first: [Int] = []) -> List<Pick> {
   positions = items.map(item => item.position)
   var nearest = List.filled(items.size, F64.infinity()), picks = List<Pick>()
   var left = List.filled_by(items.size, at => Size(at)).filter(at => not items[at].is_finished)
@@ -43,7 +43,8 @@ fn scan_order(items: [Item], ties: Ties) -> List<Pick> {
   loop {
     best = left.map(at => merit(items[at], nearest[at])).max() else return picks
     tied = left.filter(at => merit(items[at], nearest[at]) == best)
-    index = tiebreak.winner(ties, positions, tied, left)
+    named = first.first_where(index => left.has(index))
+    index = Size(named else tiebreak.winner(ties, positions, tied, left))
     left.retain(at => at != index)
     for at in left {
       nearest[at] = min(nearest[at], distance_squared(items[at], items[index]))
@@ -99,6 +100,25 @@ test "the order matches a plain scan" (
   expect coarse.order(items, ties: ties) == scan_order(items, ties)
 }
 
+// The longest of these lists name most of the items, and many of them twice.
+fn random_first(seed: u32, count: Size) -> List<Int> {
+  var rng = random.new(seed)
+  List.filled_by(1 << rng.below(9), _ => rng.below(count))
+}
+
+test "with named items, the order matches a plain scan" (
+  seed: u32,
+  shape: Shape,
+  dimensions: Dimensions,
+  importance: Importance,
+  finished: Finished,
+) {
+  ties = each(Ties.all)
+  items = random_items(seed, shape, dimensions, importance, finished)
+  first = random_first(seed, items.size)
+  expect coarse.order(items, ties: ties, first: first) == scan_order(items, ties, first)
+}
+
 test "a run that's stopped and resumed many times gives the picks of one that isn't" (
   seed: u32,
   shape: Shape,
@@ -108,12 +128,13 @@ test "a run that's stopped and resumed many times gives the picks of one that is
 ) {
   ties = each(Ties.all)
   var items = random_items(seed, shape, dimensions, importance, finished)
-  whole = coarse.order(items, ties: ties)
+  first: List<Int> = each([], random_first(seed, items.size))
+  whole = coarse.order(items, ties: ties, first: first)
 
   // Each run is twice as long as the one before.
   var done = List<Pick>()
   while items.any(item => not item.is_finished) {
-    picks = coarse.order(items, done.size + 1, ties)
+    picks = coarse.order(items, done.size + 1, ties, first)
     expect not picks.is_empty()
     for pick in picks { items[pick.index].is_finished = true }
     done.extend(picks)

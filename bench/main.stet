@@ -2,10 +2,10 @@
 import coarse { Item, Ties }
 import random
 
-fn time(name: Str, items: [Item]) {
+fn time(name: Str, items: [Item], first: [Int] = []) {
   for ties in Ties.all {
     start = Clock.monotonic()
-    picks = coarse.order(items, ties: ties)
+    picks = coarse.order(items, ties: ties, first: first)
     elapsed = Clock.monotonic() - start
     Console.print("{name}, {ties.name}: {picks.size.with_commas()} picks in {elapsed.ms()} ms")
   }
@@ -48,6 +48,8 @@ fn main() {
   time("a line", line(1_000_000))
   time("a line, half finished", half_finished(line(1_000_000)))
   time("a line, with fading importance", with_fading_importance(line(1_000_000)))
+  time("a line, with 50 named", line(1_000_000), List.filled_by(50, at => at * 20_000))
+  time("a line, all named", line(1_000_000), List.filled_by(1_000_000, at => at))
   time("one position", cloud(1_000_000, 0))
   time("1920 by 1080 pixels", picture(1920, 1080))
   time("1920 by 1080 pixels, half finished", half_finished(picture(1920, 1080)))

@@ -3,8 +3,13 @@ import coarse { Item, Ties }
 
 data Broken { rule: Text }
 
-fn check(items: [Item], ties: Ties, last_gap: F64) {
-  picks = coarse.order(items, ties: ties)
+fn check(items: [Item], ties: Ties, first: [Int], last_gap: F64) {
+  picks = coarse.order(items, none, ties, first)
+  named = first.filter(index => not items[index].is_finished)
+  if picks[..named.size].map(pick => Int(pick.index)) != named {
+    fail Broken { rule: "the named items go first" }
+  }
+
   unfinished = List.filled_by(items.size, at => Size(at)).filter(at => not items[at].is_finished)
   if picks.map(pick => pick.index).sorted() != unfinished {
     fail Broken { rule: "every unfinished item appears once" }
@@ -18,14 +23,14 @@ fn check(items: [Item], ties: Ties, last_gap: F64) {
     fail Broken { rule: "the last pick is next to an earlier one" }
   }
 
-  if coarse.order(items, 1000, ties) != picks[..1000] {
+  if coarse.order(items, 1000, ties, first) != picks[..1000] {
     fail Broken { rule: "fewer picks are a prefix" }
   }
 
   var resumed = copy items
   stop = picks.size / 3
   for pick in picks[..stop] { resumed[pick.index].is_finished = true }
-  if coarse.order(resumed, ties: ties) != picks[stop..] {
+  if coarse.order(resumed, none, ties, first) != picks[stop..] {
     fail Broken { rule: "a resumed run does the rest" }
   }
 }
@@ -35,8 +40,11 @@ fn main() {
   line = List.filled_by(count, at => Item { position: [F64(at)], is_finished: at < count / 2 })
   picture = List.filled_by(count, at => Item { position: [F64(at % 500), F64(at / 500)] })
   for ties in Ties.all {
-    check(line, ties, 1.0)
-    check(picture, ties, 1.0)
-    check(List.filled(count, Item { position: [1.0, 2.0] }), ties, 0.0)
+    for named_count in [0, 48] {
+      first = List.filled_by(named_count, at => at * count / 48)
+      check(line, ties, first, 1.0)
+      check(picture, ties, first, 1.0)
+      check(List.filled(count, Item { position: [1.0, 2.0] }), ties, first, 0.0)
+    }
   }
 }

@@ -11,11 +11,11 @@ const count = side * side
 // An item takes about 5us with equal importances, and 70us with the steepest, in a picture.
 const time_per_item = 120us
 
-fn expect_quick(items: [Item]) {
+fn expect_quick(items: [Item], first: [Int] = []) {
   ties = each(Ties.all)
   left = items.count(item => not item.is_finished)
   limits = tasks.Limits { cpu: :total(time_per_item * left) }
-  expect tasks.isolated(limits: limits, () => coarse.order(items, ties: ties).size) == left
+  expect tasks.isolated(limits: limits, () => coarse.order(items, none, ties, first).size) == left
 }
 
 test "a picture that matters most at its center" {
@@ -109,4 +109,27 @@ test "the center of an important ring, which ties with a long row" {
   touching = Item { position: [0.0, 1.0], is_finished: true }
   row = List.filled_by(count, at => Item { position: [F64(at + 9), 0.0], is_finished: at % 2 == 0 })
   expect_quick(ring + [center, touching] + row)
+}
+
+// About what an item takes with equal importances, and none named.
+table usual_time(layout: Layout, ties: Ties) -> Duration {
+  :picture | :lowest   => 6us
+  :picture | :balanced => 18us
+  _        | :lowest   => 4us
+  _        | :balanced => 13us
+}
+
+// Neighbors leave distances that are far too large, and each step of a sweep nears all the rest.
+test "naming a few dozen items, close together or in a sweep, at most doubles the work" {
+  (layout, ties) = (each(Layout.picture, Layout.even_line, Layout.half_repeated), each(Ties.all))
+  step = each(1, count / 48)
+  (items, first) = (landscape(layout, :level, 0, 1.0), List.filled_by(48, at => at * step))
+  limits = tasks.Limits { cpu: :total(usual_time(layout, ties) * count * 2) }
+  expect tasks.isolated(limits: limits, () => coarse.order(items, none, ties, first).size) == count
+}
+
+test "naming every item twice over, from one side to the other" {
+  set_time_limit(120s)
+  items = landscape(each(:picture, :even_line, :half_repeated), :level, 0, 1.0)
+  expect_quick(items, List.filled_by(2 * count, at => at % count))
 }

@@ -14,6 +14,7 @@ part rules
 part promises
 part proofs/balance
 part proofs/halves
+part proofs/named
 part proofs/order
 part proofs/promises
 part proofs/resuming
@@ -94,10 +95,10 @@ pub fn order(
   first: [Int] = [],
 ) -> List<Pick> fails Problem {
   claim terminates
-  claim succeeds == are_acceptable(items)
-  claim if fails problem { is_first_problem(problem, items) }
+  claim succeeds == (are_acceptable(items) and are_indexes(first, items.size))
+  claim if fails problem { is_order_problem(problem, items, first) }
   claim if succeeds {
-    is_coarse_to_fine(items, result, ties) and stops_on_time(items, result, limit)
+    is_coarse_to_fine(items, result, ties, first) and stops_on_time(items, result, limit)
   }
 
   // No item is left out of the halves, or counted twice.
@@ -111,11 +112,14 @@ pub fn order(
   var picks = picker.pick_named(items, first, most)
   for count in picks.size..most {
     // The picks so far are right, and the picker holds just the items that they leave.
-    invariant picker.follows(items, picks) and is_coarse_to_fine(items, picks, ties)
+    invariant picker.follows(items, picks) and is_coarse_to_fine(items, picks, ties, first)
     invariant picks.size == count and count + picker.left() <= items.size
+    invariant count == most or are_done(first, items, picks)
 
     (best, address) = picker.choose(items, picks) else break
+    spec earlier = picks
     picker.add_pick(best, address, items, edit picks)
+    proof due_pick_extends_the_order(items, earlier, picks, ties, first, best.index)
   }
 
   picks
@@ -132,10 +136,17 @@ pub fn order_by_key(
   first: [Int] = [],
 ) -> List<Pick> fails Problem {
   spec items = keyed_items(keys, finished, importance)
-  claim succeeds == (lists_fit(keys.size, finished, importance) and are_acceptable(items))
-  claim if fails problem { is_keyed_problem(problem, items, finished, importance) }
+  claim succeeds
+    == (lists_fit(keys.size, finished, importance)
+      and are_acceptable(items)
+      and are_indexes(first, keys.size))
+
+  claim if fails problem {
+    is_keyed_problem(problem, items, finished, importance, first)
+  }
+
   claim if succeeds {
-    is_coarse_to_fine(items, result, ties) and stops_on_time(items, result, limit)
+    is_coarse_to_fine(items, result, ties, first) and stops_on_time(items, result, limit)
   }
 
   order(items_of_keys(keys, finished, importance), limit, ties, first)
@@ -153,13 +164,17 @@ pub fn order_by_index(
   spec items = keyed_items(index_keys(count), finished, importance)
   claim succeeds
     == (lists_fit(count, finished, importance)
+      and are_indexes(first, count)
       and if importance is some(weights) {
         every weight in weights { 0.0 <= weight <= 1e130 }
       })
 
-  claim if fails problem { is_keyed_problem(problem, items, finished, importance) }
+  claim if fails problem {
+    is_keyed_problem(problem, items, finished, importance, first)
+  }
+
   claim if succeeds {
-    is_coarse_to_fine(items, result, ties) and stops_on_time(items, result, limit)
+    is_coarse_to_fine(items, result, ties, first) and stops_on_time(items, result, limit)
   }
 
   keys = List.filled_by(count, index => F64(index))

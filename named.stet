@@ -3,24 +3,39 @@ part of coarse
 
 // Picks each named item that's left, in the order listed, until there are `most` picks.
 fn Picker.pick_named(edit self, items: [Item], first: [Int], most: Size) -> List<Pick> {
+  proved require @follows(items, []) and are_indexes(first, items.size)
+  claim @ties() == (old self).ties() and result.size + @left() == (old self).left()
+  claim @follows(items, result) and is_coarse_to_fine(items, result, @ties(), first)
+  claim result.size == most or (result.size < most and are_done(first, items, result))
+
   var picks = List<Pick>()
   if first.is_empty() { return picks }
 
   var addresses = @waiting.addresses(items.size)
-  for index in first {
+  for at, index in first {
+    invariant @ties() == (old self).ties() and picks.size + @left() == (old self).left()
+    invariant @follows(items, picks) and is_coarse_to_fine(items, picks, @ties(), first)
+    invariant picks.size <= most and are_done(first[..at], items, picks)
+    invariant are_addresses(addresses, items, @ranked, picks)
+
     if picks.size == most { break }
 
     // An item that's finished, or was listed before, has no address.
     address = addresses[index].take() else continue
     named = @waiting.find(address) else never
     if edit @balance is some(balance) { balance.tally.set(address.rank, :done) }
+    spec earlier = picks
     @add_pick(named, address, items, edit picks)
+    proof due_pick_extends_the_order(items, earlier, picks, @ties(), first, named.index)
   }
 
   picks
 }
 
 fn check_first(first: [Int], count: Size) fails Problem {
+  claim succeeds == are_indexes(first, count)
+  claim if fails problem { is_earliest_stray(problem, first, count) }
+
   for index in first {
     if not (0 <= index < count) { fail :no_such_first_item(index) }
   }

@@ -52,6 +52,7 @@ fn Picker.add_pick(
   proved require @keeps_track(items, picks) and is_worst_covered(@farthest, items, picks)
   proved require @has_chosen(chosen, address, items, picks)
   claim @ties() == (old self).ties() and @left() == (old self).left() - 1
+  claim identical(@ranked, old @ranked)
   claim is_one_more(picks, old picks, items, chosen.index) and @follows(items, picks)
 
   spec earlier = picks

@@ -1,8 +1,8 @@
 // The package's promises, each stated about calls of `order` itself.
 part of coarse
 
-pub proof fn every_unfinished_item_appears_once(items: List<Item>, ties: Ties) {
-  claim if order(items, none, ties) returns picks {
+pub proof fn every_unfinished_item_appears_once(items: List<Item>, ties: Ties, first: List<Int>) {
+  claim if order(items, none, ties, first) returns picks {
     (every pick in picks {
       pick.index < items.size and not items[pick.index].is_finished
     })
@@ -18,13 +18,15 @@ pub proof fn every_unfinished_item_appears_once(items: List<Item>, ties: Ties) {
 pub proof fn without_importance_each_pick_is_farthest(
   items: List<Item>,
   ties: Ties,
+  first: List<Int>,
   at: Size,
   other: Size,
 ) {
   require every item in items { item.importance == 1.0 }
 
-  claim if order(items, none, ties) returns picks
+  claim if order(items, none, ties, first) returns picks
       and at < picks.size
+      and not first.has(picks[at].index)
       and other != picks[at].index
       and is_left(items, picks[..at], other) {
     picked = squared_gap(items, picks[..at], picks[at].index)
@@ -35,10 +37,17 @@ pub proof fn without_importance_each_pick_is_farthest(
 }
 
 // However small its importance and its distance are, an item that has some of each never waits for
-// one that has no importance, or that's on top of one that's done.
-pub proof fn no_pick_is_wasted(items: List<Item>, ties: Ties, at: Size, other: Size) {
-  claim if order(items, none, ties) returns picks
+// one that has no importance, or that's on top of one that's done, unless that one is named.
+pub proof fn no_pick_is_wasted(
+  items: List<Item>,
+  ties: Ties,
+  first: List<Int>,
+  at: Size,
+  other: Size,
+) {
+  claim if order(items, none, ties, first) returns picks
       and at < picks.size
+      and not first.has(picks[at].index)
       and is_left(items, picks[..at], other)
       and items[other].importance > 0.0
       and squared_gap(items, picks[..at], other) > 0.0 {
@@ -46,7 +55,7 @@ pub proof fn no_pick_is_wasted(items: List<Item>, ties: Ties, at: Size, other: S
       and squared_gap(items, picks[..at], picks[at].index) > 0.0
   }
 
-  if order(items, none, ties) returns picks and at < picks.size and other < items.size {
+  if order(items, none, ties, first) returns picks and at < picks.size and other < items.size {
     spec next = picks[at].index
     gap_is_to_the_nearest(items, picks[..at], next)
     gap_is_to_the_nearest(items, picks[..at], other)
@@ -56,9 +65,10 @@ pub proof fn no_pick_is_wasted(items: List<Item>, ties: Ties, at: Size, other: S
 }
 
 // In any group, a balanced pick never comes from the half that has more items done, while the other
-// half has an item that ties with it.
+// half has an item that ties with it, unless the pick is named.
 pub proof fn no_tie_goes_to_the_half_that_is_ahead(
   items: List<Item>,
+  first: List<Int>,
   at: Size,
   other: Size,
   turns: List<Bool>,
@@ -66,25 +76,31 @@ pub proof fn no_tie_goes_to_the_half_that_is_ahead(
   spec group = subgroup(whole_group(items), turns)
   spec (lower, upper) = (lower_half(group), upper_half(group))
 
-  claim if order(items, ties: :balanced) returns picks
+  claim if order(items, none, :balanced, first) returns picks
       and at < picks.size
+      and not first.has(picks[at].index)
       and are_tied_after(items, picks[..at], picks[at].index, other) {
     (below, above) = (done_in(items, picks[..at], lower), done_in(items, picks[..at], upper))
     (if is_among(picks[at].index, lower) and is_among(other, upper) { below <= above })
       and if is_among(picks[at].index, upper) and is_among(other, lower) { above < below }
   }
 
-  if order(items, ties: :balanced) returns picks and at < picks.size {
+  if order(items, none, :balanced, first) returns picks and at < picks.size {
     favor_reaches_the_group(items, picks[..at], whole_group(items), turns, picks[at].index, other)
   }
 }
 
-pub proof fn the_worst_distance_never_grows(items: List<Item>, ties: Ties, at: Size) {
-  claim if order(items, none, ties) returns picks and at + 1 < picks.size {
+pub proof fn the_worst_distance_never_grows(
+  items: List<Item>,
+  ties: Ties,
+  first: List<Int>,
+  at: Size,
+) {
+  claim if order(items, none, ties, first) returns picks and at + 1 < picks.size {
     picks[at + 1].worst_distance <= picks[at].worst_distance
   }
 
-  if order(items, none, ties) returns picks and at + 1 < picks.size {
+  if order(items, none, ties, first) returns picks and at + 1 < picks.size {
     worst_shrinks(items, picks[..at + 2], picks[at].worst_distance, picks[at + 1].worst_distance)
   }
 }
@@ -93,10 +109,11 @@ pub proof fn the_worst_distance_never_grows(items: List<Item>, ties: Ties, at: S
 pub proof fn a_stopped_run_leaves_no_larger_hole(
   items: List<Item>,
   ties: Ties,
+  first: List<Int>,
   at: Size,
   index: Size,
 ) {
-  claim if order(items, none, ties) returns picks
+  claim if order(items, none, ties, first) returns picks
       and at < picks.size
       and is_left(items, picks[..at + 1], index) {
     any done, item in items {
@@ -105,21 +122,28 @@ pub proof fn a_stopped_run_leaves_no_larger_hole(
     }
   }
 
-  if order(items, none, ties) returns picks
+  if order(items, none, ties, first) returns picks
       and at < picks.size
       and is_left(items, picks[..at + 1], index) {
     hole_is_covered(items, picks[..at + 1], index, picks[at].worst_distance)
   }
 }
 
-pub proof fn fewer_picks_are_a_prefix(items: List<Item>, ties: Ties, limit: Size) {
-  claim if order(items, none, ties) returns whole and order(items, limit, ties) returns fewer {
+pub proof fn fewer_picks_are_a_prefix(
+  items: List<Item>,
+  ties: Ties,
+  first: List<Int>,
+  limit: Size,
+) {
+  claim if order(items, none, ties, first) returns whole
+      and order(items, limit, ties, first) returns fewer {
     fewer == whole[..min(limit, whole.size)]
   }
 
-  if order(items, none, ties) returns whole and order(items, limit, ties) returns fewer {
+  if order(items, none, ties, first) returns whole
+      and order(items, limit, ties, first) returns fewer {
     spec count = min(fewer.size, whole.size)
-    orders_agree(items, ties, fewer, whole, count)
+    orders_agree(items, ties, first, fewer, whole, count)
   }
 }
 
@@ -128,25 +152,26 @@ pub proof fn fewer_picks_are_a_prefix(items: List<Item>, ties: Ties, limit: Size
 pub proof fn a_resumed_run_does_the_rest(
   items: List<Item>,
   ties: Ties,
+  first: List<Int>,
   stop: Size,
   resumed: List<Item>,
 ) {
-  claim if order(items, stop, ties) returns done and is_resumed(resumed, items, done) {
+  claim if order(items, stop, ties, first) returns done and is_resumed(resumed, items, done) {
     are_acceptable(resumed)
   }
 
-  claim if order(items, none, ties) returns whole
-      and order(items, stop, ties) returns done
+  claim if order(items, none, ties, first) returns whole
+      and order(items, stop, ties, first) returns done
       and is_resumed(resumed, items, done)
-      and order(resumed, none, ties) returns rest {
+      and order(resumed, none, ties, first) returns rest {
     done.size <= whole.size and done == whole[..done.size] and rest == whole[done.size..]
   }
 
-  if order(items, none, ties) returns whole
-      and order(items, stop, ties) returns done
+  if order(items, none, ties, first) returns whole
+      and order(items, stop, ties, first) returns done
       and is_resumed(resumed, items, done)
-      and order(resumed, none, ties) returns rest {
-    parts_make_the_whole(items, resumed, ties, whole, done, rest)
+      and order(resumed, none, ties, first) returns rest {
+    parts_make_the_whole(items, resumed, ties, first, whole, done, rest)
   }
 }
 
@@ -158,11 +183,12 @@ pub proof fn keys_are_ordered_as_items_are(
   items: List<Item>,
   limit: Size?,
   ties: Ties,
+  first: List<Int>,
 ) {
   require identical(items, keyed_items(keys, finished, importance))
 
-  claim if order_by_key(keys, finished, importance, limit, ties) returns by_key
-      and order(items, limit, ties) returns picks {
+  claim if order_by_key(keys, finished, importance, limit, ties, first) returns by_key
+      and order(items, limit, ties, first) returns picks {
     by_key == picks
   }
 }
@@ -174,29 +200,31 @@ pub proof fn indexes_are_ordered_as_items_are(
   items: List<Item>,
   limit: Size?,
   ties: Ties,
+  first: List<Int>,
 ) {
   require identical(items, keyed_items(index_keys(count), finished, importance))
 
-  claim if order_by_index(count, finished, importance, limit, ties) returns by_index
-      and order(items, limit, ties) returns picks {
+  claim if order_by_index(count, finished, importance, limit, ties, first) returns by_index
+      and order(items, limit, ties, first) returns picks {
     by_index == picks
   }
 }
 
-// An argument that's left out means no limit, nothing finished, equal importances and lowest ties.
+// An argument that's left out means no limit, nothing finished, equal importances, lowest ties and
+// nothing named.
 pub proof fn plain_calls_order_every_item(listed: List<Item>, keys: List<F64>, count: Size) {
   claim if order(listed) returns picks {
-    is_coarse_to_fine(listed, picks, :lowest) and is_complete(listed, picks)
+    is_coarse_to_fine(listed, picks, :lowest, []) and is_complete(listed, picks)
   }
 
   claim if order_by_key(keys) returns picks {
     items = keyed_items(keys, [], none)
-    is_coarse_to_fine(items, picks, :lowest) and is_complete(items, picks)
+    is_coarse_to_fine(items, picks, :lowest, []) and is_complete(items, picks)
   }
 
   claim if order_by_index(count) returns picks {
     items = keyed_items(index_keys(count), [], none)
-    is_coarse_to_fine(items, picks, :lowest) and is_complete(items, picks)
+    is_coarse_to_fine(items, picks, :lowest, []) and is_complete(items, picks)
   }
 }
 

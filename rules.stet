@@ -33,10 +33,28 @@ pub spec fn is_first_bad(items: [Item], at: Int) -> Bool {
   0 <= at < items.size and are_acceptable(items[..at]) and not are_acceptable(items[..at + 1])
 }
 
+pub spec fn are_indexes(listed: [Int], count: Int) -> Bool {
+  every index in listed { 0 <= index < count }
+}
+
+// The items are checked before the indexes that are named to go first.
+pub spec fn is_order_problem(problem: Problem, items: [Item], first: [Int]) -> Bool {
+  if are_acceptable(items) {
+    is_earliest_stray(problem, first, items.size)
+  } else {
+    is_first_problem(problem, items)
+  }
+}
+
+pub spec fn is_earliest_stray(problem: Problem, first: [Int], count: Int) -> Bool {
+  at = first.find_where(index => not (0 <= index < count)) else return false
+  problem is :no_such_first_item(index) and index == first[at]
+}
+
 // Each pick is the one that should follow those before it, and has the true worst distance.
-pub spec fn is_coarse_to_fine(items: [Item], picks: [Pick], ties: Ties) -> Bool {
+pub spec fn is_coarse_to_fine(items: [Item], picks: [Pick], ties: Ties, first: [Int]) -> Bool {
   every at, pick in picks {
-    is_next(items, picks[..at], ties, pick.index)
+    is_due(items, picks[..at], ties, first, pick.index)
       and is_worst_distance(items, picks[..at + 1], pick.worst_distance)
   }
 }
@@ -55,6 +73,14 @@ pub spec fn is_left(items: [Item], picks: [Pick], index: Int) -> Bool {
   0 <= index < items.size
     and not items[index].is_finished
     and every pick in picks { pick.index != index }
+}
+
+// The earliest listed of the named items that are left, or the best item if none of them is.
+pub spec fn is_due(items: [Item], picks: [Pick], ties: Ties, first: [Int], index: Int) -> Bool {
+  match first.find_where(named => is_left(items, picks, named)) {
+    some(at) => index == first[at]
+    none => is_next(items, picks, ties, index)
+  }
 }
 
 pub spec fn is_next(items: [Item], picks: [Pick], ties: Ties, index: Int) -> Bool {
@@ -256,19 +282,19 @@ pub spec fn keyed_items(keys: [F64], finished: [Int], importance: [F64]?) -> [It
 pub spec fn index_keys(count: Size) -> [F64] { range_list(0, count).map(index => F64(index)) }
 
 pub spec fn lists_fit(count: Int, finished: [Int], importance: [F64]?) -> Bool {
-  (every index in finished { 0 <= index < count })
-    and if importance is some(weights) { weights.size == count }
+  are_indexes(finished, count) and if importance is some(weights) { weights.size == count }
 }
 
-// The finished indexes are checked first, then the number of importances, and then the items.
+// The finished indexes are checked first, then the number of importances, and then the rest.
 pub spec fn is_keyed_problem(
   problem: Problem,
   items: [Item],
   finished: [Int],
   importance: [F64]?,
+  first: [Int],
 ) -> Bool {
   if lists_fit(items.size, finished, importance) {
-    is_first_problem(problem, items)
+    is_order_problem(problem, items, first)
   } else {
     is_first_misfit(problem, items.size, finished)
   }

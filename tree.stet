@@ -217,6 +217,8 @@ fn Tree.add_ties(self, best: Candidate, route: Route, edit ties: List<(Size, Rou
 // Returns the address of each of `count` items by its index, or none for one that isn't waiting.
 pub fn Tree.addresses(self, count: Size) -> List<Address?> {
   proved require every entry in @entries() { entry.candidate.index < count }
+  claim result.size == count
+    and every index, address in result { is_address(address, index, @entries()) }
 
   var addresses = List<Address?>.filled(count, none)
   @add_addresses(0, edit addresses)
@@ -225,11 +227,14 @@ pub fn Tree.addresses(self, count: Size) -> List<Address?> {
 
 fn Tree.add_addresses(self, route: Route, edit addresses: [Address?]) {
   proved require every entry in @entries() { entry.candidate.index < addresses.size }
+  claim are_addressed(addresses, old addresses, @entries())
   decreases @height
 
   match @contents {
     :leaf(entries, _) => {
-      for entry in entries {
+      for at, entry in entries {
+        invariant are_addressed(addresses, old addresses, entries[..at])
+
         addresses[entry.candidate.index] = Address { rank: entry.candidate.rank, route }
       }
     }
@@ -509,6 +514,25 @@ pub spec fn is_nearest(squared: F64, entries: [Entry], point: [F64], limit: F64)
 
 pub spec fn has_candidate(entries: [Entry], candidate: Candidate) -> Bool {
   any entry in entries { identical(entry.candidate, candidate) }
+}
+
+// It has the rank of an entry with this index, or is none if there's no such entry.
+pub spec fn is_address(address: Address?, index: Int, entries: [Entry]) -> Bool {
+  found = address else return every entry in entries { entry.candidate.index != index }
+  any entry in entries {
+    entry.candidate.index == index and entry.candidate.rank == found.rank
+  }
+}
+
+// Each of the entries has an address, and the other indexes have what they had before.
+spec fn are_addressed(after: [Address?], before: [Address?], entries: [Entry]) -> Bool {
+  after.size == before.size and every index, address in after {
+    if is_address(none, index, entries) {
+      address == before[index]
+    } else {
+      is_address(address, index, entries)
+    }
+  }
 }
 
 pub spec fn tied_ranks(entries: [Entry], best: Candidate) -> [Size] {

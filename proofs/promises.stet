@@ -87,10 +87,10 @@ proof fn worst_shrinks(items: [Item], picks: [Pick], earlier: F64, later: F64) {
 }
 
 // The rules allow only one order. Distances are left out, since no rule depends on earlier ones.
-proof fn orders_agree(items: [Item], ties: Ties, a: [Pick], b: [Pick], count: Int) {
+proof fn orders_agree(items: [Item], ties: Ties, first: [Int], a: [Pick], b: [Pick], count: Int) {
   require are_acceptable(items),
-    is_coarse_to_fine(items, a, ties),
-    is_coarse_to_fine(items, b, ties)
+    is_coarse_to_fine(items, a, ties, first),
+    is_coarse_to_fine(items, b, ties, first)
   require 0 <= count <= min(a.size, b.size)
   claim every at in 0..count {
     a[at].index == b[at].index and a[at].worst_distance == b[at].worst_distance
@@ -101,8 +101,8 @@ proof fn orders_agree(items: [Item], ties: Ties, a: [Pick], b: [Pick], count: In
 
   if count > 0 {
     spec at = count - 1
-    orders_agree(items, ties, a, b, at)
-    only_one_is_next(items, ties, a[..at], b[..at], a[at].index, b[at].index)
+    orders_agree(items, ties, first, a, b, at)
+    only_one_is_due(items, ties, first, a[..at], b[..at], a[at].index, b[at].index)
 
     prove are_alike(items, a[..count], b[..count])
   }
@@ -116,9 +116,10 @@ spec fn are_alike(items: [Item], a: [Pick], b: [Pick]) -> Bool {
   }
 }
 
-proof fn only_one_is_next(
+proof fn only_one_is_due(
   items: [Item],
   ties: Ties,
+  first: [Int],
   a: [Pick],
   b: [Pick],
   after_a: Size,
@@ -126,8 +127,8 @@ proof fn only_one_is_next(
 ) {
   require are_acceptable(items),
     are_alike(items, a, b),
-    is_next(items, a, ties, after_a),
-    is_next(items, b, ties, after_b)
+    is_due(items, a, ties, first, after_a),
+    is_due(items, b, ties, first, after_b)
   claim after_a == after_b
 
   level_ties_agree(items, a, items, b, whole_group(items), after_a, after_b)

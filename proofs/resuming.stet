@@ -107,6 +107,30 @@ proof fn level_picks_are_alike(
   }
 }
 
+proof fn level_picks_are_due_alike(
+  items: [Item],
+  picks: [Pick],
+  others: [Item],
+  other_picks: [Pick],
+  ties: Ties,
+  first: [Int],
+  next: Size,
+) {
+  require are_acceptable(items),
+    are_acceptable(others),
+    are_level(items, picks, others, other_picks)
+  require is_due(items, picks, ties, first, next)
+  claim is_due(others, other_picks, ties, first, next)
+
+  prove every named in first {
+    is_left(items, picks, named) == is_left(others, other_picks, named)
+  }
+
+  if are_done(first, items, picks) {
+    level_picks_are_alike(items, picks, others, other_picks, ties, next)
+  }
+}
+
 proof fn level_distances_are_alike(
   items: [Item],
   picks: [Pick],
@@ -126,21 +150,36 @@ proof fn level_distances_are_alike(
   }
 }
 
-proof fn the_rest_is_right(items: [Item], resumed: [Item], ties: Ties, whole: [Pick], stop: Int) {
+proof fn the_rest_is_right(
+  items: [Item],
+  resumed: [Item],
+  ties: Ties,
+  first: [Int],
+  whole: [Pick],
+  stop: Int,
+) {
   require are_acceptable(items), are_acceptable(resumed)
-  require is_coarse_to_fine(items, whole, ties), is_complete(items, whole)
+  require is_coarse_to_fine(items, whole, ties, first), is_complete(items, whole)
   require 0 <= stop <= whole.size, is_resumed(resumed, items, whole[..stop])
 
   spec rest = whole[stop..]
-  claim is_coarse_to_fine(resumed, rest, ties) and is_complete(resumed, rest)
+  claim is_coarse_to_fine(resumed, rest, ties, first) and is_complete(resumed, rest)
 
   prove every at, pick in rest {
-    is_next(resumed, rest[..at], ties, pick.index)
+    is_due(resumed, rest[..at], ties, first, pick.index)
       and is_worst_distance(resumed, rest[..at + 1], pick.worst_distance)
   } by {
     // The resumed run starts level with the whole one at `stop`, and each pick keeps it so.
     prove are_level(items, whole[..stop + at], resumed, rest[..at])
-    level_picks_are_alike(items, whole[..stop + at], resumed, rest[..at], ties, pick.index)
+    level_picks_are_due_alike(
+      items,
+      whole[..stop + at],
+      resumed,
+      rest[..at],
+      ties,
+      first,
+      pick.index,
+    )
     level_distances_are_alike(
       items,
       whole[..stop + at + 1],
@@ -151,31 +190,42 @@ proof fn the_rest_is_right(items: [Item], resumed: [Item], ties: Ties, whole: [P
   }
 }
 
-proof fn is_prefix_of_whole(items: [Item], ties: Ties, whole: [Pick], some_picks: [Pick]) {
-  require are_acceptable(items), is_coarse_to_fine(items, whole, ties), is_complete(items, whole)
-  require is_coarse_to_fine(items, some_picks, ties)
+proof fn is_prefix_of_whole(
+  items: [Item],
+  ties: Ties,
+  first: [Int],
+  whole: [Pick],
+  some_picks: [Pick],
+) {
+  require are_acceptable(items),
+    is_coarse_to_fine(items, whole, ties, first),
+    is_complete(items, whole)
+  require is_coarse_to_fine(items, some_picks, ties, first)
   claim some_picks.size <= whole.size and some_picks == whole[..some_picks.size]
   claim if is_complete(items, some_picks) { some_picks.size == whole.size }
 
-  orders_agree(items, ties, some_picks, whole, min(some_picks.size, whole.size))
+  orders_agree(items, ties, first, some_picks, whole, min(some_picks.size, whole.size))
 }
 
 proof fn parts_make_the_whole(
   items: [Item],
   resumed: [Item],
   ties: Ties,
+  first: [Int],
   whole: [Pick],
   done: [Pick],
   rest: [Pick],
 ) {
-  require are_acceptable(items), is_coarse_to_fine(items, whole, ties), is_complete(items, whole)
-  require is_coarse_to_fine(items, done, ties), is_resumed(resumed, items, done)
+  require are_acceptable(items),
+    is_coarse_to_fine(items, whole, ties, first),
+    is_complete(items, whole)
+  require is_coarse_to_fine(items, done, ties, first), is_resumed(resumed, items, done)
   require are_acceptable(resumed),
-    is_coarse_to_fine(resumed, rest, ties),
+    is_coarse_to_fine(resumed, rest, ties, first),
     is_complete(resumed, rest)
   claim done.size <= whole.size and done == whole[..done.size] and rest == whole[done.size..]
 
-  is_prefix_of_whole(items, ties, whole, done)
-  the_rest_is_right(items, resumed, ties, whole, done.size)
-  is_prefix_of_whole(resumed, ties, whole[done.size..], rest)
+  is_prefix_of_whole(items, ties, first, whole, done)
+  the_rest_is_right(items, resumed, ties, first, whole, done.size)
+  is_prefix_of_whole(resumed, ties, first, whole[done.size..], rest)
 }

@@ -15,6 +15,54 @@ pub proof fn every_unfinished_item_appears_once(items: List<Item>, ties: Ties, f
   }
 }
 
+// No item is picked while a named one is left, unless it's listed no later than that one.
+pub proof fn named_items_go_first_in_their_order(
+  items: List<Item>,
+  ties: Ties,
+  first: List<Int>,
+  limit: Size?,
+  at: Size,
+  place: Size,
+) {
+  claim if order(items, limit, ties, first) returns picks
+      and at < picks.size
+      and place < first.size
+      and is_left(items, picks[..at], first[place]) {
+    first[..place + 1].has(picks[at].index)
+  }
+}
+
+// A run that's stopped after `limit` picks has done the first `limit` items that were named.
+pub proof fn a_stopped_run_has_the_named_items(
+  items: List<Item>,
+  ties: Ties,
+  first: List<Int>,
+  limit: Size,
+  place: Size,
+) {
+  claim if order(items, limit, ties, first) returns picks and place < min(limit, first.size) {
+    items[first[place]].is_finished or any pick in picks { pick.index == first[place] }
+  }
+
+  if order(items, limit, ties, first) returns picks {
+    named_are_done_in_time(items, picks, ties, first, min(picks.size, first.size))
+  }
+}
+
+// If nothing is named, that's every pick.
+pub proof fn every_other_pick_is_the_best(
+  items: List<Item>,
+  ties: Ties,
+  first: List<Int>,
+  at: Size,
+) {
+  claim if order(items, none, ties, first) returns picks
+      and at < picks.size
+      and not first.has(picks[at].index) {
+    is_next(items, picks[..at], ties, picks[at].index)
+  }
+}
+
 pub proof fn without_importance_each_pick_is_farthest(
   items: List<Item>,
   ties: Ties,

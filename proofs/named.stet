@@ -25,3 +25,18 @@ proof fn due_pick_extends_the_order(
   require is_one_more(picks, earlier, items, index)
   claim is_coarse_to_fine(items, picks, ties, first)
 }
+
+// Each pick does the next item on the list, unless that one is done already.
+proof fn named_are_done_in_time(
+  items: [Item],
+  picks: [Pick],
+  ties: Ties,
+  first: [Int],
+  count: Int,
+) {
+  require is_coarse_to_fine(items, picks, ties, first), 0 <= count <= min(picks.size, first.size)
+  claim are_done(first[..count], items, picks[..count])
+  decreases count
+
+  if count > 0 { named_are_done_in_time(items, picks, ties, first, count - 1) }
+}

@@ -32,5 +32,5 @@ These hold with either choice of `ties`, unless they name one, and with any `fir
 - With keys or indexes, the first bad index in `finished` is reported first, then a wrong number of importances, and only then a bad item.
 - Listing an index as finished twice is the same as listing it once.
 - The worst remaining distance is a plain distance, without importance.
-- With nothing finished, every item is infinitely far away, so the most important items tie for the first pick.
+- With nothing finished or named, every item is infinitely far away, so the most important items tie for the first pick.
 - Gaps tie only when they're equal as F64s compute them. With 0.3 finished, 0.4 goes before 0.2. The same goes for the widths of a group's axes.

@@ -33,9 +33,9 @@ fn main() {
 
 | Call | What it does |
 |-|-|
-| `order(items, limit, ties)` | Orders Items, each with a `position`, and optionally an `importance` and `is_finished`. |
-| `order_by_key(keys, finished, importance, limit, ties)` | Orders a list by one number for each item. `finished` lists indexes, and `importance` has a number for every item. |
-| `order_by_index(count, finished, importance, limit, ties)` | The same, with each item's index as its key. |
+| `order(items, limit, ties, first)` | Orders Items, each with a `position`, and optionally an `importance` and `is_finished`. |
+| `order_by_key(keys, finished, importance, limit, ties, first)` | Orders a list by one number for each item. `finished` lists indexes, and `importance` has a number for every item. |
+| `order_by_index(count, finished, importance, limit, ties, first)` | The same, with each item's index as its key. |
 | `rounds(picks, size)` | Groups the picks into rounds of `size`, for parallel work. The last may be smaller. `size` has to be at least 1. |
 
 An order needs only its first argument. Each Pick has the item's `index` in your list, and the `worst_distance` that's left after it, which is the farthest that any remaining item is from its nearest picked or finished one. demo/main.stet is a longer example.
@@ -43,8 +43,8 @@ An order needs only its first argument. Each Pick has the item's `index` in your
 - **Distances** are straight lines, in F64. Scale the dimensions to match, and pass logarithms for a parameter that spans several decades.
 - **Ties** go to the lowest position, comparing the first coordinate first, and then to the lowest index, unless you pass `ties: :balanced` (below). Gaps tie only if they're equal as F64s compute them, so with 0.3 finished, 0.4 goes before 0.2.
 - **Importance** multiplies an item's distance when picks are compared. It's 1 unless you say otherwise, and items with 0 come last. If two products are equal, the more important item goes first, then the farther one, and only then does `ties` decide. With nothing finished, the most important item starts.
-- **To resume** a stopped run, call again with the same items and the same `ties`, and mark those that were done as finished.
-- **A call fails** with a `Problem` if positions differ in length, a finished index or the list of importances doesn't fit the list, or a number is out of range. A coordinate must be 0 or between 1e-130 and 1e130 in size, so that squared distances fit an F64, and an importance must be from 0 to 1e130.
+- **To resume** a stopped run, call again with the same items, `ties` and `first`, and mark those that were done as finished.
+- **A call fails** with a `Problem` if positions differ in length, a finished index, an index in `first` or the list of importances doesn't fit the list, or a number is out of range. A coordinate must be 0 or between 1e-130 and 1e130 in size, so that squared distances fit an F64, and an importance must be from 0 to 1e130.
 - **Time** is usually about n log n in a few dimensions, and nears n² in dozens. In bench/main.stet, a million items on a line took 1 s, the pixels of a 1920 by 1080 picture took 5 s, and 20,000 points in 30 dimensions took 6 s. Importance that spans hundreds of decades takes nearer n^1.5, and 30 s for that picture. It can still reach n² if many items are about equally far from many that are done, as a tight cluster is inside a finished ring.
 - **Memory** is about 250 bytes for each item in one or two dimensions, even with a small `limit`. So a huge `count` can run out of memory, however few picks you ask for.
 
@@ -72,16 +72,36 @@ Distance and importance still decide first. But other ties lead to other later p
 - **Who wins.** From the whole group down to one item, the pick comes from the half that has a tied item. If both have one, it comes from the half with fewer items finished or picked, or from the lower half if they have equally many.
 - **Time** grows about as it does with `:lowest`, but is up to several times as long. In bench/main.stet, the line took 4 s and the picture 12 s.
 
+## Items to do first
+List indexes in `first` to have those items done before the others, such as a sweep's baseline or a preview's key frames.
+
+```stet
+import local/coarse
+
+fn main() {
+  // This prints "[5, 4, 0, 8, 2, 1, 3, 6, 7]".
+  picks = coarse.order_by_index(9, first: [5, 4])
+  Console.print("{picks.map(pick => pick.index)}")
+}
+```
+
+The named items go in the order listed, whatever their distance or importance. In other ways they're ordinary picks. Each has its worst distance, covers its surroundings, counts toward the limit, and counts as done in its halves. After them, the order goes on by the rules above.
+
+- **A named item that's finished is skipped,** so a resumed run can pass the same list. One that's listed twice goes where it's first listed.
+- **An index that's negative or past the end** fails with `:no_such_first_item`, even with a limit of 0. The earliest listed is reported, and only if the call has no other fault.
+- **Time** changes little with a few dozen named. In bench/main.stet, naming 50 items along the line added under a second, and naming all million from end to end took 8 s in all.
+
 ## What's proved
-These hold for every call of `order`, with either kind of ties, and with distances and widths as F64 rounds them. rules.stet defines a right order, and promises.stet has the promises that follow from it.
+These hold for every call of `order`, with either kind of ties and any `first`, and with distances and widths as F64 rounds them. rules.stet defines a right order, and promises.stet has the promises that follow from it.
 - With no limit, every unfinished item appears exactly once, and no finished one does.
-- Without importance, each pick is as far as possible from the earlier picks and the finished items. With importance, each pick follows the rule above.
-- Ties go by position, unless the call asks for `:balanced`. Then they go by the halves as described above, so a pick never comes from a half that has more items done while its other half has an item tied with it.
-- An item with no importance, or on top of one that's done, is never picked while one with some importance and some distance is left, however little.
+- No other item is picked while a named one is left, and the named picks come in the order listed. With a limit of n, each of the first n listed is picked, unless it's finished.
+- Without importance, each pick that isn't named is as far as possible from all the earlier picks and the finished items. With importance, each such pick follows the rule above.
+- Ties go by position, unless the call asks for `:balanced`. Then they go by the halves as described above, so a pick that isn't named never comes from a half that has more items done while its other half has an item tied with it.
+- An item with no importance, or on top of one that's done, is never picked while one with some importance and some distance is left, however little, unless it's named.
 - Each `worst_distance` is the true one, and it never grows. Wherever you stop, every item that's left is within that distance of one that's done.
 - A limit gives that many picks from the start of the whole order, or all of them if there are fewer.
 - A run that's stopped, and resumed with its picks marked as finished, does the rest in the same order and with the same distances.
-- It refuses just the inputs described above, and the `Problem` names the first bad item and a fault that it has.
+- It refuses just the inputs described above, and the `Problem` names the first bad item and a fault that it has. If no item is bad, it gives the earliest index in `first` that doesn't fit.
 
 `order_by_key` and `order_by_index` give what `order` gives for items with those positions, importances and finished indexes, so all of that holds for them too, and with no other arguments they order every item, with ties by position. Before they look at the items, they report the first finished index that doesn't fit, and then a wrong number of importances. `rounds` keeps every pick in its order, with the right distance for each round.
 
@@ -94,7 +114,7 @@ The proofs stop here:
 ## What's only tested
 - That each `Problem` has the right message.
 - That rounding moves a distance by at most 1e-15 of itself, in three dimensions, and that scaling the coordinates or the importances by a power of two doesn't change the order.
-- That where all positions differ, shuffling the list doesn't alter which positions are picked, or their order.
-- The speed. tests/work.tests limits the steps for several layouts and shapes of importance, with both kinds of ties, and tree.tests checks that the tree which finds the picks is split evenly. The times and the memory above were measured by hand.
+- That where all positions differ, shuffling the list doesn't alter which positions are picked, or their order, so long as the same items are named.
+- The speed. tests/work.tests limits the steps for several layouts and shapes of importance, and for named items, with both kinds of ties. tree.tests checks that the tree which finds the picks is split evenly. The times and the memory above were measured by hand.
 
 The tests also compare the order with a whole-number model of the spec, whose distances are exact, and with a plain scan on floats. test/install.sh adds the package to a new program, and runs the examples above.

@@ -13,7 +13,7 @@ cd "$scratch/caller"
 stet add "$package" local/coarse > ../report 2>&1 || { cat ../report; exit 1; }
 if grep -E 'panic|guard|terminate' ../report; then exit 1; fi
 
-for example in 1 2; do
+for example in 1 2 3; do
   awk -v wanted=$example '/^```/ { fences++; next } fences == 2 * wanted - 1' "$package/README.md" \
     > src/main.stet
   stet run src/main.stet >> ../printed
@@ -26,4 +26,5 @@ a, i, e, c, g, b, d, f, h
 2 leaves 5
 lowest: [17, 15, 8, 8]
 balanced: [12, 12, 12, 12]
+[5, 4, 0, 8, 2, 1, 3, 6, 7]
 END

@@ -232,9 +232,7 @@ fn Tree.add_addresses(self, route: Route, edit addresses: [Address?]) {
 
   match @contents {
     :leaf(entries, _) => {
-      for at, entry in entries {
-        invariant are_addressed(addresses, old addresses, entries[..at])
-
+      for entry in entries {
         addresses[entry.candidate.index] = Address { rank: entry.candidate.rank, route }
       }
     }

@@ -145,8 +145,10 @@ proof fn beating_is_being_favored(
   } else if a >= middle and b >= middle {
     beating_is_being_favored(states[middle..], items, upper, picks, a - middle, b - middle)
   } else {
-    // The two part here, and the tally counts each half as the rules do.
+    // The two part here, and the tally counts the lower half as the rules do.
     counts_agree(states[..middle], items, lower, picks)
+
+    // It does the same for the upper half.
     counts_agree(states[middle..], items, upper, picks)
   }
 }

@@ -85,8 +85,6 @@ proof fn sorting_lines_up(
   claim is_permutation(line, group) and is_group(line, items)
   claim identical(line, lined_up(positions_of(items), axis, group))
 
-  prove is_group(line, items)
-
   // Comparing members is the same as comparing their items by the rules.
   prove is_in_line(line, positions_of(items), axis)
 

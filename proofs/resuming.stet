@@ -122,10 +122,6 @@ proof fn level_picks_are_due_alike(
   require is_due(items, picks, ties, first, next)
   claim is_due(others, other_picks, ties, first, next)
 
-  prove every named in first {
-    is_left(items, picks, named) == is_left(others, other_picks, named)
-  }
-
   if are_done(first, items, picks) {
     level_picks_are_alike(items, picks, others, other_picks, ties, next)
   }

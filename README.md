@@ -92,22 +92,24 @@ The named items go in the order listed, whatever their distance or importance. I
 - **Time** changes little with a few dozen named. In bench/main.stet, naming 50 items along the line added under a second, and naming all million from end to end took 8 s in all.
 
 ## What's proved
-These hold for every call of `order`, with either kind of ties and any `first`, and with distances and widths as F64 rounds them. rules.stet defines a right order, and promises.stet has the promises that follow from it.
+These hold for every call of `order`, with either kind of ties and any `first`. An item is *named* if it's listed in `first`, and *done* if it's finished or already picked. rules.stet defines a right order, and promises.stet has the promises that follow from it.
 - With no limit, every unfinished item appears exactly once, and no finished one does.
-- No other item is picked while a named one is left, and the named picks come in the order listed. With a limit of n, each of the first n listed is picked, unless it's finished.
-- Without importance, each pick that isn't named is as far as possible from all the earlier picks and the finished items. With importance, each such pick follows the rule above.
-- Ties go by position, unless the call asks for `:balanced`. Then they go by the halves as described above, so a pick that isn't named never comes from a half that has more items done while its other half has an item tied with it.
-- An item with no importance, or on top of one that's done, is never picked while one with some importance and some distance is left, however little, unless it's named.
+- No other item is picked while a named one is left, and the named picks come in the order listed. With a limit of n, each of the first n in `first` is picked, unless it's finished.
+- Without importance, each pick that isn't named is as far as possible from all the earlier picks and the finished items. With importance, it has the greatest importance times distance, and equal products are settled as described under **Importance**.
+- For picks that aren't named, ties go by position, unless the call asks for `:balanced`. Then they go by the halves as described above, so if both halves have a tied item, the half with more items done never wins.
+- Unless it's named, an item whose importance or distance is 0 waits for every item that has some of both, however little.
 - Each `worst_distance` is the true one, and it never grows. Wherever you stop, every item that's left is within that distance of one that's done.
 - A limit gives that many picks from the start of the whole order, or all of them if there are fewer.
-- A run that's stopped, and resumed with its picks marked as finished, does the rest in the same order and with the same distances.
-- It refuses just the inputs described above, and the `Problem` names the first bad item and a fault that it has. If no item is bad, it gives the earliest index in `first` that doesn't fit.
+- A run that's stopped, and resumed with all of its picks so far marked as finished, does the rest in the same order and with the same distances. If you skip a pick and mark a later one, as parallel workers may, the other rules still hold, but the order can change.
+- A call is refused only for the faults listed under **A call fails**, and always for those. The `Problem` names the first bad item and a fault that it has. If no item is bad, it gives the earliest index in `first` that doesn't fit.
 
-`order_by_key` and `order_by_index` give what `order` gives for items with those positions, importances and finished indexes, so all of that holds for them too, and with no other arguments they order every item, with ties by position. Before they look at the items, they report the first finished index that doesn't fit, and then a wrong number of importances. `rounds` keeps every pick in its order, with the right distance for each round.
+`order_by_key` and `order_by_index` give what `order` gives for items with those positions, importances and finished indexes, so all of that holds for them too. With no other arguments they order every item, with ties by position. Before they look at the items, they report the first finished index that doesn't fit, and then a wrong number of importances. `rounds` keeps every pick in its order, and gives each round the worst distance after its last pick.
 
-Every call ends, and none panics. A few indexes are still checked as it runs, but those checks are proved never to fail. The types of `size`, `count` and `limit` are checked in your code, which panics if it passes a `size` under 1, or a `count` or `limit` that isn't a Size, such as a negative one.
+Every call ends, and nothing in the package panics. But your own code panics at the call if it passes a `size` under 1, or a `count` or `limit` that's negative or over 2^56.
 
 The proofs stop here:
+- They take distances, widths and products as F64 rounds them, so gaps that look equal may not tie. On keys that are 0.1 apart, a `:balanced` run can stop with twice as many picks in its first quarter as in its last. `order_by_index` has exact gaps.
+- They don't say how soon a call ends. The speed is only tested, and REVIEWS.md lists the slow inputs that reviews have found.
 - They don't cover running out of memory, as `order_by_index` will with a huge `count`, or a stack that the caller has nearly used up. The package's own recursion is at most 57 calls deep.
 - They take the claims of Stet's libraries as given, such as that its sort sorts.
 

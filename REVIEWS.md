@@ -45,3 +45,57 @@ README.md names each of these gaps, and each could hurt a user.
 - 19 layouts of 90,000 items, with 7 patterns of importance or finished items, both kinds of ties, and 48 items named in 4 ways. Naming 48 never took more than about twice as long, nor balanced ties more than about 4 times.
 - bench/main.stet, whose times are near README.md's. A million items took 270 to 295 bytes each.
 - Resuming when a later pick finished before an earlier one. Of nine by index (0, 8, 4, 2, 6, …), with 0, 8 and 2 finished, the next pick is 5 and not 4. That's right by the rules, but it isn't the same order.
+
+## 2027-01-09, at 156b1e1
+A second review of the same code, looking where the first didn't. I found no wrong order or distance. I found two more inputs that take quadratic time. Each resembles a bug above, but has a different layout, so try all four against a fix. All times are from `stet build`, most with other runs on the same four cores.
+
+### Bugs
+**1. A sweep of four parameters takes minutes, if one has a far value and importance falls along it.**
+```stet
+// Each parameter goes 0, 1, 2, …, but the fourth ends with 1000. Importance halves at each step of it.
+items = List.filled_by(s * s * s * s, i => {
+  (a, b, c, k) = (i / (s * s * s), i / (s * s) % s, i / s % s, i % s)
+  d = if k == s - 1 { 1000 } else { k }
+  Item { position: [F64(a), F64(b), F64(c), F64(d)], importance: F64(0.5).powi(k) }
+})
+picks = coarse.order(items)
+```
+It should take seconds. Rule 12 of NOTES.md says that steep importance alone doesn't make the time quadratic, and README.md gives about n^1.5 even for hundreds of decades. Here importance spans about 7 decades at most, and nothing is finished or named. Yet 3.7 times the items take 17 to 20 times as long.
+
+| s | Items | Time | With equal importance | With s - 1 in place of 1000 |
+|-|-|-|-|-|
+| 13 | 28,561 | 0.7 s | 0.07 s | 0.6 s |
+| 18 | 104,976 | 15 s | 0.2 s | 3.3 s |
+| 25 | 390,625 | 260 s | 1.4 s | 25 s |
+
+The value needn't be so far, since 190 with s = 19 took 21 s. Similar sweeps of five parameters are as slow, and those of three are somewhat quicker. Balanced ties took 8 s for s = 18. README.md's warning about items that are equally far from many that are done could be stretched to cover this, but rule 12 makes no exception.
+
+**2. Naming the opening 1% of a shot that moves and then stands still takes minutes.**
+```stet
+keys = List.filled_by(n, i => F64(min(i, n / 2)))  // 0, 1, 2, …, and then half the list has one key.
+picks = coarse.order_by_key(keys, first: List.filled_by(n / 100, i => i))
+```
+It should take seconds, as it does on an even line, where naming the first tenth of a million took 2 s. As with the first review's bug 1, the ticket only promises speed for a few dozen, but nothing limits `first` or warns of this. These keys are whole numbers, with no log spacing.
+
+| n | Named | Time | With none named |
+|-|-|-|-|
+| 250,000 | 2,500 | 8 s | 0.2 s |
+| 500,000 | 5,000 | 37 s | 0.4 s |
+| 1,000,000 | 10,000 | 122 s | 0.8 s |
+
+It's as slow if the second half's keys all differ, and lie within 1 of each other.
+
+### For the owner to decide
+- **Is 3 or 4 times as long "much slower"?** The ticket and rule 21 say that naming a few dozen items shouldn't make a list much slower, and README.md says that the time "changes little". The first review saw twice as long at most.
+  - Naming just two near items, such as a baseline and a copy with one parameter 1% larger, took 100,000 random points in 12 dimensions from 20 s to 59 s. It was about 3 to 4 times as long in 8, 12 and 30 dimensions. Naming two unrelated items cost nothing.
+  - Naming the first 48 of the million keys 1/(i + 1), with a limit of 100, took 1.4 s against 0.3 s.
+- **Mild importance costs more than README.md suggests.** It only warns of hundreds of decades. The table's last column is an evenly spaced grid, and 7 decades made it take 25 s.
+- **Naming much of a picture is slower than naming a line.** All the pixels of a 1000 by 1000 picture, row by row, took 24 s, against README.md's 8 s for a line. That grew as about n^1.4.
+
+### What I tried
+All of this went through a new program that added the package with `stet add`.
+- 100 calls of about 2,500 items against a separate model, with the same picks and the same bits in every distance. The first review stopped at 400 items. They mixed steep importance, finished and named items, and both kinds of ties.
+- 800 random layouts of about 60,000 items in 1 to 4 dimensions, with even, log-spaced, bunched and rotated axes. Each was timed with lowest ties, balanced ties and 48 named, and ten of the slowest were scaled up toward a million items. Balanced ties took at most about 4 times as long, so I found nothing against rule 17.
+- Naming a picture's rows, tiles, border or a crop, from the center out and from the outside in. Also round masks, half-finished circles and spheres, organ-pipe and sawtooth keys, and grids of up to 14 parameters. None was quadratic.
+- Balanced ties at sizes other than 2^k + 1, at every stop after the first 40 picks of a line or 200 of a picture. On 11 lines of 100 to 100,000 items, no quarter had over 1.12 times another's picks. On 6 pictures of up to 1920 by 1080, it was 1.36. Lowest ties reached about 3.
+- Resuming 20 times over, resuming a million items halfway, four tasks calling at once, and rounds of a million picks with sizes from 1 to the largest Int. All were right and quick.

@@ -133,3 +133,30 @@ test "naming every item twice over, from one side to the other" {
   items = landscape(each(:picture, :even_line, :half_repeated), :level, 0, 1.0)
   expect_quick(items, List.filled_by(2 * count, at => at % count))
 }
+
+// About what each of 2,000 random points takes, with none named.
+table Space | dimensions: Size | usual_time: Duration {
+  roomy     | 8                | 70us
+  wide      | 12               | 150us
+  vast      | 30               | 340us
+}
+
+// Searching the picks is slow here, and one pick with a short reach is no reason to search them
+// all.
+test "in many dimensions, naming items and near copies of them at most doubles the work" {
+  (space, pairs, spread, ties) = (each(Space.all), each(1, 24), each(0.0, 9.0), each(Ties.all))
+  var rng = random.new(1), items = List<Item>()
+  for _ in 0..2000 {
+    position = List.filled_by(space.dimensions, _ => rng.float())
+    items.push(Item { position, importance: 1.0 + spread * rng.float() })
+  }
+
+  for pair in 0..pairs {
+    items[2 * pair + 1].position = items[2 * pair].position
+    items[2 * pair + 1].position[0] *= 1.01
+  }
+
+  first = List.filled_by(2 * pairs, at => at)
+  limits = tasks.Limits { cpu: :total(space.usual_time * items.size * 2) }
+  expect tasks.isolated(limits: limits, () => coarse.order(items, none, ties, first).size) == 2000
+}

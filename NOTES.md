@@ -25,7 +25,7 @@ These hold with either choice of `ties`, unless they name one, and with any `fir
 18. No other item is picked before a named one, and the named picks come in the order listed, whatever their distance or importance.
 19. A named pick has its worst distance, covers its surroundings, counts toward the limit and counts as done in its halves.
 20. An index in `first` that doesn't fit the list is refused, even if the limit is 0. The earliest listed is reported, and only if the call has no other fault.
-21. Naming a few dozen items doesn't make a long list much slower to order.
+21. Naming a few dozen items, however near each other, makes a long list take at most about twice as long.
 
 ## Other rules
 - If an item has several faults, its number of coordinates is reported first, then its position, and then its importance.

@@ -52,10 +52,19 @@ fn Picker.marked_winner(edit self, items: [Item], picks: [Pick]) -> (Candidate, 
     address = Address { rank, route: balance.routes[rank] }
     prove has_index(entries, @ranked[rank])
     marked = @waiting.find(address) else never
-    if marked.ties_with(leader) and has_true_distance(marked, @waiting, @trusted, items, picks) {
+    if marked.ties_with(leader) and has_true_distance(marked, @waiting, items, picks) {
       balance.tally.set(rank, :done)
       spec pick = Pick { index: marked.index, worst_distance: 0.0 }
-      proof winner_is_next(states, entries, items, @ranked, picks, @trusted, leader, marked)
+      proof winner_is_next(
+        states,
+        entries,
+        items,
+        @ranked,
+        picks,
+        @waiting.partials(),
+        leader,
+        marked,
+      )
       proof picking_keeps_the_marks(states, leader, items, @ranked, picks, rank, pick)
       return (marked, address)
     }
@@ -86,22 +95,14 @@ fn Balance.mark_ties(edit self, waiting: Tree) {
   @marked_for = waiting.leader(:best)
 }
 
-fn has_true_distance(
-  candidate: Candidate,
-  waiting: Tree,
-  trusted: F64,
-  items: [Item],
-  picks: [Pick],
-) -> Bool {
+fn has_true_distance(candidate: Candidate, waiting: Tree, items: [Item], picks: [Pick]) -> Bool {
   proved require are_acceptable(items) and candidate.index < items.size
   proved require waiting.is_in_space(items[candidate.index].position)
-  proved require are_picks(waiting.taken(), items, picks)
-    and is_estimate(candidate, items, picks, trusted)
+  proved require are_picks(waiting.partials(), items, picks)
+    and is_estimate(candidate, items, picks, waiting.partials())
   claim result == is_true(candidate, items, picks)
 
-  if candidate.squared <= trusted { return true }
-
-  squared = waiting.nearest(:taken, items[candidate.index].position, candidate.squared)
-  proof nearest_pick_gives_the_gap(waiting.taken(), items, picks, trusted, candidate, squared)
-  squared == candidate.squared
+  nearest = waiting.nearest_missed(items[candidate.index].position, candidate.squared)
+  proof search_gives_the_gap(waiting.partials(), items, picks, candidate, nearest)
+  nearest.index is none
 }

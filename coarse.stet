@@ -22,7 +22,7 @@ part proofs/resuming
 import ./candidate { Candidate }
 import ./geometry { Bounds, is_coordinate, is_point, squared_apart, squared_distance }
 import ./tally { State, Tally, lower_size }
-import ./tree { Address, Entry, Lead, Route, Tree }
+import ./tree { Address, Entry, Lead, Neighbor, Partial, Route, Tree }
 
 pub data Item {
   // One number for each dimension. Distances are straight lines, so scale the dimensions to match.
@@ -246,8 +246,8 @@ fn indexes_by_position(items: [Item]) -> List<Size> {
 // Returns the unfinished items, each with its distance from the nearest finished one.
 fn waiting_tree(items: [Item], ranked: [Size]) -> Tree {
   proved require are_acceptable(items) and is_ranking(ranked, items)
-  claim tracks(result.entries(), items, ranked, [], F64.infinity())
-  claim result.entries().size <= items.size and result.taken().is_empty()
+  claim tracks(result.entries(), items, ranked, [], [])
+  claim result.entries().size <= items.size and result.partials().is_empty()
   claim every item in items { result.is_in_space(item.position) }
 
   done = entries_of(items, ranked, are_finished: true)
@@ -260,7 +260,7 @@ fn waiting_tree(items: [Item], ranked: [Size]) -> Tree {
       entries[i].candidate.squared == squared_gap(items, [], entries[i].candidate.index)
     }
 
-    squared = finished.nearest(:waiting, entries[at].position, F64.infinity())
+    squared = finished.nearest(entries[at].position, F64.infinity())
     proof nearest_is_the_gap(finished.entries(), items, ranked, start[at].candidate.index, squared)
     entries[at].candidate.squared = squared
   }

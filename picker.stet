@@ -14,9 +14,6 @@ const correction_cost = 256
 type Picker {
   waiting: Tree,
 
-  // A squared distance in the tree is true if it's at most this, which every pick has reached.
-  trusted: F64,
-
   // The worst covered item, with its true distance.
   farthest: Candidate?,
 
@@ -38,7 +35,7 @@ fn Picker.new(items: [Item], ties: Ties) -> Picker {
   farthest = waiting.leader(:farthest)
   balance = if ties is :balanced { Balance.new(items, ranked) } else { none }
 
-  Picker { waiting, trusted: F64.infinity(), farthest, balance, ranked: proof_only(ranked) }
+  Picker { waiting, farthest, balance, ranked: proof_only(ranked) }
 }
 
 // Picks a waiting item, which the tally has to count as done already.
@@ -55,29 +52,24 @@ fn Picker.add_pick(
   claim identical(@ranked, old @ranked)
   claim is_one_more(picks, old picks, items, chosen.index) and @follows(items, picks)
 
+  position = items[chosen.index].position
+  reach = chosen.squared * (reach_factor * reach_factor)
+
+  // A pick that reaches as far as the worst distance misses no item, so no search has to find it.
+  worst = @farthest else never
+  spec partials = @waiting.partials()
+  if reach < worst.squared {
+    @waiting.add_partial(address, Partial { index: chosen.index, position, reach })
+  }
+
   spec earlier = picks
   spec before = @waiting.entries()
-  spec taken = @waiting.taken()
   @waiting.take_entry(address)
+  spec others = @waiting.entries()
+  @waiting.cover(position, reach)
 
   // Its worst distance is filled in at the end, since finding that needs this pick in the list.
   pick = Pick { index: chosen.index, worst_distance: 0.0 }
-  proof taking_keeps_the_picks(
-    taken,
-    @waiting.taken(),
-    before,
-    items,
-    @ranked,
-    picks,
-    @trusted,
-    chosen,
-    pick,
-  )
-
-  position = items[chosen.index].position
-  reach = chosen.squared * (reach_factor * reach_factor)
-  spec others = @waiting.entries()
-  @waiting.cover(position, reach)
   proof picking_keeps_track(
     before,
     others,
@@ -85,21 +77,27 @@ fn Picker.add_pick(
     items,
     @ranked,
     picks,
-    @trusted,
+    partials,
+    @waiting.partials(),
     chosen,
     pick,
     reach,
   )
-  @trusted = min(@trusted, reach)
   picks.push(pick)
 
   // The worst distance can only change if this pick takes the farthest item, or comes nearer to it.
-  worst = @farthest else never
   if worst.index == chosen.index
       or squared_distance(items[worst.index].position, position) < worst.squared {
     @correct(:farthest, items, picks)
     @farthest = @waiting.leader(:farthest)
-    proof farthest_is_worst(@waiting.entries(), items, @ranked, picks, @trusted, @farthest)
+    proof farthest_is_worst(
+      @waiting.entries(),
+      items,
+      @ranked,
+      picks,
+      @waiting.partials(),
+      @farthest,
+    )
   } else {
     proof farthest_stays(worst, items, earlier, pick)
   }
@@ -132,14 +130,23 @@ fn Picker.choose(edit self, items: [Item], picks: [Pick]) -> (Candidate, Address
   spec entries = @waiting.entries()
   leader = try @waiting.leader(:best)
   edit balance = @balance else {
-    proof best_is_next(entries, items, @ranked, picks, @trusted, leader)
+    proof best_is_next(entries, items, @ranked, picks, @waiting.partials(), leader)
     return (leader, Address { rank: leader.rank })
   }
 
   spec unmarked = balance.tally.states()
   balance.mark_ties(@waiting)
   spec marked = balance.tally.states()
-  proof marking_finds_the_ties(unmarked, marked, entries, items, @ranked, picks, @trusted, leader)
+  proof marking_finds_the_ties(
+    unmarked,
+    marked,
+    entries,
+    items,
+    @ranked,
+    picks,
+    @waiting.partials(),
+    leader,
+  )
   @marked_winner(items, picks) else never
 }
 
@@ -157,42 +164,35 @@ fn Picker.correct(edit self, lead: Lead, items: [Item], picks: [Pick]) {
     invariant @keeps_track(items, picks) and @left() == (old self).left()
 
     leader = @waiting.leader(lead) else return
-    if leader.squared <= @trusted { return }
-
-    point = items[leader.index].position
-    squared = @waiting.nearest(:taken, point, leader.squared)
-    proof nearest_pick_gives_the_gap(@waiting.taken(), items, picks, @trusted, leader, squared)
-    if squared == leader.squared { return }
+    nearest = @waiting.nearest_missed(items[leader.index].position, leader.squared)
+    proof search_gives_the_gap(@waiting.partials(), items, picks, leader, nearest)
+    missed = nearest.index else return
 
     spec before = @waiting.entries()
-    @waiting.correct(lead, squared)
+    @waiting.correct(lead, nearest.squared)
     proof correcting_keeps_track(
       before,
       @waiting.entries(),
       items,
       @ranked,
       picks,
-      @trusted,
+      @waiting.partials(),
       leader,
-      squared,
+      nearest.squared,
     )
 
     // A crowd of items may have missed the same pick, and it's quicker to let that reach them all.
     if (count + 1) % patience == 0 {
-      missed = picks.last_where(pick => {
-        squared_distance(point, items[pick.index].position) == squared
-      }) else never
-
       spec corrected = @waiting.entries()
-      @waiting.cover(items[missed.index].position, F64.infinity())
+      @waiting.cover(items[missed].position, F64.infinity())
       proof covering_again_keeps_track(
         corrected,
         @waiting.entries(),
         items,
         @ranked,
         picks,
-        @trusted,
-        missed.index,
+        @waiting.partials(),
+        missed,
       )
     }
   }

@@ -9,8 +9,12 @@ const leaf_size = 32
 
 pub data Entry { position: List<F64>, candidate: Candidate }
 
-// The entries that are waiting, or those that have been taken.
-pub type Among = waiting | taken
+// A pick that may have left some distances too large, since it only updated the entries whose
+// squared distance from it is under `reach`.
+pub data Partial { index: Size, position: List<F64>, reach: F64 }
+
+// A squared distance from a point, and the partial pick that's that far away, if one was found.
+pub data Neighbor { squared: F64, index: Size? = none }
 
 // The candidate that goes before all the others, or the one with the greatest distance.
 pub type Lead = best | farthest
@@ -24,30 +28,32 @@ pub data Address { rank: Size, route: Route? = none }
 // What a node knows about the entries that are waiting under it.
 data Summary { best: Candidate, farthest: Candidate }
 
-// A leaf has its waiting entries, and then its taken ones.
-type Contents = leaf(List<Entry>, List<Entry>) | branch(Tree, Tree)
+type Contents = leaf(List<Entry>, List<Partial>) | branch(Tree, Tree)
 
 // Each level halves the entries, so this is enough for any list, and limits how deep a search goes.
 type Height = Int where 0 <= it <= 56
 
-// The bounds hold every entry, whether it's waiting or taken.
+// The bounds hold every entry that the node began with.
 pub type Tree {
   bounds: Bounds,
   summary: Summary?,
   contents: Contents,
   height: Height,
-  has_taken: Bool = false,
+
+  // The shortest reach of a partial pick under this node.
+  reach: F64 = F64.infinity(),
 } where if contents is :branch(lower, upper) { lower.height < height and upper.height < height }
   claim every entry in entries_in(@contents) { entry.is_valid() and @bounds.holds(entry.position) }
-  claim every entry in taken_in(@contents) { @bounds.holds(entry.position) }
-  claim @has_taken or taken_in(@contents).is_empty()
+  claim every partial in partials_in(@contents) {
+    @bounds.holds(partial.position) and @reach <= partial.reach
+  }
   claim describes(@summary, entries_in(@contents))
   claim comes_from(@summary, @contents)
   claim has_dimensions(@contents, @bounds.low.size)
 
 pub fn Tree.new(take entries: List<Entry>) -> Tree {
   proved require are_valid(entries)
-  claim is_permutation(result.entries(), old entries) and result.taken().is_empty()
+  claim is_permutation(result.entries(), old entries) and result.partials().is_empty()
   claim result.dimensions() == dimensions_of(old entries)
 
   build(edit entries)
@@ -55,7 +61,7 @@ pub fn Tree.new(take entries: List<Entry>) -> Tree {
 
 fn build(edit entries: [Entry]) -> Tree {
   proved require are_valid(entries)
-  claim is_permutation(result.entries(), old entries) and result.taken().is_empty()
+  claim is_permutation(result.entries(), old entries) and result.partials().is_empty()
   claim result.dimensions() == dimensions_of(old entries)
   claim result.height == 0 or (1 << result.height) < entries.size
   claim terminates
@@ -105,19 +111,16 @@ fn split_at(edit entries: [Entry], middle: Size, bounds: Bounds) {
   }
 }
 
-// Returns the squared distance from a point to the nearest of those entries, or `limit` if that's
-// less.
-pub fn Tree.nearest(self, among: Among, point: [F64], limit: F64) -> F64 {
+// Returns the squared distance from a point to the nearest entry, or `limit` if that's less.
+pub fn Tree.nearest(self, point: [F64], limit: F64) -> F64 {
   proved require @is_in_space(point) and limit >= 0.0
-  claim is_nearest(result, if among is :taken { @taken() } else { @entries() }, point, limit)
+  claim is_nearest(result, @entries(), point, limit)
   decreases @height
 
-  if among is :taken and not @has_taken { return limit }
   if @bounds.squared_distance(point) >= limit { return limit }
 
   match @contents {
-    :leaf(waiting, taken) => {
-      entries = if among is :taken { taken } else { waiting }
+    :leaf(entries, _) => {
       var nearest = limit
       for at, entry in entries {
         invariant is_nearest(nearest, entries[..at], point, limit)
@@ -131,12 +134,85 @@ pub fn Tree.nearest(self, among: Among, point: [F64], limit: F64) -> F64 {
     :branch(lower, upper) => {
       // Searching the nearer half first usually rules out the other.
       if lower.bounds.squared_distance(point) <= upper.bounds.squared_distance(point) {
-        upper.nearest(among, point, lower.nearest(among, point, limit))
+        upper.nearest(point, lower.nearest(point, limit))
       } else {
-        lower.nearest(among, point, upper.nearest(among, point, limit))
+        lower.nearest(point, upper.nearest(point, limit))
       }
     }
   }
+}
+
+// Records a pick in the leaf that the address leads to.
+pub fn Tree.add_partial(edit self, address: Address, take partial: Partial) {
+  proved require is_point(partial.position) and partial.position.size == @dimensions()
+  proved require partial.reach >= 0.0
+  claim is_permutation(@partials(), (old self).partials() + [old partial])
+  claim identical(@entries(), (old self).entries())
+  claim @dimensions() == (old self).dimensions()
+  claim @height == old @height
+  decreases @height
+
+  @reach = min(@reach, partial.reach)
+  match edit @contents {
+    :leaf(_, partials) => partials.push(partial)
+    :branch(lower, upper) => {
+      if address.points_to(lower, @height) {
+        lower.add_partial(address, partial)
+      } else {
+        upper.add_partial(address, partial)
+      }
+    }
+  }
+}
+
+// Looks for the nearest pick that didn't reach an entry at this point, and is nearer than the
+// entry's squared distance says. If it finds none, that distance is true.
+pub fn Tree.nearest_missed(self, point: [F64], squared: F64) -> Neighbor {
+  proved require @is_in_space(point) and squared >= 0.0
+  claim improves_on(result, Neighbor { squared }, @partials(), point)
+
+  @search(point, @least_missed(point, squared), Neighbor { squared })
+}
+
+fn Tree.search(self, point: [F64], least: F64, known: Neighbor) -> Neighbor {
+  proved require @is_in_space(point) and known.squared >= 0.0
+  proved require is_least_missed(least, @partials(), point, known.squared)
+  claim improves_on(result, known, @partials(), point)
+  decreases @height
+
+  if least >= known.squared { return known }
+
+  match @contents {
+    :leaf(_, partials) => {
+      var nearest = known
+      for at, partial in partials {
+        invariant improves_on(nearest, known, partials[..at], point)
+
+        squared = squared_distance(point, partial.position)
+        if squared < nearest.squared { nearest = Neighbor { squared, index: partial.index } }
+      }
+
+      nearest
+    }
+
+    :branch(lower, upper) => {
+      to_lower = lower.least_missed(point, known.squared)
+      to_upper = upper.least_missed(point, known.squared)
+      if to_lower <= to_upper {
+        upper.search(point, to_upper, lower.search(point, to_lower, known))
+      } else {
+        lower.search(point, to_lower, upper.search(point, to_upper, known))
+      }
+    }
+  }
+}
+
+// No pick here that has a reach under `limit` is nearer to the point than this squared distance.
+fn Tree.least_missed(self, point: [F64], limit: F64) -> F64 {
+  proved require @is_in_space(point) and limit >= 0.0
+  claim is_least_missed(result, @partials(), point, limit)
+
+  if @reach < limit { @bounds.squared_distance(point) } else { F64.infinity() }
 }
 
 // Returns none if no entry is waiting.
@@ -154,7 +230,7 @@ pub fn Tree.correct(edit self, lead: Lead, squared: F64) {
     is_corrected(@entries(), (old self).entries(), leader.rank, squared)
   }
 
-  claim identical(@taken(), (old self).taken())
+  claim identical(@partials(), (old self).partials())
   claim @dimensions() == (old self).dimensions()
   claim @height == old @height
   decreases @height
@@ -271,7 +347,7 @@ fn Address.points_to(self, lower: Tree, height: Height) -> Bool {
   (route & (1 << height)) == 0
 }
 
-// Moves an entry to the taken ones, and says whether it was waiting.
+// Removes an entry, and says whether it was waiting.
 pub fn Tree.take_entry(edit self, address: Address) -> ignorable Bool {
   spec rank = address.rank
   spec before = (old self).entries()
@@ -279,27 +355,18 @@ pub fn Tree.take_entry(edit self, address: Address) -> ignorable Bool {
   claim @dimensions() == (old self).dimensions()
   claim @height == old @height
   claim result == any entry in before { entry.candidate.rank == rank }
-  claim if result {
-    is_removed(@entries(), before, rank) and is_added(@taken(), (old self).taken(), before, rank)
-  } else {
-    identical(self, old self)
-  }
-
+  claim if result { is_removed(@entries(), before, rank) } else { identical(self, old self) }
+  claim identical(@partials(), (old self).partials())
   decreases @height
 
   match edit @contents {
-    :leaf(entries, taken) => {
+    :leaf(entries, _) => {
       at = entries.find_where(entry => entry.candidate.rank == address.rank) else return false
-      spec earlier = taken
-      spec entry = entries[at]
-      taken.push(entries.remove(at))
-      prove identical(taken[earlier.size], entry)
-        and identical(earlier, taken.without(earlier.size))
+      _ = entries.remove(at)
     }
     :branch(lower, upper) => {
       spec of_lower = lower.entries()
       spec of_upper = upper.entries()
-      spec (from_lower, from_upper) = (lower.taken(), upper.taken())
       is_found = if address.points_to(lower, @height) {
         lower.take_entry(address) or upper.take_entry(address)
       } else {
@@ -308,13 +375,10 @@ pub fn Tree.take_entry(edit self, address: Address) -> ignorable Bool {
 
       if not is_found { return false }
       proof removing_from_a_half(of_lower, of_upper, lower.entries(), rank)
-      proof adding_to_a_half(from_lower, from_upper, lower.taken(), of_lower, of_upper, rank)
       proof removing_from_a_half(of_lower, of_upper, upper.entries(), rank)
-      proof adding_to_a_half(from_lower, from_upper, upper.taken(), of_lower, of_upper, rank)
     }
   }
 
-  @has_taken = true
   @summary = summary_of(@contents)
   true
 }
@@ -325,7 +389,7 @@ pub fn Tree.take_entry(edit self, address: Address) -> ignorable Bool {
 pub fn Tree.cover(edit self, point: [F64], reach: F64) -> ignorable Bool {
   proved require @is_in_space(point) and reach >= 0.0
   claim is_covered(@entries(), (old self).entries(), point, reach)
-  claim identical(@taken(), (old self).taken())
+  claim identical(@partials(), (old self).partials())
   claim result or identical(self, old self)
   claim @dimensions() == (old self).dimensions()
   claim @height == old @height
@@ -368,9 +432,9 @@ fn node(take bounds: Bounds, take contents: Contents) -> Tree {
     entry.is_valid() and bounds.holds(entry.position)
   }
 
-  proved require has_dimensions(contents, bounds.low.size) and taken_in(contents).is_empty()
+  proved require has_dimensions(contents, bounds.low.size) and partials_in(contents).is_empty()
   proved require if contents is :branch(lower, upper) { lower.height < 56 and upper.height < 56 }
-  claim identical(result.entries(), entries_in(old contents)) and result.taken().is_empty()
+  claim identical(result.entries(), entries_in(old contents)) and result.partials().is_empty()
 
   height = if contents is :branch(lower, upper) { max(lower.height, upper.height) + 1 } else { 0 }
   Tree { bounds, summary: summary_of(contents), contents, height }
@@ -422,13 +486,13 @@ fn merged(a: Summary?, b: Summary?) -> Summary? {
 
 pub spec fn Tree.entries(self) -> [Entry] { entries_in(@contents) }
 
-pub spec fn Tree.taken(self) -> [Entry] { taken_in(@contents) }
+pub spec fn Tree.partials(self) -> [Partial] { partials_in(@contents) }
 
 // The point can be measured against each of the tree's entries.
 pub spec fn Tree.is_in_space(self, point: [F64]) -> Bool {
   is_point(point)
     and (@dimensions() == point.size
-      or (@dimensions() == 0 and @entries().is_empty() and @taken().is_empty()))
+      or (@dimensions() == 0 and @entries().is_empty() and @partials().is_empty()))
 }
 
 pub spec fn Tree.dimensions(self) -> Int { @bounds.low.size }
@@ -448,10 +512,10 @@ spec fn entries_in(contents: Contents) -> [Entry] {
   }
 }
 
-spec fn taken_in(contents: Contents) -> [Entry] {
+spec fn partials_in(contents: Contents) -> [Partial] {
   match contents {
-    :leaf(_, taken) => taken
-    :branch(lower, upper) => taken_in(lower.contents) + taken_in(upper.contents)
+    :leaf(_, partials) => partials
+    :branch(lower, upper) => partials_in(lower.contents) + partials_in(upper.contents)
   }
 }
 
@@ -483,19 +547,6 @@ pub spec fn is_removed(after: [Entry], before: [Entry], rank: Int) -> Bool {
   }
 }
 
-// `after` has the entries of `before`, and one of `waiting` that has this rank.
-pub spec fn is_added(after: [Entry], before: [Entry], waiting: [Entry], rank: Int) -> Bool {
-  any entry in waiting {
-    entry.candidate.rank == rank and is_inserted(after, before, entry)
-  }
-}
-
-pub spec fn is_inserted(after: [Entry], before: [Entry], entry: Entry) -> Bool {
-  any at in 0..after.size {
-    identical(after[at], entry) and identical(before, after.without(at))
-  }
-}
-
 pub spec fn is_corrected(after: [Entry], before: [Entry], rank: Int, squared: F64) -> Bool {
   any at in 0..before.size {
     before[at].candidate.rank == rank
@@ -508,6 +559,27 @@ pub spec fn is_nearest(squared: F64, entries: [Entry], point: [F64], limit: F64)
     and (every entry in entries { squared <= squared_apart(point, entry.position) })
     and (squared == limit
       or any entry in entries { squared == squared_apart(point, entry.position) })
+}
+
+// `found` is `known` or a nearer pick, and any pick that's nearer still has reached the point.
+pub spec fn improves_on(
+  found: Neighbor,
+  known: Neighbor,
+  partials: [Partial],
+  point: [F64],
+) -> Bool {
+  0.0 <= found.squared
+    and is_least_missed(found.squared, partials, point, found.squared)
+    and (identical(found, known)
+      or (found.squared < known.squared and any partial in partials {
+        found.index == partial.index and found.squared == squared_apart(point, partial.position)
+      }))
+}
+
+spec fn is_least_missed(least: F64, partials: [Partial], point: [F64], limit: F64) -> Bool {
+  every partial in partials {
+    limit <= partial.reach or least <= squared_apart(point, partial.position)
+  }
 }
 
 pub spec fn has_candidate(entries: [Entry], candidate: Candidate) -> Bool {
@@ -587,21 +659,4 @@ proof fn merging_describes_both(a: Summary?, of_a: [Entry], b: Summary?, of_b: [
 proof fn removing_from_a_half(lower: [Entry], upper: [Entry], rest: [Entry], rank: Int) {
   claim if is_removed(rest, lower, rank) { is_removed(rest + upper, lower + upper, rank) }
   claim if is_removed(rest, upper, rank) { is_removed(lower + rest, lower + upper, rank) }
-}
-
-proof fn adding_to_a_half(
-  lower: [Entry],
-  upper: [Entry],
-  more: [Entry],
-  in_lower: [Entry],
-  in_upper: [Entry],
-  rank: Int,
-) {
-  claim if is_added(more, lower, in_lower, rank) {
-    is_added(more + upper, lower + upper, in_lower + in_upper, rank)
-  }
-
-  claim if is_added(more, upper, in_upper, rank) {
-    is_added(lower + more, lower + upper, in_lower + in_upper, rank)
-  }
 }

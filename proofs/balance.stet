@@ -51,10 +51,10 @@ proof fn marking_finds_the_ties(
   items: [Item],
   ranked: [Size],
   picks: [Pick],
-  trusted: F64,
+  partials: [Partial],
   best: Candidate,
 ) {
-  require is_ranking(ranked, items), tracks(entries, items, ranked, picks, trusted)
+  require is_ranking(ranked, items), tracks(entries, items, ranked, picks, partials)
   require tree.is_best(best, entries), shows_done(before, items, ranked, picks)
   require is_marking(after, before, tree.tied_ranks(entries, best))
   claim shows_done(after, items, ranked, picks)
@@ -85,12 +85,12 @@ proof fn winner_is_next(
   items: [Item],
   ranked: [Size],
   picks: [Pick],
-  trusted: F64,
+  partials: [Partial],
   best: Candidate,
   winner: Candidate,
 ) {
   require is_ranking(ranked, items), identical(ranked, whole_group(items))
-  require tracks(entries, items, ranked, picks, trusted)
+  require tracks(entries, items, ranked, picks, partials)
   require tree.is_best(best, entries), tree.has_candidate(entries, winner)
   require winner.ties_with(best), is_true(winner, items, picks)
   require shows_done(states, items, ranked, picks), are_marked(states, best, items, ranked, picks)

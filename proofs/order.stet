@@ -42,20 +42,20 @@ spec fn lists(entries: [Entry], items: [Item], ranked: [Size], are_finished: Boo
     }
 }
 
-// The entries are the items that are left after these picks. A distance may leave out some picks,
-// but only if the true one is `trusted` or more.
+// The entries are the items that are left after these picks. A distance may leave out a partial
+// pick that didn't reach it.
 spec fn tracks(
   entries: [Entry],
   items: [Item],
   ranked: [Size],
   picks: [Pick],
-  trusted: F64,
+  partials: [Partial],
 ) -> Bool {
   are_distinct(entries)
     and (every entry in entries {
       stands_for_item(entry, items, ranked)
         and is_left(items, picks, entry.candidate.index)
-        and is_estimate(entry.candidate, items, picks, trusted)
+        and is_estimate(entry.candidate, items, picks, partials)
     })
     and every index in 0..items.size {
       if is_left(items, picks, index) { has_index(entries, index) }
@@ -67,11 +67,10 @@ spec fn Picker.left(self) -> Int { @waiting.entries().size }
 spec fn Picker.keeps_track(self, items: [Item], picks: [Pick]) -> Bool {
   are_acceptable(items)
     and is_ranking(@ranked, items)
-    and @trusted >= 0.0
     and @left() <= items.size
     and (every item in items { @waiting.is_in_space(item.position) })
-    and tracks(@waiting.entries(), items, @ranked, picks, @trusted)
-    and are_picks(@waiting.taken(), items, picks)
+    and tracks(@waiting.entries(), items, @ranked, picks, @waiting.partials())
+    and are_picks(@waiting.partials(), items, picks)
 }
 
 spec fn Picker.follows(self, items: [Item], picks: [Pick]) -> Bool {
@@ -103,10 +102,21 @@ spec fn Picker.has_chosen(
     and @can_settle(items, picks + [Pick { index: chosen.index, worst_distance: 0.0 }])
 }
 
-spec fn is_estimate(candidate: Candidate, items: [Item], picks: [Pick], trusted: F64) -> Bool {
+spec fn is_estimate(
+  candidate: Candidate,
+  items: [Item],
+  picks: [Pick],
+  partials: [Partial],
+) -> Bool {
   gap = squared_gap(items, picks, candidate.index)
-  0.0 <= gap <= candidate.squared <= squared_gap(items, [], candidate.index)
-    and (gap == candidate.squared or gap >= trusted)
+  0.0 <= gap <= candidate.squared
+    and (gap == candidate.squared or any partial in partials {
+      partial.reach <= gap and squared_to(partial, items, candidate.index) == gap
+    })
+}
+
+spec fn squared_to(partial: Partial, items: [Item], index: Size) -> F64 {
+  if index < items.size { squared_apart(items[index].position, partial.position) } else { 0.0 }
 }
 
 spec fn is_true(candidate: Candidate, items: [Item], picks: [Pick]) -> Bool {
@@ -125,18 +135,16 @@ spec fn is_one_more(picks: [Pick], earlier: [Pick], items: [Item], index: Size) 
     and is_worst_distance(items, picks, last.worst_distance)
 }
 
-// The entries are at the positions of the picks.
-spec fn are_picks(taken: [Entry], items: [Item], picks: [Pick]) -> Bool {
-  (every entry in taken {
-    any pick in picks { is_at(entry, items, pick.index) }
-  })
-    and every pick in picks {
-      any entry in taken { is_at(entry, items, pick.index) }
-    }
+spec fn are_picks(partials: [Partial], items: [Item], picks: [Pick]) -> Bool {
+  every partial in partials {
+    partial.index < items.size
+      and identical(partial.position, items[partial.index].position)
+      and is_picked(picks, partial.index)
+  }
 }
 
-spec fn is_at(entry: Entry, items: [Item], index: Size) -> Bool {
-  index < items.size and identical(entry.position, items[index].position)
+spec fn is_picked(picks: [Pick], index: Size) -> Bool {
+  any pick in picks { pick.index == index }
 }
 
 spec fn is_worst_covered(farthest: Candidate?, items: [Item], picks: [Pick]) -> Bool {
@@ -208,11 +216,11 @@ proof fn best_is_next(
   items: [Item],
   ranked: [Size],
   picks: [Pick],
-  trusted: F64,
+  partials: [Partial],
   best: Candidate,
 ) {
   require is_ranking(ranked, items), is_by_position(ranked, items)
-  require tracks(entries, items, ranked, picks, trusted)
+  require tracks(entries, items, ranked, picks, partials)
   require tree.is_best(best, entries), is_true(best, items, picks)
   claim is_next(items, picks, :lowest, best.index)
 
@@ -236,21 +244,20 @@ proof fn best_is_next(
   }
 }
 
-proof fn taking_keeps_the_picks(
-  before: [Entry],
-  after: [Entry],
-  entries: [Entry],
+// The pick has joined the partial ones, unless no item's gap is beyond its reach.
+spec fn is_recorded(
+  after: [Partial],
+  before: [Partial],
   items: [Item],
-  ranked: [Size],
   picks: [Pick],
-  trusted: F64,
-  best: Candidate,
-  pick: Pick,
-) {
-  require tracks(entries, items, ranked, picks, trusted), tree.has_candidate(entries, best)
-  require are_picks(before, items, picks), tree.is_added(after, before, entries, best.rank)
-  require pick.index == best.index
-  claim are_picks(after, items, picks + [pick])
+  index: Size,
+  reach: F64,
+) -> Bool {
+  index < items.size
+    and (is_permutation(after, before + [Partial { index, position: items[index].position, reach }])
+      or (identical(after, before) and every other in 0..items.size {
+        if is_left(items, picks, other) { squared_gap(items, picks, other) <= reach }
+      }))
 }
 
 proof fn picking_keeps_track(
@@ -260,23 +267,27 @@ proof fn picking_keeps_track(
   items: [Item],
   ranked: [Size],
   picks: [Pick],
-  trusted: F64,
+  partials: [Partial],
+  recorded: [Partial],
   best: Candidate,
   pick: Pick,
   reach: F64,
 ) {
-  require tracks(before, items, ranked, picks, trusted), tree.has_candidate(before, best)
-  require pick.index == best.index, best.index < items.size, trusted >= 0.0, reach >= 0.0
+  require tracks(before, items, ranked, picks, partials), tree.has_candidate(before, best)
+  require pick.index == best.index, best.index < items.size, reach >= 0.0
+  require are_picks(partials, items, picks)
+  require is_recorded(recorded, partials, items, picks, pick.index, reach)
   require tree.is_removed(others, before, best.rank)
   require tree.is_covered(after, others, items[best.index].position, reach)
-  claim tracks(after, items, ranked, picks + [pick], min(trusted, reach))
+  claim tracks(after, items, ranked, picks + [pick], recorded)
+  claim are_picks(recorded, items, picks + [pick])
 
   prove every at in 0..before.size {
     if before[at].candidate.rank == best.rank and identical(others, before.without(at)) {
-      tracks(after, items, ranked, picks + [pick], min(trusted, reach))
+      tracks(after, items, ranked, picks + [pick], recorded)
     }
   } by {
-    covering_keeps_track(others, after, items, ranked, picks, trusted, pick, reach)
+    covering_keeps_track(others, after, items, ranked, picks, partials, recorded, pick, reach)
   }
 }
 
@@ -286,27 +297,26 @@ proof fn covering_keeps_track(
   items: [Item],
   ranked: [Size],
   picks: [Pick],
-  trusted: F64,
+  partials: [Partial],
+  recorded: [Partial],
   pick: Pick,
   reach: F64,
 ) {
-  require pick.index < items.size,
-    is_point(items[pick.index].position),
-    trusted >= 0.0,
-    reach >= 0.0
+  require pick.index < items.size, is_point(items[pick.index].position), reach >= 0.0
+  require is_recorded(recorded, partials, items, picks, pick.index, reach)
   require tree.is_covered(after, others, items[pick.index].position, reach), are_distinct(others)
   require every entry in others {
     stands_for_item(entry, items, ranked)
       and entry.candidate.index != pick.index
       and is_left(items, picks, entry.candidate.index)
-      and is_estimate(entry.candidate, items, picks, trusted)
+      and is_estimate(entry.candidate, items, picks, partials)
   }
 
   require every index in 0..items.size {
     if is_left(items, picks, index) and index != pick.index { has_index(others, index) }
   }
 
-  claim tracks(after, items, ranked, picks + [pick], min(trusted, reach))
+  claim tracks(after, items, ranked, picks + [pick], recorded)
 }
 
 proof fn gap_is_to_a_pick(items: [Item], picks: [Pick], index: Size) {
@@ -325,20 +335,26 @@ proof fn gap_is_to_a_pick(items: [Item], picks: [Pick], index: Size) {
   if picks.size > 0 { gap_is_to_a_pick(items, picks[..picks.size - 1], index) }
 }
 
-proof fn nearest_pick_gives_the_gap(
-  taken: [Entry],
+proof fn search_gives_the_gap(
+  partials: [Partial],
   items: [Item],
   picks: [Pick],
-  trusted: F64,
   leader: Candidate,
-  squared: F64,
+  nearest: Neighbor,
 ) {
-  require are_acceptable(items), are_picks(taken, items, picks), leader.index < items.size
-  require is_estimate(leader, items, picks, trusted)
-  require tree.is_nearest(squared, taken, items[leader.index].position, leader.squared)
-  claim squared == squared_gap(items, picks, leader.index)
-  claim squared == leader.squared or any pick in picks {
-    pick.index < items.size and is_apart_by(items[leader.index], items[pick.index], squared)
+  require are_acceptable(items), are_picks(partials, items, picks), leader.index < items.size
+  require is_estimate(leader, items, picks, partials)
+
+  spec point = items[leader.index].position
+
+  require tree.improves_on(nearest, Neighbor { squared: leader.squared }, partials, point)
+
+  claim nearest.squared == squared_gap(items, picks, leader.index)
+  claim (nearest.index is none) == is_true(leader, items, picks)
+  claim if nearest.index is some(index) {
+    index < items.size
+      and is_picked(picks, index)
+      and squared_apart(point, items[index].position) == nearest.squared
   }
 
   gap_is_to_a_pick(items, picks, leader.index)
@@ -350,15 +366,15 @@ proof fn correcting_keeps_track(
   items: [Item],
   ranked: [Size],
   picks: [Pick],
-  trusted: F64,
+  partials: [Partial],
   leader: Candidate,
   squared: F64,
 ) {
-  require tracks(before, items, ranked, picks, trusted),
+  require tracks(before, items, ranked, picks, partials),
     any entry in before { identical(entry.candidate, leader) }
   require squared == squared_gap(items, picks, leader.index), squared != leader.squared
   require tree.is_corrected(after, before, leader.rank, squared)
-  claim tracks(after, items, ranked, picks, trusted)
+  claim tracks(after, items, ranked, picks, partials)
   claim after.size == before.size and untrue(after, items, picks) < untrue(before, items, picks)
 }
 
@@ -368,17 +384,17 @@ proof fn covering_again_keeps_track(
   items: [Item],
   ranked: [Size],
   picks: [Pick],
-  trusted: F64,
+  partials: [Partial],
   index: Size,
 ) {
-  require are_acceptable(items), tracks(before, items, ranked, picks, trusted)
+  require are_acceptable(items), tracks(before, items, ranked, picks, partials)
   require every pick in picks { pick.index < items.size }, any pick in picks { pick.index == index }
   require tree.is_covered(after, before, items[index].position, F64.infinity())
-  claim tracks(after, items, ranked, picks, trusted)
+  claim tracks(after, items, ranked, picks, partials)
   claim untrue(after, items, picks) <= untrue(before, items, picks)
 
   prove every at in 0..after.size {
-    is_estimate(after[at].candidate, items, picks, trusted)
+    is_estimate(after[at].candidate, items, picks, partials)
       and if is_true(before[at].candidate, items, picks) {
         is_true(after[at].candidate, items, picks)
       }
@@ -392,10 +408,10 @@ proof fn farthest_is_worst(
   items: [Item],
   ranked: [Size],
   picks: [Pick],
-  trusted: F64,
+  partials: [Partial],
   farthest: Candidate?,
 ) {
-  require tracks(entries, items, ranked, picks, trusted),
+  require tracks(entries, items, ranked, picks, partials),
     tree.is_leader(farthest, :farthest, entries)
   require if farthest is some(worst) { is_true(worst, items, picks) }
   claim is_worst_covered(farthest, items, picks)

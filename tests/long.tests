@@ -14,6 +14,26 @@ fn order_within(time: Duration, items: [Item], first: [Int] = []) -> List<Pick> 
 
 fn indexes(picks: [Pick]) -> List<Int> { picks.map(pick => Int(pick.index)) }
 
+fn expect_near(picks: [Pick], distances: [F64], tolerance: F64) {
+  for at, distance in distances {
+    expect (picks[at].worst_distance - distance).abs() <= tolerance
+  }
+}
+
+test "a sweep of four parameters, whose importance halves on the way to one far value" {
+  set_time_limit(120s)
+  s = 18
+  items = List.filled_by(s * s * s * s, i => {
+    k = i % s
+    position = [i / (s * s * s), i / (s * s) % s, i / s % s, if k == s - 1 { 1000 } else { k }]
+    Item { position: position.map(x => F64(x)), importance: F64(0.5).powi(k) }
+  })
+
+  picks = order_within(15s, items)
+  expect indexes(picks[..4]) == [0, 104958, 2898, 52164]
+  expect_near(picks, [1000.433, 1000.176, 1000.176, 1000.176], 0.0005)
+}
+
 // With none named, this counts as 12 s.
 test "naming a baseline and a near copy, among 20,000 points in 12 dimensions" {
   set_time_limit(120s)

@@ -79,6 +79,27 @@ test "no layout and no shape of importance makes the order slow" (
   expect_quick(landscape(layout, falloff, focus, F64(2).powi(doublings)))
 }
 
+table Sweep | parameters: Size | values: Int {
+  of_two    | 2                | 200
+  of_three  | 3                | 36
+  of_four   | 4                | 15
+  of_five   | 5                | 9
+}
+
+// The items with the far value wait, and are about equally far from a whole layer of picks.
+test "a sweep whose importance falls on the way to a far value, in its first or last parameter" {
+  set_time_limit(240s)
+  sweep = each(Sweep.all)
+  (axis, far) = each((0, 300.0), (sweep.parameters - 1, 1e5))
+  expect_quick(List.filled_by(sweep.values.pow(sweep.parameters), at => {
+    var position =
+      List.filled_by(sweep.parameters, n => F64(at / sweep.values.pow(n) % sweep.values))
+    importance = F64(0.25).pow(position[axis])
+    if position[axis] == F64(sweep.values - 1) { position[axis] = far }
+    Item { position, importance }
+  }))
+}
+
 // Correcting the crowd's distances one at a time, after each step toward it, would be slow.
 test "picks that keep coming nearer to a crowd that doesn't matter" {
   expect_quick(landscape(each(:zoomed, :half_repeated), :bell, each(75, 100), 128.0))

@@ -6,7 +6,7 @@
 part of coarse
 
 // These two only affect the speed. A pick updates the items within this many times its distance.
-const reach_factor = 4.0
+const reach_factor = 2.0
 
 // Correcting one item takes about as long as updating this many.
 const correction_cost = 256

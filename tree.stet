@@ -28,6 +28,10 @@ pub data Address { rank: Size, route: Route? = none }
 // What a node knows about the entries that are waiting under it.
 data Summary { best: Candidate, farthest: Candidate }
 
+// What a node knows about the partial picks under it: a box around them, and their shortest reach.
+// The node's own box would make them seem as near as its waiting entries are.
+data Footprint { bounds: Bounds, reach: F64 }
+
 type Contents = leaf(List<Entry>, List<Partial>) | branch(Tree, Tree)
 
 // Each level halves the entries, so this is enough for any list, and limits how deep a search goes.
@@ -39,14 +43,10 @@ pub type Tree {
   summary: Summary?,
   contents: Contents,
   height: Height,
-
-  // The shortest reach of a partial pick under this node.
-  reach: F64 = F64.infinity(),
+  footprint: Footprint? = none,
 } where if contents is :branch(lower, upper) { lower.height < height and upper.height < height }
   claim every entry in entries_in(@contents) { entry.is_valid() and @bounds.holds(entry.position) }
-  claim every partial in partials_in(@contents) {
-    @bounds.holds(partial.position) and @reach <= partial.reach
-  }
+  claim is_footprint(@footprint, partials_in(@contents), @bounds.low.size)
   claim describes(@summary, entries_in(@contents))
   claim comes_from(@summary, @contents)
   claim has_dimensions(@contents, @bounds.low.size)
@@ -152,7 +152,13 @@ pub fn Tree.add_partial(edit self, address: Address, take partial: Partial) {
   claim @height == old @height
   decreases @height
 
-  @reach = min(@reach, partial.reach)
+  if edit @footprint is some(footprint) {
+    footprint.bounds.include(partial.position)
+    footprint.reach = min(footprint.reach, partial.reach)
+  } else {
+    @footprint = Footprint { bounds: Bounds.of_point(partial.position), reach: partial.reach }
+  }
+
   match edit @contents {
     :leaf(_, partials) => partials.push(partial)
     :branch(lower, upper) => {
@@ -212,7 +218,8 @@ fn Tree.least_missed(self, point: [F64], limit: F64) -> F64 {
   proved require @is_in_space(point) and limit >= 0.0
   claim is_least_missed(result, @partials(), point, limit)
 
-  if @reach < limit { @bounds.squared_distance(point) } else { F64.infinity() }
+  footprint = @footprint else return F64.infinity()
+  if footprint.reach < limit { footprint.bounds.squared_distance(point) } else { F64.infinity() }
 }
 
 // Returns none if no entry is waiting.
@@ -626,6 +633,16 @@ pub spec fn is_leader(leader: Candidate?, lead: Lead, entries: [Entry]) -> Bool 
 
 spec fn describes(summary: Summary?, entries: [Entry]) -> Bool {
   is_leader(summary?.best, :best, entries) and is_leader(summary?.farthest, :farthest, entries)
+}
+
+spec fn is_footprint(footprint: Footprint?, partials: [Partial], dimensions: Int) -> Bool {
+  found = footprint else return partials.is_empty()
+  not partials.is_empty()
+    and found.bounds.fits(dimensions)
+    and found.reach >= 0.0
+    and every partial in partials {
+      found.bounds.holds(partial.position) and found.reach <= partial.reach
+    }
 }
 
 spec fn comes_from(summary: Summary?, contents: Contents) -> Bool {

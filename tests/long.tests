@@ -1,6 +1,7 @@
 // Long lists that importance or named items could make slow, with orders that were worked out
 // elsewhere. The limits on CPU time count steps, which take a fraction of that time in a build.
 import coarse { Item, Pick }
+import math { tau }
 import random
 import tasks
 
@@ -32,6 +33,40 @@ test "a sweep of four parameters, whose importance halves on the way to one far 
   picks = order_within(15s, items)
   expect indexes(picks[..4]) == [0, 104958, 2898, 52164]
   expect_near(picks, [1000.433, 1000.176, 1000.176, 1000.176], 0.0005)
+}
+
+test "a grid of magnitudes and angles, whose importance grows outward" {
+  set_time_limit(120s)
+  s = 300
+  items = List.filled_by(s * s, i => {
+    (radius, angle) = (F64(10).pow(4.0 * F64(i / s) / F64(s)), tau * F64(i % s) / F64(s))
+    importance = (-700.0 * (1.0 - F64(i) / F64(s * s))).exp()
+    Item { position: [radius * angle.cos(), radius * angle.sin()], importance }
+  })
+
+  picks = order_within(15s, items)
+  expect indexes(picks[..4]) == [89999, 89910, 89955, 89821]
+  expect_near(picks, [19395.31, 17281.35, 17281.35, 11563.96], 0.005)
+}
+
+test "naming the coarse end of a log-spaced sweep" {
+  set_time_limit(120s)
+  (n, first) = (250_000, List.filled_by(2500, i => i))
+  items = List.filled_by(n, i => Item { position: [F64(10).pow(-6.0 * F64(i) / F64(n))] })
+  picks = order_within(5s, items, first)
+  expect indexes(picks[..2502]) == first + [249999, 15042]
+  expect_near(picks[2499..], [0.871011, 0.435503], 0.0000005)
+}
+
+test "naming the opening of a shot that moves and then stands still" {
+  set_time_limit(120s)
+  (n, first) = (250_000, List.filled_by(2500, i => i))
+  picks = order_within(5s, List.filled_by(n, i => Item { position: [F64(min(i, n / 2))] }), first)
+  expect indexes(picks[..2503]) == first + [125000, 63749, 33124]
+  expect picks[0].worst_distance == 125000.0
+  expect_near(picks[2499..], [122501.0, 61250.0, 30625.0, 30625.0], 0.0)
+  expect picks[125001..]
+    == List.filled_by(124999, at => Pick { index: 125001 + at, worst_distance: 0.0 })
 }
 
 // With none named, this counts as 12 s.

@@ -11,10 +11,10 @@ const count = side * side
 // An item takes about 5us with equal importances, and 70us with the steepest, in a picture.
 const time_per_item = 120us
 
-fn expect_quick(items: [Item], first: [Int] = []) {
+fn expect_quick(items: [Item], first: [Int] = [], time: Duration = time_per_item) {
   ties = each(Ties.all)
   left = items.count(item => not item.is_finished)
-  limits = tasks.Limits { cpu: :total(time_per_item * left) }
+  limits = tasks.Limits { cpu: :total(time * left) }
   expect tasks.isolated(limits: limits, () => coarse.order(items, none, ties, first).size) == left
 }
 
@@ -153,6 +153,49 @@ test "naming every item twice over, from one side to the other" {
   set_time_limit(120s)
   items = landscape(each(:picture, :even_line, :half_repeated), :level, 0, 1.0)
   expect_quick(items, List.filled_by(2 * count, at => at % count))
+}
+
+// Magnitudes over four decades, each at this many angles.
+fn on_rings(at: Int, angles: Int) -> List<F64> {
+  radius = F64(10).pow(4.0 * F64(at / angles * angles) / F64(count))
+  angle = tau * F64(at % angles) / F64(angles)
+  [radius * angle.cos(), radius * angle.sin()]
+}
+
+// Each pick comes nearer to about half of the middle, where the worst distance is. Measuring an
+// item there means visiting a whole ring, so an item takes up to 145us.
+test "rings that importance fills in from the outside" {
+  set_time_limit(240s)
+  (angles, steepness) = (each(100, 250, 1000), each(200.0, 700.0))
+  items = List.filled_by(count, at => Item {
+    position: on_rings(at, angles),
+    importance: (steepness * (F64(at) / F64(count) - 1.0)).exp(),
+  })
+
+  expect_quick(items, time: 180us)
+}
+
+// Each of these ends in a crowd.
+type Approach = log_line | log_picture | inward_rings | still_shot | shaky_shot | helix
+
+fn position_along(approach: Approach, at: Int, edit rng: random.Rng) -> List<F64> {
+  moved = F64(min(at, count / 2))
+  match approach {
+    :log_line => position_in(:decades, count - at)
+    :log_picture => position_in(:picture, at).map(x => F64(0.95).pow(x))
+    :inward_rings => on_rings(count - 1 - at, side)
+    :still_shot => [moved]
+    :shaky_shot => [moved + rng.float(), 0.7 * moved + rng.float(), -0.4 * moved + rng.float()]
+    :helix => [100.0 * (moved / 50.0).cos(), 100.0 * (moved / 50.0).sin(), moved]
+  }
+}
+
+test "naming many items on the way to a crowd" {
+  set_time_limit(240s)
+  (approach, step) = (each(Approach.all), each(1, 10))
+  var rng = random.new(1)
+  items = List.filled_by(count, at => Item { position: position_along(approach, at, edit rng) })
+  expect_quick(items, List.filled_by(count / 10, at => at * step))
 }
 
 // About what each of 2,000 random points takes, with none named.

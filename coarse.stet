@@ -248,6 +248,7 @@ fn waiting_tree(items: [Item], ranked: [Size]) -> Tree {
   proved require are_acceptable(items) and is_ranking(ranked, items)
   claim tracks(result.entries(), items, ranked, [], [])
   claim result.entries().size <= items.size and result.partials().is_empty()
+  claim result.landmarks.is_empty()
   claim every item in items { result.is_in_space(item.position) }
 
   done = entries_of(items, ranked, are_finished: true)

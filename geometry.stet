@@ -113,6 +113,45 @@ pub fn Bounds.squared_distance(self, point: [F64]) -> F64 {
   total
 }
 
+// The squared distance to the farthest corner. Even after rounding, it's never less than
+// `squared_distance` gives for a point in the box.
+pub fn Bounds.squared_span(self, point: [F64]) -> F64 {
+  proved require @low.size <= point.size
+  claim every inside: List<F64> {
+    if @holds(inside) and is_point(point) and point.size == inside.size {
+      squared_apart(inside, point) <= result
+    }
+  }
+
+  var total = 0.0
+  for axis in 0..@low.size {
+    invariant every inside: List<F64> {
+      if @holds(inside) and is_point(point) { sum_of_squares(inside, point, axis) <= total }
+    }
+
+    x = point[axis]
+    (to_low, to_high) = ((@low[axis] - x).abs(), (@high[axis] - x).abs())
+    gap = if to_low > to_high { to_low } else { to_high }
+    prove every inside: List<F64> {
+      if @holds(inside) and is_point(point) {
+        sum_of_squares(inside, point, axis + 1) <= total + gap * gap
+      }
+    } by {
+      an_end_is_farthest(@low[axis], inside[axis], @high[axis], x)
+      adding_a_square_keeps_order(
+        sum_of_squares(inside, point, axis),
+        total,
+        (inside[axis] - x).abs(),
+        gap,
+      )
+    }
+
+    total += gap * gap
+  }
+
+  total
+}
+
 // The claims are written in terms of these definitions, which are never compiled.
 
 pub spec fn is_point(point: [F64]) -> Bool {
@@ -194,4 +233,14 @@ proof fn clamping_is_nearest(low: F64, inside: F64, high: F64, x: F64) {
   prove x - -1e130 <= 1e130 - -1e130
   prove -1e130 - 1e130 <= x - 1e130
   prove if x < low { x - low <= 0.0 }
+}
+
+proof fn an_end_is_farthest(low: F64, inside: F64, high: F64, x: F64) {
+  require -1e130 <= low <= inside <= high <= 1e130, -1e130 <= x <= 1e130
+  claim 0.0 <= (inside - x).abs() and (low - x).abs() <= 1e131 and (high - x).abs() <= 1e131
+  claim (inside - x).abs() <= (low - x).abs() or (inside - x).abs() <= (high - x).abs()
+
+  prove -1e130 - x <= low - x <= inside - x <= high - x <= 1e130 - x
+  prove 1e130 - x <= 1e130 - -1e130
+  prove -1e130 - 1e130 <= -1e130 - x
 }

@@ -8,7 +8,7 @@ part of coarse
 // These two only affect the speed. A pick updates the items within this many times its distance.
 const reach_factor = 2.0
 
-// Correcting one item takes about as long as updating this many.
+// One correction takes about as long as updating this many.
 const correction_cost = 256
 
 type Picker {
@@ -96,6 +96,7 @@ fn Picker.add_pick(
       @ranked,
       picks,
       @waiting.partials(),
+      @waiting.landmarks,
       @farthest,
     )
   } else {
@@ -169,7 +170,7 @@ fn Picker.correct(edit self, lead: Lead, items: [Item], picks: [Pick]) {
     missed = nearest.index else return
 
     spec before = @waiting.entries()
-    @waiting.correct(lead, nearest.squared)
+    @waiting.correct(lead, items[missed].position)
     proof correcting_keeps_track(
       before,
       @waiting.entries(),
@@ -178,14 +179,17 @@ fn Picker.correct(edit self, lead: Lead, items: [Item], picks: [Pick]) {
       picks,
       @waiting.partials(),
       leader,
-      nearest.squared,
+      missed,
     )
+
+    // It has its true distance now, so there's no need to search again.
+    if @waiting.leader(lead)?.rank == leader.rank { return }
 
     // A crowd of items may have missed the same pick, and it's quicker to let that reach them all.
     if (count + 1) % patience == 0 {
       spec corrected = @waiting.entries()
       @waiting.cover(items[missed].position, F64.infinity())
-      proof covering_again_keeps_track(
+      proof lowering_keeps_track(
         corrected,
         @waiting.entries(),
         items,

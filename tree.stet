@@ -16,7 +16,7 @@ pub data Partial { index: Size, position: List<F64>, reach: F64 }
 // A squared distance from a point, and the partial pick that's that far away, if one was found.
 pub data Neighbor { squared: F64, index: Size? = none }
 
-// The candidate that goes before all the others, or the one with the greatest distance.
+// The candidate that goes before all the others, or one that no other can be farther than.
 pub type Lead = best | farthest
 
 // The way to an entry. Bit n is set if it's in the upper child of a node whose height is n.
@@ -26,7 +26,19 @@ pub type Route = u64
 pub data Address { rank: Size, route: Route? = none }
 
 // What a node knows about the entries that are waiting under it.
-data Summary { best: Candidate, farthest: Candidate }
+data Summary {
+  best: Candidate,
+
+  // The greatest squared distance that an entry has, which may be too large.
+  greatest: F64,
+
+  // No entry's true squared distance is over this. Lowering it deals with a whole crowd of entries
+  // that a pick has come nearer to, without visiting them.
+  ceiling: F64,
+
+  // An entry whose squared distance is at least the ceiling.
+  farthest: Candidate,
+}
 
 // What a node knows about the partial picks under it: a box around them, and their shortest reach.
 // The node's own box would make them seem as near as its waiting entries are.
@@ -44,17 +56,22 @@ pub type Tree {
   contents: Contents,
   height: Height,
   footprint: Footprint? = none,
+
+  // The positions that may have lowered a ceiling here or below.
+  pub readonly landmarks: ProofOnly<List<List<F64>>>,
 } where if contents is :branch(lower, upper) { lower.height < height and upper.height < height }
   claim every entry in entries_in(@contents) { entry.is_valid() and @bounds.holds(entry.position) }
   claim is_footprint(@footprint, partials_in(@contents), @bounds.low.size)
   claim describes(@summary, entries_in(@contents))
+  claim is_under_ceiling(@summary, entries_in(@contents), @landmarks)
+  claim has_landmarks(@contents, @landmarks)
   claim comes_from(@summary, @contents)
   claim has_dimensions(@contents, @bounds.low.size)
 
 pub fn Tree.new(take entries: List<Entry>) -> Tree {
   proved require are_valid(entries)
   claim is_permutation(result.entries(), old entries) and result.partials().is_empty()
-  claim result.dimensions() == dimensions_of(old entries)
+  claim result.dimensions() == dimensions_of(old entries) and result.landmarks.is_empty()
 
   build(edit entries)
 }
@@ -62,7 +79,7 @@ pub fn Tree.new(take entries: List<Entry>) -> Tree {
 fn build(edit entries: [Entry]) -> Tree {
   proved require are_valid(entries)
   claim is_permutation(result.entries(), old entries) and result.partials().is_empty()
-  claim result.dimensions() == dimensions_of(old entries)
+  claim result.dimensions() == dimensions_of(old entries) and result.landmarks.is_empty()
   claim result.height == 0 or (1 << result.height) < entries.size
   claim terminates
   decreases entries.size
@@ -147,7 +164,7 @@ pub fn Tree.add_partial(edit self, address: Address, take partial: Partial) {
   proved require is_point(partial.position) and partial.position.size == @dimensions()
   proved require partial.reach >= 0.0
   claim is_permutation(@partials(), (old self).partials() + [old partial])
-  claim identical(@entries(), (old self).entries())
+  claim identical(@entries(), (old self).entries()) and identical(@landmarks, old @landmarks)
   claim @dimensions() == (old self).dimensions()
   claim @height == old @height
   decreases @height
@@ -224,40 +241,54 @@ fn Tree.least_missed(self, point: [F64], limit: F64) -> F64 {
 
 // Returns none if no entry is waiting.
 pub fn Tree.leader(self, lead: Lead) -> Candidate? {
-  claim is_leader(result, lead, @entries())
+  claim is_leader(result, lead, @entries(), @landmarks)
 
   summary = try @summary
   if lead is :best { summary.best } else { summary.farthest }
 }
 
-// Gives the leader a new squared distance.
-pub fn Tree.correct(edit self, lead: Lead, squared: F64) {
-  proved require squared >= 0.0 and not @entries().is_empty()
+// Lets a pick that the leader missed cover the leader's leaf, and lower the ceilings of the nodes
+// beside the way there.
+pub fn Tree.correct(edit self, lead: Lead, point: [F64]) {
+  proved require @is_in_space(point) and not @entries().is_empty()
+  claim is_lowered(@entries(), (old self).entries(), point)
   claim if (old self).leader(lead) is some(leader) {
-    is_corrected(@entries(), (old self).entries(), leader.rank, squared)
+    is_corrected(@entries(), (old self).entries(), leader.rank, point)
   }
 
   claim identical(@partials(), (old self).partials())
+  claim identical(@landmarks, old @landmarks + [point])
   claim @dimensions() == (old self).dimensions()
   claim @height == old @height
   decreases @height
 
   leader = @leader(lead) else never
+  @landmarks = proof_only(@landmarks + [point])
   match edit @contents {
-    :leaf(entries, _) => {
-      at = entries.find_where(entry => entry.candidate.rank == leader.rank) else never
-      entries[at].candidate.squared = squared
-    }
+    :leaf(entries, _) => cover_entries(edit entries, point, F64.infinity())
     :branch(lower, upper) => {
       if lower.leader(lead)?.rank == leader.rank {
-        lower.correct(lead, squared)
+        lower.correct(lead, point)
+        upper.lower_ceiling(point)
       } else {
-        upper.correct(lead, squared)
+        upper.correct(lead, point)
+        lower.lower_ceiling(point)
       }
     }
   }
 
-  @summary = summary_of(@contents)
+  @summary = capped(summary_of(@contents), @summary)
+}
+
+fn Tree.lower_ceiling(edit self, point: [F64]) {
+  proved require @is_in_space(point)
+  claim identical(self, Tree { ..old self, summary: @summary, landmarks: @landmarks })
+  claim identical(@landmarks, old @landmarks + [point])
+
+  @landmarks = proof_only(@landmarks + [point])
+  edit summary = @summary else return
+  span = @bounds.squared_span(point)
+  if span < summary.ceiling { summary.ceiling = span }
 }
 
 // Lists the rank and the route of each waiting entry that ties with the best, including the best.
@@ -363,7 +394,7 @@ pub fn Tree.take_entry(edit self, address: Address) -> ignorable Bool {
   claim @height == old @height
   claim result == any entry in before { entry.candidate.rank == rank }
   claim if result { is_removed(@entries(), before, rank) } else { identical(self, old self) }
-  claim identical(@partials(), (old self).partials())
+  claim identical(@partials(), (old self).partials()) and identical(@landmarks, old @landmarks)
   decreases @height
 
   match edit @contents {
@@ -386,7 +417,7 @@ pub fn Tree.take_entry(edit self, address: Address) -> ignorable Bool {
     }
   }
 
-  @summary = summary_of(@contents)
+  @summary = capped(summary_of(@contents), @summary)
   true
 }
 
@@ -396,41 +427,50 @@ pub fn Tree.take_entry(edit self, address: Address) -> ignorable Bool {
 pub fn Tree.cover(edit self, point: [F64], reach: F64) -> ignorable Bool {
   proved require @is_in_space(point) and reach >= 0.0
   claim is_covered(@entries(), (old self).entries(), point, reach)
-  claim identical(@partials(), (old self).partials())
+  claim identical(@partials(), (old self).partials()) and identical(@landmarks, old @landmarks)
   claim result or identical(self, old self)
   claim @dimensions() == (old self).dimensions()
   claim @height == old @height
   decreases @height
 
-  worst = @summary?.farthest.squared else return false
-  if @bounds.squared_distance(point) >= min(worst, reach) { return false }
+  greatest = @summary?.greatest else return false
+  if @bounds.squared_distance(point) >= min(greatest, reach) { return false }
 
   var changed = false
   match edit @contents {
-    :leaf(entries, _) => {
-      spec before = entries
-      for at in 0..entries.size {
-        invariant entries.size == before.size
-        invariant every i in 0..entries.size {
-          identical(entries[i], if i < at { before[i].covered_by(point, reach) } else { before[i] })
-        }
-
-        invariant changed or identical(entries, before)
-
-        edit entry = entries[at]
-        squared = squared_distance(entry.position, point)
-        if squared < entry.candidate.squared and squared < reach {
-          (entry.candidate.squared, changed) = (squared, true)
-        }
-      }
-    }
+    :leaf(entries, _) => changed = cover_entries(edit entries, point, reach)
     :branch(lower, upper) => {
       if lower.cover(point, reach) { changed = true }
       if upper.cover(point, reach) { changed = true }
     }
   }
 
-  if changed { @summary = summary_of(@contents) }
+  if changed { @summary = capped(summary_of(@contents), @summary) }
+  changed
+}
+
+fn cover_entries(edit entries: [Entry], point: [F64], reach: F64) -> ignorable Bool {
+  proved require every entry in entries { entry.position.size == point.size }
+  claim is_covered(entries, old entries, point, reach)
+  claim result or identical(entries, old entries)
+
+  var changed = false
+  spec before = entries
+  for at in 0..entries.size {
+    invariant entries.size == before.size
+    invariant every i in 0..entries.size {
+      identical(entries[i], if i < at { before[i].covered_by(point, reach) } else { before[i] })
+    }
+
+    invariant changed or identical(entries, before)
+
+    edit entry = entries[at]
+    squared = squared_distance(entry.position, point)
+    if squared < entry.candidate.squared and squared < reach {
+      (entry.candidate.squared, changed) = (squared, true)
+    }
+  }
+
   changed
 }
 
@@ -441,10 +481,12 @@ fn node(take bounds: Bounds, take contents: Contents) -> Tree {
 
   proved require has_dimensions(contents, bounds.low.size) and partials_in(contents).is_empty()
   proved require if contents is :branch(lower, upper) { lower.height < 56 and upper.height < 56 }
+  proved require has_landmarks(contents, [])
   claim identical(result.entries(), entries_in(old contents)) and result.partials().is_empty()
+  claim result.landmarks.is_empty()
 
   height = if contents is :branch(lower, upper) { max(lower.height, upper.height) + 1 } else { 0 }
-  Tree { bounds, summary: summary_of(contents), contents, height }
+  Tree { bounds, summary: summary_of(contents), contents, height, landmarks: proof_only([]) }
 }
 
 // With no entries, the box has no axes, and every point is at distance 0 from it.
@@ -463,12 +505,18 @@ fn bounds_of(entries: [Entry]) -> Bounds {
 fn summary_of(contents: Contents) -> Summary? {
   proved require every entry in entries_in(contents) { entry.is_valid() }
   claim describes(result, entries_in(contents)) and comes_from(result, contents)
+  claim every landmarks: List<List<F64>> {
+    if has_landmarks(contents, landmarks) {
+      is_under_ceiling(result, entries_in(contents), landmarks)
+    }
+  }
 
   match contents {
     :leaf(entries, _) => {
       var summary: Summary? = none
       for at, entry in entries {
-        single = Summary { best: entry.candidate, farthest: entry.candidate }
+        (only, squared) = (entry.candidate, entry.candidate.squared)
+        single = Summary { best: only, greatest: squared, ceiling: squared, farthest: only }
         proof merging_describes_both(summary, entries[..at], single, [entry])
         summary = merged(summary, single)
       }
@@ -482,11 +530,20 @@ fn summary_of(contents: Contents) -> Summary? {
 fn merged(a: Summary?, b: Summary?) -> Summary? {
   first = a else return b
   second = b else return a
-  is_second_farther = second.farthest.squared > first.farthest.squared
+  is_second_higher = second.ceiling > first.ceiling
   Summary {
     best: if second.best.goes_before(first.best) { second.best } else { first.best },
-    farthest: if is_second_farther { second.farthest } else { first.farthest },
+    greatest: if second.greatest > first.greatest { second.greatest } else { first.greatest },
+    ceiling: if is_second_higher { second.ceiling } else { first.ceiling },
+    farthest: if is_second_higher { second.farthest } else { first.farthest },
   }
+}
+
+// True distances only shrink, so a node's earlier ceiling still holds.
+fn capped(fresh: Summary?, earlier: Summary?) -> Summary? {
+  summary = try fresh
+  ceiling = earlier?.ceiling else return summary
+  if ceiling < summary.ceiling { Summary { ..summary, ceiling } } else { summary }
 }
 
 // The claims are written in terms of these definitions, which are never compiled.
@@ -554,10 +611,18 @@ pub spec fn is_removed(after: [Entry], before: [Entry], rank: Int) -> Bool {
   }
 }
 
-pub spec fn is_corrected(after: [Entry], before: [Entry], rank: Int, squared: F64) -> Bool {
-  any at in 0..before.size {
+// The point has covered some of the entries, and left the others alone.
+pub spec fn is_lowered(after: [Entry], before: [Entry], point: [F64]) -> Bool {
+  after.size == before.size and every at in 0..after.size {
+    identical(after[at], before[at])
+      or identical(after[at], before[at].covered_by(point, F64.infinity()))
+  }
+}
+
+pub spec fn is_corrected(after: [Entry], before: [Entry], rank: Int, point: [F64]) -> Bool {
+  after.size == before.size and any at in 0..before.size {
     before[at].candidate.rank == rank
-      and identical(after, before.with_item_at(at, before[at].at_distance(squared)))
+      and identical(after[at], before[at].covered_by(point, F64.infinity()))
   }
 }
 
@@ -621,18 +686,47 @@ pub spec fn is_best(best: Candidate, entries: [Entry]) -> Bool {
     and every entry in entries { not entry.candidate.goes_before(best) }
 }
 
-pub spec fn is_farthest(farthest: Candidate, entries: [Entry]) -> Bool {
-  (any entry in entries { identical(entry.candidate, farthest) })
-    and every entry in entries { entry.candidate.squared <= farthest.squared }
+// Each entry has at most this squared distance, or is that near to a landmark.
+pub spec fn are_within(entries: [Entry], landmarks: [List<F64>], squared: F64) -> Bool {
+  every entry in entries {
+    entry.candidate.squared <= squared
+      or any landmark in landmarks { squared_apart(entry.position, landmark) <= squared }
+  }
 }
 
-pub spec fn is_leader(leader: Candidate?, lead: Lead, entries: [Entry]) -> Bool {
+pub spec fn is_leader(
+  leader: Candidate?,
+  lead: Lead,
+  entries: [Entry],
+  landmarks: [List<F64>],
+) -> Bool {
   candidate = leader else return entries.is_empty()
-  if lead is :best { is_best(candidate, entries) } else { is_farthest(candidate, entries) }
+  if lead is :best { return is_best(candidate, entries) }
+  has_candidate(entries, candidate) and are_within(entries, landmarks, candidate.squared)
 }
 
 spec fn describes(summary: Summary?, entries: [Entry]) -> Bool {
-  is_leader(summary?.best, :best, entries) and is_leader(summary?.farthest, :farthest, entries)
+  found = summary else return entries.is_empty()
+  is_best(found.best, entries)
+    and has_candidate(entries, found.farthest)
+    and found.ceiling <= found.farthest.squared
+    and every entry in entries { entry.candidate.squared <= found.greatest }
+}
+
+spec fn is_under_ceiling(summary: Summary?, entries: [Entry], landmarks: [List<F64>]) -> Bool {
+  if summary is some(found) { are_within(entries, landmarks, found.ceiling) }
+}
+
+spec fn has_landmarks(contents: Contents, landmarks: [List<F64>]) -> Bool {
+  if contents is :branch(lower, upper) {
+    includes(landmarks, lower.landmarks) and includes(landmarks, upper.landmarks)
+  }
+}
+
+spec fn includes(all: [List<F64>], part: [List<F64>]) -> Bool {
+  every point in part {
+    any other in all { identical(other, point) }
+  }
 }
 
 spec fn is_footprint(footprint: Footprint?, partials: [Partial], dimensions: Int) -> Bool {

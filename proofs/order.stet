@@ -71,6 +71,7 @@ spec fn Picker.keeps_track(self, items: [Item], picks: [Pick]) -> Bool {
     and (every item in items { @waiting.is_in_space(item.position) })
     and tracks(@waiting.entries(), items, @ranked, picks, @waiting.partials())
     and are_picks(@waiting.partials(), items, picks)
+    and are_at_picks(@waiting.landmarks, items, picks)
 }
 
 spec fn Picker.follows(self, items: [Item], picks: [Pick]) -> Bool {
@@ -140,6 +141,14 @@ spec fn are_picks(partials: [Partial], items: [Item], picks: [Pick]) -> Bool {
     partial.index < items.size
       and identical(partial.position, items[partial.index].position)
       and is_picked(picks, partial.index)
+  }
+}
+
+spec fn are_at_picks(points: [List<F64>], items: [Item], picks: [Pick]) -> Bool {
+  every point in points {
+    any pick in picks {
+      pick.index < items.size and identical(point, items[pick.index].position)
+    }
   }
 }
 
@@ -319,22 +328,6 @@ proof fn covering_keeps_track(
   claim tracks(after, items, ranked, picks + [pick], recorded)
 }
 
-proof fn gap_is_to_a_pick(items: [Item], picks: [Pick], index: Size) {
-  require index < items.size, every pick in picks { pick.index < items.size }
-  require every item in items { is_point(item.position) }
-
-  spec gap = squared_gap(items, picks, index)
-  claim gap >= 0.0
-  claim every pick in picks {
-    gap <= squared_apart(items[index].position, items[pick.index].position)
-  }
-
-  claim gap == squared_gap(items, [], index)
-    or any pick in picks { is_apart_by(items[index], items[pick.index], gap) }
-
-  if picks.size > 0 { gap_is_to_a_pick(items, picks[..picks.size - 1], index) }
-}
-
 proof fn search_gives_the_gap(
   partials: [Partial],
   items: [Item],
@@ -357,7 +350,7 @@ proof fn search_gives_the_gap(
       and squared_apart(point, items[index].position) == nearest.squared
   }
 
-  gap_is_to_a_pick(items, picks, leader.index)
+  gap_is_least(items, picks, leader.index)
 }
 
 proof fn correcting_keeps_track(
@@ -368,17 +361,29 @@ proof fn correcting_keeps_track(
   picks: [Pick],
   partials: [Partial],
   leader: Candidate,
-  squared: F64,
+  missed: Size,
 ) {
-  require tracks(before, items, ranked, picks, partials),
-    any entry in before { identical(entry.candidate, leader) }
-  require squared == squared_gap(items, picks, leader.index), squared != leader.squared
-  require tree.is_corrected(after, before, leader.rank, squared)
+  require are_acceptable(items), tracks(before, items, ranked, picks, partials)
+  require tree.has_candidate(before, leader), not is_true(leader, items, picks)
+  require leader.index < items.size, missed < items.size, is_picked(picks, missed)
+
+  spec point = items[missed].position
+
+  require squared_apart(items[leader.index].position, point)
+    == squared_gap(items, picks, leader.index)
+  require tree.is_lowered(after, before, point),
+    tree.is_corrected(after, before, leader.rank, point)
+
   claim tracks(after, items, ranked, picks, partials)
-  claim after.size == before.size and untrue(after, items, picks) < untrue(before, items, picks)
+  claim untrue(after, items, picks) < untrue(before, items, picks)
+  claim every entry in after {
+    if entry.candidate.rank == leader.rank { is_true(entry.candidate, items, picks) }
+  }
+
+  lowering_keeps_track(before, after, items, ranked, picks, partials, missed)
 }
 
-proof fn covering_again_keeps_track(
+proof fn lowering_keeps_track(
   before: [Entry],
   after: [Entry],
   items: [Item],
@@ -388,9 +393,13 @@ proof fn covering_again_keeps_track(
   index: Size,
 ) {
   require are_acceptable(items), tracks(before, items, ranked, picks, partials)
-  require every pick in picks { pick.index < items.size }, any pick in picks { pick.index == index }
-  require tree.is_covered(after, before, items[index].position, F64.infinity())
+  require index < items.size, is_picked(picks, index)
+  require tree.is_lowered(after, before, items[index].position)
   claim tracks(after, items, ranked, picks, partials)
+  claim every at in 0..after.size {
+    if is_true(before[at].candidate, items, picks) { is_true(after[at].candidate, items, picks) }
+  }
+
   claim untrue(after, items, picks) <= untrue(before, items, picks)
 
   prove every at in 0..after.size {
@@ -399,7 +408,7 @@ proof fn covering_again_keeps_track(
         is_true(after[at].candidate, items, picks)
       }
   } by {
-    gap_is_to_a_pick(items, picks, before[at].candidate.index)
+    gap_is_least(items, picks, before[at].candidate.index)
   }
 }
 
@@ -409,12 +418,22 @@ proof fn farthest_is_worst(
   ranked: [Size],
   picks: [Pick],
   partials: [Partial],
+  landmarks: [List<F64>],
   farthest: Candidate?,
 ) {
-  require tracks(entries, items, ranked, picks, partials),
-    tree.is_leader(farthest, :farthest, entries)
+  require are_acceptable(items), tracks(entries, items, ranked, picks, partials)
+  require tree.is_leader(farthest, :farthest, entries, landmarks),
+    are_at_picks(landmarks, items, picks)
   require if farthest is some(worst) { is_true(worst, items, picks) }
   claim is_worst_covered(farthest, items, picks)
+
+  if farthest is some(worst) {
+    prove every entry in entries {
+      squared_gap(items, picks, entry.candidate.index) <= worst.squared
+    } by {
+      gap_is_least(items, picks, entry.candidate.index)
+    }
+  }
 }
 
 proof fn farthest_stays(worst: Candidate, items: [Item], picks: [Pick], pick: Pick) {

@@ -22,6 +22,7 @@ fn Picker.pick_named(edit self, items: [Item], first: [Int], most: Size) -> List
 
     // An item that's finished, or was listed before, has no address.
     address = addresses[index].take() else continue
+    prove has_index(@waiting.entries(), index)
     named = @waiting.find(address) else never
     if edit @balance is some(balance) { balance.tally.set(address.rank, :done) }
     spec earlier = picks

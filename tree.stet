@@ -262,11 +262,13 @@ pub fn Tree.correct(edit self, lead: Lead, point: [F64]) {
   claim @height == old @height
   decreases @height
 
+  spec before = @entries()
   leader = @leader(lead) else never
   @landmarks = proof_only(@landmarks + [point])
   match edit @contents {
     :leaf(entries, _) => cover_entries(edit entries, point, F64.infinity())
     :branch(lower, upper) => {
+      spec (of_lower, of_upper) = (lower.entries(), upper.entries())
       if lower.leader(lead)?.rank == leader.rank {
         lower.correct(lead, point)
         upper.lower_ceiling(point)
@@ -274,10 +276,30 @@ pub fn Tree.correct(edit self, lead: Lead, point: [F64]) {
         upper.correct(lead, point)
         lower.lower_ceiling(point)
       }
+
+      proof correcting_a_half(
+        of_lower,
+        of_upper,
+        lower.entries(),
+        upper.entries(),
+        leader.rank,
+        point,
+      )
     }
   }
 
-  @summary = capped(summary_of(@contents), @summary)
+  proof lowering_keeps_the_limits(
+    entries_in(@contents),
+    before,
+    point,
+    F64.infinity(),
+    @bounds,
+    @summary,
+    old @landmarks,
+  )
+  prove is_under_ceiling(@summary, entries_in(@contents), @landmarks)
+  prove has_landmarks(@contents, @landmarks)
+  @summary = renewed(@summary, @contents, @landmarks)
 }
 
 fn Tree.lower_ceiling(edit self, point: [F64]) {
@@ -417,7 +439,10 @@ pub fn Tree.take_entry(edit self, address: Address) -> ignorable Bool {
     }
   }
 
-  @summary = capped(summary_of(@contents), @summary)
+  prove is_removed(entries_in(@contents), before, rank)
+  prove is_under_ceiling(@summary, entries_in(@contents), @landmarks)
+  prove has_landmarks(@contents, @landmarks)
+  @summary = renewed(@summary, @contents, @landmarks)
   true
 }
 
@@ -436,6 +461,7 @@ pub fn Tree.cover(edit self, point: [F64], reach: F64) -> ignorable Bool {
   greatest = @summary?.greatest else return false
   if @bounds.squared_distance(point) >= min(greatest, reach) { return false }
 
+  spec before = @entries()
   var changed = false
   match edit @contents {
     :leaf(entries, _) => changed = cover_entries(edit entries, point, reach)
@@ -445,7 +471,17 @@ pub fn Tree.cover(edit self, point: [F64], reach: F64) -> ignorable Bool {
     }
   }
 
-  if changed { @summary = capped(summary_of(@contents), @summary) }
+  proof lowering_keeps_the_limits(
+    entries_in(@contents),
+    before,
+    point,
+    reach,
+    @bounds,
+    @summary,
+    @landmarks,
+  )
+  prove has_landmarks(@contents, @landmarks)
+  if changed { @summary = renewed(@summary, @contents, @landmarks) }
   changed
 }
 
@@ -523,7 +559,10 @@ fn summary_of(contents: Contents) -> Summary? {
 
       summary
     }
-    :branch(lower, upper) => merged(lower.summary, upper.summary)
+    :branch(lower, upper) => {
+      proof merging_describes_both(lower.summary, lower.entries(), upper.summary, upper.entries())
+      merged(lower.summary, upper.summary)
+    }
   }
 }
 
@@ -540,8 +579,19 @@ fn merged(a: Summary?, b: Summary?) -> Summary? {
 }
 
 // True distances only shrink, so a node's earlier ceiling still holds.
-fn capped(fresh: Summary?, earlier: Summary?) -> Summary? {
-  summary = try fresh
+fn renewed(
+  earlier: Summary?,
+  contents: Contents,
+  landmarks: ProofOnly<List<List<F64>>>,
+) -> Summary? {
+  proved require every entry in entries_in(contents) { entry.is_valid() }
+  proved require has_landmarks(contents, landmarks)
+  proved require is_under_ceiling(earlier, entries_in(contents), landmarks)
+  claim describes(result, entries_in(contents)) and comes_from(result, contents)
+  claim is_under_ceiling(result, entries_in(contents), landmarks)
+
+  summary = try summary_of(contents)
+  prove is_under_ceiling(summary, entries_in(contents), landmarks)
   ceiling = earlier?.ceiling else return summary
   if ceiling < summary.ceiling { Summary { ..summary, ceiling } } else { summary }
 }
@@ -770,4 +820,40 @@ proof fn merging_describes_both(a: Summary?, of_a: [Entry], b: Summary?, of_b: [
 proof fn removing_from_a_half(lower: [Entry], upper: [Entry], rest: [Entry], rank: Int) {
   claim if is_removed(rest, lower, rank) { is_removed(rest + upper, lower + upper, rank) }
   claim if is_removed(rest, upper, rank) { is_removed(lower + rest, lower + upper, rank) }
+}
+
+proof fn correcting_a_half(
+  lower: [Entry],
+  upper: [Entry],
+  new_lower: [Entry],
+  new_upper: [Entry],
+  rank: Int,
+  point: [F64],
+) {
+  require is_lowered(new_lower, lower, point), is_lowered(new_upper, upper, point)
+  require is_corrected(new_lower, lower, rank, point) or is_corrected(new_upper, upper, rank, point)
+  claim is_lowered(new_lower + new_upper, lower + upper, point)
+  claim is_corrected(new_lower + new_upper, lower + upper, rank, point)
+}
+
+proof fn lowering_keeps_the_limits(
+  after: [Entry],
+  before: [Entry],
+  point: [F64],
+  reach: F64,
+  bounds: Bounds,
+  summary: Summary?,
+  landmarks: [List<F64>],
+) {
+  require is_point(point),
+    is_lowered(after, before, point) or is_covered(after, before, point, reach)
+  require every entry in before { entry.is_valid() and bounds.holds(entry.position) }
+  require is_under_ceiling(summary, before, landmarks)
+  claim every entry in after { entry.is_valid() and bounds.holds(entry.position) }
+  claim is_under_ceiling(summary, after, landmarks)
+
+  prove every at in 0..after.size {
+    identical(after[at].position, before[at].position)
+      and after[at].candidate.squared <= before[at].candidate.squared
+  }
 }

@@ -446,10 +446,20 @@ proof fn farthest_stays(worst: Candidate, items: [Item], picks: [Pick], pick: Pi
 
 // No rule depends on the distance that a pick reported.
 proof fn distance_is_ignored(picker: Picker, items: [Item], picks: [Pick], a: Pick, b: Pick) {
-  require picker.follows(items, picks + [a]), a.index == b.index
+  require items.size <= Size.max_items(), picker.follows(items, picks + [a]), a.index == b.index
   claim picker.follows(items, picks + [b])
 
   prove are_alike(items, picks + [a], picks + [b])
+  prove tracks(
+    picker.waiting.entries(),
+    items,
+    picker.ranked,
+    picks + [b],
+    picker.waiting.partials(),
+  )
+  prove are_picks(picker.waiting.partials(), items, picks + [b])
+  prove are_at_picks(picker.waiting.landmarks, items, picks + [b])
+  prove is_worst_covered(picker.farthest, items, picks + [b])
 }
 
 proof fn worst_is_true(farthest: Candidate?, items: [Item], picks: [Pick]) {

@@ -1,6 +1,7 @@
 // Times the package on large inputs, including shapes that would be slow for a simpler design.
 import coarse { Item, Ties }
 import random
+import ./lists
 
 fn time(name: Str, items: [Item], first: [Int] = []) {
   for ties in Ties.all {
@@ -57,4 +58,15 @@ fn main() {
   time("random points in 3 dimensions", cloud(1_000_000, 3))
   time("random points in 8 dimensions", cloud(100_000, 8))
   time("random points in 30 dimensions", cloud(20_000, 30))
+
+  level = lists.sweep(25, 24).map(item => Item { position: item.position })
+  time("a sweep of 4 parameters", level)
+  time("a sweep of 4 parameters, with halving importance", lists.sweep(25, 24))
+  time("a sweep of 4 parameters, with halving importance and a far value", lists.sweep(25, 1000))
+  time("rings, with importance that grows outward", lists.rings(600))
+  time("log-spaced keys, with 1% named", lists.log_spaced(1_000_000), lists.opening(10_000))
+  time("a shot that comes to rest, with 1% named", lists.shot(1_000_000), lists.opening(10_000))
+  time("1000 by 1000 pixels, all named", picture(1000, 1000), lists.opening(1_000_000))
+  time("random points in 12 dimensions", lists.near_copy(50_000))
+  time("random points in 12 dimensions, with a near copy named", lists.near_copy(50_000), [0, 1])
 }

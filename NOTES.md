@@ -1,7 +1,7 @@
 # Notes
 
 ## Open questions about the spec
-- The ticket for `first` doesn't say what happens to a named item that's already finished, or that's named twice. Rule 1 says that neither may be picked again, and rule 9 that a run can be resumed with the same arguments. So a finished one is skipped, and a repeated one goes where it's first listed. Neither is refused.
+None.
 
 ## Rules that must always hold
 These hold with either choice of `ties`, unless they name one, and with any `first`. A named item is one that's listed in `first`.
@@ -23,7 +23,7 @@ These hold with either choice of `ties`, unless they name one, and with any `fir
 16. Where all positions differ, shuffling the list doesn't alter which positions are picked, or their order, so long as the same items are named.
 17. Balanced ties take about n log n time wherever lowest ties do.
 18. No other item is picked before a named one, and the named picks come in the order listed, whatever their distance or importance.
-19. A named pick has its worst distance, covers its surroundings, counts toward the limit and counts as done in its halves.
+19. A named pick has its worst distance, covers its surroundings, counts toward the limit and counts as done in its halves. A named item that's finished is skipped, and a repeated one goes where it's first listed. Neither is refused, and what's skipped uses none of the limit.
 20. An index in `first` that doesn't fit the list is refused, even if the limit is 0. The earliest listed is reported, and only if the call has no other fault.
 21. Naming a few dozen items, however near each other, makes a long list take at most about twice as long.
 

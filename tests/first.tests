@@ -58,6 +58,12 @@ test "a named item that's finished, or was named before, is skipped and uses non
   expect coarse.order_by_index(2, [0, 1], ties: ties, first: [1, 0]).is_empty()
 }
 
+test "what's skipped leaves the whole limit for the named items that are left" {
+  picks = coarse.order_by_index(9, [5], limit: 2, first: [5, 3, 3, 7])
+  expect indexes(picks) == [3, 7]
+  expect distances(picks) == [3.0, 3.0]
+}
+
 test "every item may be named" {
   picks = coarse.order_by_index(3, ties: each(Ties.all), first: [1, 2, 0, 1])
   expect indexes(picks) == [1, 2, 0]

@@ -16,7 +16,7 @@ These hold with either choice of `ties`, unless they name one, and with any `fir
 9. A run that's stopped, and resumed with its picks marked as finished, does the rest in the same order and with the same distances.
 10. No input that fits the parameters' types makes a call panic or hang, unless memory runs out.
 11. However small an item's importance and distance are, their product doesn't vanish.
-12. Steep importance alone doesn't make a long list take quadratic time.
+12. Neither importance nor naming many items makes a long list take quadratic time, except in the two layouts that README.md lists under Time. In a sweep with a far value, a grid of magnitudes and angles, log-spaced keys or a shot that comes to rest, four times the items take at most about eight times as long.
 13. Unless a call asks for balanced ties, a tie goes to the lowest position, and then to the lowest index.
 14. With balanced ties, a pick that isn't named never comes from a half that has more items done than its other half, while that other half has an item tied with it. If they have equally many done, the lower half wins.
 15. The halves are made from all the items, by position and index alone. Importance, what's finished, what's named and the limit don't alter them.

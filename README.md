@@ -45,7 +45,7 @@ An order needs only its first argument. Each Pick has the item's `index` in your
 - **Importance** multiplies an item's distance when picks are compared. It's 1 unless you say otherwise, and items with 0 come last. If two products are equal, the more important item goes first, then the farther one, and only then does `ties` decide. With nothing finished, the most important item starts.
 - **To resume** a stopped run, call again with the same items, `ties` and `first`, and mark those that were done as finished.
 - **A call fails** with a `Problem` if positions differ in length, a finished index, an index in `first` or the list of importances doesn't fit the list, or a number is out of range. A coordinate must be 0 or between 1e-130 and 1e130 in size, so that squared distances fit an F64, and an importance must be from 0 to 1e130.
-- **Time** is usually about n log n in a few dimensions, and nears n² in dozens. In bench/main.stet, a million items on a line took 1 s, the pixels of a 1920 by 1080 picture took 5 s, and 20,000 points in 30 dimensions took 6 s. Importance that spans hundreds of decades takes nearer n^1.5, and 30 s for that picture. It can still reach n² if many items are about equally far from many that are done, as a tight cluster is inside a finished ring.
+- **Time** is usually about n log n in a few dimensions, and nears n² in dozens. Importance and named items can add to it. See **Time**, below.
 - **Memory** is about 250 bytes for each item in one or two dimensions, even with a small `limit`. So a huge `count` can run out of memory, however few picks you ask for.
 
 ## Balanced ties
@@ -70,7 +70,7 @@ Distance and importance still decide first. But other ties lead to other later p
 
 - **The halves.** All the items, finished or not, form one group. A group is lined up along its widest axis, or the first of several that are equally wide, then by position, and then by index. The first half of that line, with the middle item if there is one, is its lower half, and the rest is its upper half. Each half is a group in turn.
 - **Who wins.** From the whole group down to one item, the pick comes from the half that has a tied item. If both have one, it comes from the half with fewer items finished or picked, or from the lower half if they have equally many.
-- **Time** grows about as it does with `:lowest`, but is up to several times as long. In bench/main.stet, the line took 4 s and the picture 12 s.
+- **Time** grows about as it does with `:lowest`, but is up to several times as long. The table below has both.
 
 ## Items to do first
 List indexes in `first` to have those items done before the others, such as a sweep's baseline or a preview's key frames.
@@ -87,9 +87,33 @@ fn main() {
 
 The named items go in the order listed, whatever their distance or importance. In other ways they're ordinary picks. Each has its worst distance, covers its surroundings, counts toward the limit, and counts as done in its halves. After them, the order goes on by the rules above.
 
-- **A named item that's finished is skipped,** so a resumed run can pass the same list. One that's listed twice goes where it's first listed.
+- **A named item that's finished is skipped,** so a resumed run can pass the same list. One that's listed twice goes where it's first listed. What's skipped uses none of the limit.
 - **An index that's negative or past the end** fails with `:no_such_first_item`, even with a limit of 0. The earliest listed is reported, and only if the call has no other fault.
-- **Time** changes little with a few dozen named. In bench/main.stet, naming 50 items along the line added under a second, and naming all million from end to end took 8 s in all.
+- **Time** changes little with a few dozen named, however near each other they are. Naming much of the list can make it take two or three times as long.
+
+## Time
+These are from one run of bench/main.stet, on a modest machine.
+
+| List | Items | `:lowest` | `:balanced` |
+|-|-:|-:|-:|
+| A line | 1,000,000 | 2 s | 9 s |
+| The same, all named from end to end | 1,000,000 | 3 s | 4 s |
+| Log-spaced keys, with the coarsest 1% named | 1,000,000 | 3 s | 5 s |
+| A shot that moves and then stands still, with the first 1% named | 1,000,000 | 2 s | 7 s |
+| A 1920 by 1080 picture | 2,073,600 | 9 s | 30 s |
+| The same, with importance that spans hundreds of decades | 2,073,600 | 18 s | 26 s |
+| A grid of magnitudes and angles, with such importance growing outward | 360,000 | 13 s | 15 s |
+| An even sweep of 4 parameters | 390,625 | 2 s | 7 s |
+| The same, with importance that halves at each step of one | 390,625 | 9 s | 13 s |
+| The same, where that parameter ends with a far value | 390,625 | 10 s | 11 s |
+| Random points in 12 dimensions, with or without two near ones named | 50,000 | 14 s | 15 s |
+| Random points in 30 dimensions | 20,000 | 14 s | 15 s |
+
+**Even mild importance costs time in four or more dimensions.** In the sweep it spans only 7 decades, and takes about five times as long as equal importance. There, and on the grid of magnitudes and angles, the time grows about as n^1.3 to n^1.5.
+
+**Two layouts can still take n² time,** even in a plane. In each, a large part of the list is almost equally far from the same picks.
+- **A tight cluster inside a ring or a shell** of very many items that are done, whether they're finished, named or more important.
+- **A row or a layer that's slanted to the axes,** and waits while importance or `first` sends many picks to items that face it squarely from far away. Examples are two diagonal rows that are far apart, with one of them named, and a sweep with a far value whose coordinates have been rotated. Two such rows of 20,000 items took 5 s. Choose axes that follow the layer, if you can.
 
 ## What's proved
 These hold for every call of `order`, with either kind of ties and any `first`. An item is *named* if it's listed in `first`, and *done* if it's finished or already picked. rules.stet defines a right order, and promises.stet has the promises that follow from it.
@@ -109,7 +133,7 @@ Every call ends, and nothing in the package panics. But your own code panics at 
 
 The proofs stop here:
 - They take distances, widths and products as F64 rounds them, so gaps that look equal may not tie. On keys that are 0.1 apart, a `:balanced` run can stop with twice as many picks in its first quarter as in its last. `order_by_index` has exact gaps.
-- They don't say how soon a call ends. The speed is only tested, and REVIEWS.md lists the slow inputs that reviews have found.
+- They don't say how soon a call ends. The speed is only tested.
 - They don't cover running out of memory, as `order_by_index` will with a huge `count`, or a stack that the caller has nearly used up. The package's own recursion is at most 57 calls deep.
 - They take the claims of Stet's libraries as given, such as that its sort sorts.
 
@@ -117,6 +141,6 @@ The proofs stop here:
 - That each `Problem` has the right message.
 - That rounding moves a distance by at most 1e-15 of itself, in three dimensions, and that scaling the coordinates or the importances by a power of two doesn't change the order.
 - That where all positions differ, shuffling the list doesn't alter which positions are picked, or their order, so long as the same items are named.
-- The speed. tests/work.tests limits the steps for several layouts and shapes of importance, and for named items, with both kinds of ties. tree.tests checks that the tree which finds the picks is split evenly. The times and the memory above were measured by hand.
+- The speed. tests/work.tests limits the steps for several layouts and shapes of importance, and for named items, with both kinds of ties. tests/long.tests does so for five long lists, and test/long.stet times four of them at full size. tree.tests checks that the tree which finds the picks is split evenly. The times and the memory above were measured by hand.
 
 The tests also compare the order with a whole-number model of the spec, whose distances are exact, and with a plain scan on floats. test/install.sh adds the package to a new program, and runs the examples above.

@@ -103,6 +103,8 @@ fn has_true_distance(candidate: Candidate, waiting: Tree, items: [Item], picks: 
   claim result == is_true(candidate, items, picks)
 
   nearest = waiting.nearest_missed(items[candidate.index].position, candidate.squared)
+
+  // Only a partial pick can be nearer than the distance says, and the search would find it.
   proof search_gives_the_gap(waiting.partials(), items, picks, candidate, nearest)
   nearest.index is none
 }

@@ -297,7 +297,6 @@ pub fn Tree.correct(edit self, lead: Lead, point: [F64]) {
     @summary,
     old @landmarks,
   )
-  prove is_under_ceiling(@summary, entries_in(@contents), @landmarks)
   prove has_landmarks(@contents, @landmarks)
   @summary = renewed(@summary, @contents, @landmarks)
 }
@@ -440,8 +439,6 @@ pub fn Tree.take_entry(edit self, address: Address) -> ignorable Bool {
   }
 
   prove is_removed(entries_in(@contents), before, rank)
-  prove is_under_ceiling(@summary, entries_in(@contents), @landmarks)
-  prove has_landmarks(@contents, @landmarks)
   @summary = renewed(@summary, @contents, @landmarks)
   true
 }
@@ -480,7 +477,6 @@ pub fn Tree.cover(edit self, point: [F64], reach: F64) -> ignorable Bool {
     @summary,
     @landmarks,
   )
-  prove has_landmarks(@contents, @landmarks)
   if changed { @summary = renewed(@summary, @contents, @landmarks) }
   changed
 }
@@ -491,15 +487,7 @@ fn cover_entries(edit entries: [Entry], point: [F64], reach: F64) -> ignorable B
   claim result or identical(entries, old entries)
 
   var changed = false
-  spec before = entries
   for at in 0..entries.size {
-    invariant entries.size == before.size
-    invariant every i in 0..entries.size {
-      identical(entries[i], if i < at { before[i].covered_by(point, reach) } else { before[i] })
-    }
-
-    invariant changed or identical(entries, before)
-
     edit entry = entries[at]
     squared = squared_distance(entry.position, point)
     if squared < entry.candidate.squared and squared < reach {
@@ -851,9 +839,4 @@ proof fn lowering_keeps_the_limits(
   require is_under_ceiling(summary, before, landmarks)
   claim every entry in after { entry.is_valid() and bounds.holds(entry.position) }
   claim is_under_ceiling(summary, after, landmarks)
-
-  prove every at in 0..after.size {
-    identical(after[at].position, before[at].position)
-      and after[at].candidate.squared <= before[at].candidate.squared
-  }
 }

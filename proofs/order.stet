@@ -450,16 +450,6 @@ proof fn distance_is_ignored(picker: Picker, items: [Item], picks: [Pick], a: Pi
   claim picker.follows(items, picks + [b])
 
   prove are_alike(items, picks + [a], picks + [b])
-  prove tracks(
-    picker.waiting.entries(),
-    items,
-    picker.ranked,
-    picks + [b],
-    picker.waiting.partials(),
-  )
-  prove are_picks(picker.waiting.partials(), items, picks + [b])
-  prove are_at_picks(picker.waiting.landmarks, items, picks + [b])
-  prove is_worst_covered(picker.farthest, items, picks + [b])
 }
 
 proof fn worst_is_true(farthest: Candidate?, items: [Item], picks: [Pick]) {

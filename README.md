@@ -89,7 +89,7 @@ The named items go in the order listed, whatever their distance or importance. I
 
 - **A named item that's finished is skipped,** so a resumed run can pass the same list. One that's listed twice goes where it's first listed. What's skipped uses none of the limit.
 - **An index that's negative or past the end** fails with `:no_such_first_item`, even with a limit of 0. The earliest listed is reported, and only if the call has no other fault.
-- **Time** changes little with a few dozen named, however near each other they are. Naming much of the list can make it take two or three times as long.
+- **Time** changes little with a few dozen named, however near each other they are. Naming much of the list can make it take several times as long.
 
 ## Time
 These are from one run of bench/main.stet, on a modest machine.
@@ -109,7 +109,7 @@ These are from one run of bench/main.stet, on a modest machine.
 | Random points in 12 dimensions, with or without two near ones named | 50,000 | 14 s | 15 s |
 | Random points in 30 dimensions | 20,000 | 14 s | 15 s |
 
-**Even mild importance costs time in four or more dimensions.** In the sweep it spans only 7 decades, and takes about five times as long as equal importance. There, and on the grid of magnitudes and angles, the time grows about as n^1.3 to n^1.5.
+**Even mild importance costs time in four or more dimensions.** In the sweep it spans only 7 decades, and takes about five times as long as equal importance. There, and on the grid of magnitudes and angles, the time grows about as n^1.3.
 
 **Two layouts can still take n² time,** even in a plane. In each, a large part of the list is almost equally far from the same picks.
 - **A tight cluster inside a ring or a shell** of very many items that are done, whether they're finished, named or more important.

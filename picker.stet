@@ -2,7 +2,8 @@
 //
 // Importance can keep a wide area waiting, and updating all of it after each pick would take
 // quadratic time. So a pick only updates the items around it. Another item's distance may then be
-// too large, which doesn't matter until that item leads, and it's corrected then.
+// too large, which doesn't matter until that item leads, and it's corrected then. A
+// correction also lowers the tree's ceilings, so a far crowd's items don't all lead in turn.
 part of coarse
 
 // These two only affect the speed. A pick updates the items within this many times its distance.
@@ -185,7 +186,8 @@ fn Picker.correct(edit self, lead: Lead, items: [Item], picks: [Pick]) {
     // It has its true distance now, so there's no need to search again.
     if @waiting.leader(lead)?.rank == leader.rank { return }
 
-    // A crowd of items may have missed the same pick, and it's quicker to let that reach them all.
+    // Ceilings don't stop a crowd that missed one pick from leading as the best, and it's quicker
+    // to let that pick reach them all.
     if (count + 1) % patience == 0 {
       spec corrected = @waiting.entries()
       @waiting.cover(items[missed].position, F64.infinity())

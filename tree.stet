@@ -1,5 +1,5 @@
 // A k-d tree of items. Each node knows its best candidate and its farthest one, so a pick only
-// visits the nodes that it can change.
+// visits the nodes that it can change. It also keeps the picks that stopped short of some items.
 import sorted
 import ./candidate { Candidate, order_is_consistent, ties_stay_together }
 import ./geometry { Bounds, is_point, squared_apart, squared_distance }
@@ -29,7 +29,8 @@ pub data Address { rank: Size, route: Route? = none }
 data Summary {
   best: Candidate,
 
-  // The greatest squared distance that an entry has, which may be too large.
+  // The greatest squared distance that an entry has, which may be too large. `cover` goes by this,
+  // so that it corrects the entries that are over the ceiling too.
   greatest: F64,
 
   // No entry's true squared distance is over this. Lowering it deals with a whole crowd of entries

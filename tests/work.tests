@@ -8,7 +8,7 @@ import tasks
 const side = 250
 const count = side * side
 
-// An item takes about 5us with equal importances, and 70us with the steepest, in a picture.
+// An item takes about 5us with equal importances, and over 80us with steep ones in four dimensions.
 const time_per_item = 120us
 
 fn expect_quick(items: [Item], first: [Int] = [], time: Duration = time_per_item) {

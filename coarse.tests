@@ -121,6 +121,19 @@ test "a list is ordered by its keys, however they're bunched" {
   expect distances(order_by_key(keys, finished: [4], limit: 2)) == [49.0, 2.0]
 }
 
+test "gaps that look equal don't tie if they differ as computed" {
+  picks = order_by_key([0.2, 0.3, 0.4], finished: [1])
+  expect indexes(picks) == [2, 0]
+  expect distances(picks) == [F64(0.3) - F64(0.2), 0.0]
+  expect picks[0].worst_distance < 0.1
+}
+
+test "a run whose worker skipped an item goes on from what was really done" {
+  picks = order_by_index(9, finished: [0, 8, 2])
+  expect indexes(picks) == [5, 1, 3, 4, 6, 7]
+  expect distances(picks) == [1.0, 1.0, 1.0, 1.0, 1.0, 0.0]
+}
+
 test "finished items, importance and a limit all count in one call" {
   importance: List<F64> = [1.0, 4.0, 1.0, 1.0]
   by_key = order_by_key([0.0, 4.0, 10.0, 9.0], finished: [0], importance: importance, limit: 2)

@@ -72,6 +72,18 @@ test "a stopped sweep has as many picks in each quarter" {
   expect picks.last() == Pick { index: 976, worst_distance: 16.0 }
 }
 
+fn picks_by_quarter(step: F64) -> List<Int> {
+  keys = List.filled_by(1025, at => F64(at) * step)
+  picks = coarse.order_by_key(keys, limit: 768, ties: :balanced)
+  quarters = [(0, 256), (257, 512), (513, 768), (769, 1024)]
+  quarters.map(((low, high)) => picks.count(pick => low <= pick.index <= high))
+}
+
+test "keys in steps of 0.1 leave a run lopsided, and whole numbers don't" {
+  expect picks_by_quarter(0.1) == [256, 218, 166, 128]
+  expect picks_by_quarter(1.0) == [192, 192, 192, 192]
+}
+
 test "a picture that's stopped halfway has as many picks in each band" {
   var bands = List.filled(4, 0)
   for pick in coarse.order(picture(640, 360), limit: 115_200, ties: :balanced) {

@@ -1,5 +1,5 @@
 // Naming the items to do first, on cases that were worked out by hand.
-import coarse { Item, Pick, Problem, Ties }
+import coarse { Item, Pick, Problem, Round, Ties }
 
 fn indexes(picks: [Pick]) -> List<Int> { picks.map(pick => Int(pick.index)) }
 
@@ -62,6 +62,22 @@ test "what's skipped leaves the whole limit for the named items that are left" {
   picks = coarse.order_by_index(9, [5], limit: 2, first: [5, 3, 3, 7])
   expect indexes(picks) == [3, 7]
   expect distances(picks) == [3.0, 3.0]
+}
+
+test "finished and repeated names, balanced ties and rounds all work together" {
+  picks = coarse.order_by_index(9, finished: [4], ties: :balanced, first: [7, 4, 7, 1])
+  expect indexes(picks) == [7, 1, 5, 2, 6, 3, 8, 0]
+  expect coarse.rounds(picks, 3) == [
+    Round { indexes: [7, 1, 5], worst_distance: 1.0 },
+    Round { indexes: [2, 6, 3], worst_distance: 1.0 },
+    Round { indexes: [8, 0], worst_distance: 0.0 },
+  ]
+}
+
+test "a named item goes before a more important one, which goes next" {
+  picks = coarse.order_by_index(5, importance: [1.0, 1.0, 1.0, 1.0, 4.0], first: [2])
+  expect indexes(picks) == [2, 4, 0, 1, 3]
+  expect distances(picks) == [2.0, 2.0, 1.0, 1.0, 0.0]
 }
 
 test "every item may be named" {

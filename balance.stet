@@ -11,8 +11,8 @@ type Balance {
   // stopped tying, and each is dropped when it would win.
   marked_for: Candidate?,
 
-  // Where each marked rank is in the tree.
-  routes: List<Route>,
+  // Where each rank is in the tree. An address gets its route when that rank is marked.
+  addresses: List<Address>,
 }
 
 fn Balance.new(items: [Item], ranked: [Size]) -> Balance {
@@ -20,7 +20,8 @@ fn Balance.new(items: [Item], ranked: [Size]) -> Balance {
   claim result.follows(items, ranked, [])
 
   states = ranked.map(index => if items[index].is_finished { State.done } else { State.waiting })
-  Balance { tally: Tally.new(states), marked_for: none, routes: List.filled(items.size, Route(0)) }
+  addresses = List.filled_by(items.size, rank => Address { rank })
+  Balance { tally: Tally.new(states), marked_for: none, addresses }
 }
 
 // Returns the winner among the marked items, and counts it as done. Returns none if none of them
@@ -49,7 +50,7 @@ fn Picker.marked_winner(edit self, items: [Item], picks: [Pick]) -> (Candidate, 
     spec states = balance.tally.states()
     prove are_marked(states, leader, items, @ranked, picks)
     rank = balance.tally.winner()
-    address = Address { rank, route: balance.routes[rank] }
+    address = balance.addresses[rank]
     prove has_index(entries, @ranked[rank])
     marked = @waiting.find(address) else never
     if marked.ties_with(leader) and has_true_distance(marked, @waiting, items, picks) {
@@ -76,20 +77,19 @@ fn Picker.marked_winner(edit self, items: [Item], picks: [Pick]) -> (Candidate, 
 }
 
 // Marks the items that tie with the tree's best.
-fn Balance.mark_ties(edit self, waiting: Tree) {
-  proved require @routes.size == @tally.states().size and not waiting.entries().is_empty()
-  proved require every entry in waiting.entries() { entry.candidate.rank < @routes.size }
-  claim @routes.size == (old @routes).size and identical(@marked_for, waiting.leader(:best))
+fn Balance.mark_tied(edit self, waiting: Tree) {
+  proved require @has_addresses() and not waiting.entries().is_empty()
+  proved require every entry in waiting.entries() { entry.candidate.rank < @addresses.size }
+  claim @has_addresses() and identical(@marked_for, waiting.leader(:best))
   claim if @marked_for is some(best) {
     is_marking(@tally.states(), (old @tally).states(), tree.tied_ranks(waiting.entries(), best))
   }
 
-  ties = waiting.ties()
-  spec ranks = ties.map(tie => tie.0)
-  prove every rank in ranks { rank < @routes.size }
-  for (rank, route) in ties {
-    @tally.set(rank, :tied)
-    @routes[rank] = route
+  tied = waiting.tied_addresses()
+  prove every rank in tree.ranks_of(tied) { rank < @addresses.size }
+  for address in tied {
+    @tally.set(address.rank, :tied)
+    @addresses[address.rank] = address
   }
 
   @marked_for = waiting.leader(:best)

@@ -22,7 +22,7 @@ part proofs/resuming
 import ./candidate { Candidate }
 import ./geometry { Bounds, is_coordinate, is_point, squared_apart, squared_distance }
 import ./tally { State, Tally, lower_size }
-import ./tree { Address, Entry, Lead, Neighbor, Partial, Route, Tree }
+import ./tree { Address, Entry, Lead, Neighbor, Partial, Tree }
 
 pub data Item {
   // One number for each dimension. Distances are straight lines, so scale the dimensions to match.

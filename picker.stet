@@ -137,7 +137,7 @@ fn Picker.choose(edit self, items: [Item], picks: [Pick]) -> (Candidate, Address
   }
 
   spec unmarked = balance.tally.states()
-  balance.mark_ties(@waiting)
+  balance.mark_tied(@waiting)
   spec marked = balance.tally.states()
   proof marking_finds_the_ties(
     unmarked,

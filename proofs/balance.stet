@@ -3,9 +3,14 @@
 part of coarse
 
 spec fn Balance.follows(self, items: [Item], ranked: [Size], picks: [Pick]) -> Bool {
-  @routes.size == ranked.size
+  @has_addresses()
     and shows_done(@tally.states(), items, ranked, picks)
     and if @marked_for is some(best) { are_marked(@tally.states(), best, items, ranked, picks) }
+}
+
+spec fn Balance.has_addresses(self) -> Bool {
+  @addresses.size == @tally.states().size
+    and every rank, address in @addresses { address.rank == rank }
 }
 
 spec fn Picker.has_marked_a_true_leader(self, items: [Item], picks: [Pick]) -> Bool {

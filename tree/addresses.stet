@@ -2,24 +2,24 @@
 part of tree
 
 // The way to an entry. Bit n is set if it's in the upper child of a node whose height is n.
-pub type Route = u64
+type Route = u64
 
 // Which entry is meant, and where to look for it first. The best one needs no route.
 pub data Address { rank: Size, route: Route? = none }
 
-// Lists the rank and the route of each waiting entry that ties with the best, including the best.
-pub fn Tree.ties(self) -> List<(Size, Route)> {
-  claim if @leader(:best) is some(best) { result.map(tie => tie.0) == tied_ranks(@entries(), best) }
+// Lists the address of each waiting entry that ties with the best, including the best.
+pub fn Tree.tied_addresses(self) -> List<Address> {
+  claim if @leader(:best) is some(best) { ranks_of(result) == tied_ranks(@entries(), best) }
 
-  var ties = List<(Size, Route)>()
-  if @leader(:best) is some(best) { @add_ties(best, 0, edit ties) }
-  ties
+  var tied = List<Address>()
+  if @leader(:best) is some(best) { @add_tied(best, 0, edit tied) }
+  tied
 }
 
-fn Tree.add_ties(self, best: Candidate, route: Route, edit ties: List<(Size, Route)>) {
+fn Tree.add_tied(self, best: Candidate, route: Route, edit tied: List<Address>) {
   proved require best.is_valid()
     and every entry in @entries() { not entry.candidate.goes_before(best) }
-  claim ties.map(tie => tie.0) == (old ties).map(tie => tie.0) + tied_ranks(@entries(), best)
+  claim ranks_of(tied) == ranks_of(old tied) + tied_ranks(@entries(), best)
   decreases @height
 
   leader = @leader(:best) else return
@@ -34,12 +34,14 @@ fn Tree.add_ties(self, best: Candidate, route: Route, edit ties: List<(Size, Rou
   match @contents {
     :leaf(entries, _) => {
       for entry in entries {
-        if entry.candidate.ties_with(best) { ties.push((entry.candidate.rank, route)) }
+        if entry.candidate.ties_with(best) {
+          tied.push(Address { rank: entry.candidate.rank, route })
+        }
       }
     }
     :branch(lower, upper) => {
-      lower.add_ties(best, route, edit ties)
-      upper.add_ties(best, route | (1 << @height), edit ties)
+      lower.add_tied(best, route, edit tied)
+      upper.add_tied(best, route | (1 << @height), edit tied)
     }
   }
 }
@@ -158,6 +160,8 @@ spec fn are_addressed(after: [Address?], before: [Address?], entries: [Entry]) -
     }
   }
 }
+
+pub spec fn ranks_of(addresses: [Address]) -> [Size] { addresses.map(address => address.rank) }
 
 pub spec fn tied_ranks(entries: [Entry], best: Candidate) -> [Size] {
   entries.filter(entry => entry.candidate.ties_with(best)).map(entry => entry.candidate.rank)

@@ -8,7 +8,8 @@ pub data Candidate {
   rank: Size,
   importance: F64,
 
-  // The square of its distance from the nearest chosen item, or infinity if there's none yet.
+  // Its stored distance, squared. That's never less than its true distance from the nearest item
+  // that's done, which is infinite if none is, but it may be more. tree.stet says when it's true.
   squared: F64,
 }
 

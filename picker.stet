@@ -1,9 +1,5 @@
-// Makes the picks, one at a time.
-//
-// Importance can keep a wide area waiting, and updating all of it after each pick would take
-// quadratic time. So a pick only updates the items around it. Another item's distance may then be
-// too large, which doesn't matter until that item leads, and it's corrected then. A
-// correction also lowers the tree's ceilings, so a far crowd's items don't all lead in turn.
+// Makes the picks, one at a time. The distances in its tree may be stale, so it corrects a leader's
+// before it relies on it. The top of tree.stet explains that.
 part of coarse
 
 // These two only affect the speed. A pick updates the items within this many times its distance.

@@ -1,5 +1,27 @@
 // A k-d tree of items. Each node knows its best candidate and its farthest one, so a pick only
-// visits the nodes that it can change. It also keeps the picks that stopped short of some items.
+// visits the nodes that it can change.
+//
+// When a stored distance can be trusted
+//
+// An entry's *true* distance is to the nearest item that's finished or picked. Its *stored*
+// distance, `Candidate.squared`, is never less than that, but it may be more, and then it's
+// *stale*. Both are kept squared, as are the reaches and limits below.
+//
+// 1. A distance goes stale because a pick only updates the entries within its `reach`. Importance
+//    can keep a wide area waiting, and updating all of it at each pick would take quadratic time.
+//    A pick whose reach is under the worst distance may miss some entries, so the tree keeps it as
+//    a `Partial`.
+// 2. So a stored distance is true unless a partial pick is nearer than it says. `nearest_missed`
+//    looks for such a pick, and skips the nodes whose `Footprint` rules one out.
+// 3. Only a leader's distance has to be true. The others can only shrink, so a leader whose
+//    distance is true really does lead. `Picker.correct` corrects leaders until it finds one.
+// 4. Each node has two limits. `greatest_stored` limits its stored distances, and tells `cover`
+//    whether a pick could change any. `ceiling` limits its true distances, and decides which entry
+//    leads as the farthest. A correction lowers the ceilings of whole nodes without visiting their
+//    entries, so that the entries of a far crowd don't all lead in turn.
+// 5. So a stale distance may be over its node's ceiling. That entry is then within the ceiling of
+//    one of the node's `landmarks`, which are the picks that were used in corrections. They only
+//    exist in the proofs, to show that the ceiling holds.
 
 part tree/addresses
 part tree/build
@@ -15,17 +37,22 @@ import ./geometry { Bounds, is_point, squared_apart, squared_distance }
 
 pub data Entry { position: List<F64>, candidate: Candidate }
 
+// A leaf has its waiting entries, and the partial picks that used to be among them.
 type Contents = leaf(List<Entry>, List<Partial>) | branch(Tree, Tree)
 
 // Each level halves the entries, so this is enough for any list, and limits how deep a search goes.
 type Height = Int where 0 <= it <= 56
 
-// The bounds hold every entry that the node began with.
 pub type Tree {
+  // This holds every entry that the node began with.
   bounds: Bounds,
+
+  // This is none if no entry is waiting here or below.
   summary: Summary?,
   contents: Contents,
   height: Height,
+
+  // This is none if there's no partial pick here or below.
   footprint: Footprint? = none,
 
   // The positions that may have lowered a ceiling here or below.

@@ -13,7 +13,8 @@ pub fn Tree.cover(edit self, point: [F64], reach: F64) -> ignorable Bool {
   claim @height == old @height
   decreases @height
 
-  greatest = @summary?.greatest else return false
+  // Going by the ceiling here would leave the stale entries that are over it uncorrected.
+  greatest = @summary?.greatest_stored else return false
   if @bounds.squared_distance(point) >= min(greatest, reach) { return false }
 
   spec before = @entries()

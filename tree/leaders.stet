@@ -8,19 +8,17 @@ pub type Lead = best | farthest
 data Summary {
   best: Candidate,
 
-  // The greatest squared distance that an entry has, which may be too large. `cover` goes by this,
-  // so that it corrects the entries that are over the ceiling too.
-  greatest: F64,
+  // No entry's stored distance is over this.
+  greatest_stored: F64,
 
-  // No entry's true squared distance is over this. Lowering it deals with a whole crowd of entries
-  // that a pick has come nearer to, without visiting them.
+  // No entry's true distance is over this.
   ceiling: F64,
 
-  // An entry whose squared distance is at least the ceiling.
+  // An entry whose stored distance is at least the ceiling.
   farthest: Candidate,
 }
 
-// Returns none if no entry is waiting.
+// Returns none if no entry is waiting. The leader's distance may be stale.
 pub fn Tree.leader(self, lead: Lead) -> Candidate? {
   claim is_leader(result, lead, @entries(), @landmarks)
 
@@ -42,7 +40,7 @@ fn summary_of(contents: Contents) -> Summary? {
       var summary: Summary? = none
       for at, entry in entries {
         (only, squared) = (entry.candidate, entry.candidate.squared)
-        single = Summary { best: only, greatest: squared, ceiling: squared, farthest: only }
+        single = Summary { best: only, greatest_stored: squared, ceiling: squared, farthest: only }
         proof merging_describes_both(summary, entries[..at], single, [entry])
         summary = merged(summary, single)
       }
@@ -62,7 +60,11 @@ fn merged(a: Summary?, b: Summary?) -> Summary? {
   is_second_higher = second.ceiling > first.ceiling
   Summary {
     best: if second.best.goes_before(first.best) { second.best } else { first.best },
-    greatest: if second.greatest > first.greatest { second.greatest } else { first.greatest },
+    greatest_stored: if second.greatest_stored > first.greatest_stored {
+      second.greatest_stored
+    } else {
+      first.greatest_stored
+    },
     ceiling: if is_second_higher { second.ceiling } else { first.ceiling },
     farthest: if is_second_higher { second.farthest } else { first.farthest },
   }
@@ -117,7 +119,7 @@ spec fn describes(summary: Summary?, entries: [Entry]) -> Bool {
   is_best(found.best, entries)
     and has_candidate(entries, found.farthest)
     and found.ceiling <= found.farthest.squared
-    and every entry in entries { entry.candidate.squared <= found.greatest }
+    and every entry in entries { entry.candidate.squared <= found.greatest_stored }
 }
 
 spec fn is_under_ceiling(summary: Summary?, entries: [Entry], landmarks: [List<F64>]) -> Bool {

@@ -1,8 +1,7 @@
 // Keeps the partial picks, and searches them for one that an entry missed.
 part of tree
 
-// A pick that may have left some distances too large, since it only updated the entries whose
-// squared distance from it is under `reach`.
+// A pick that only updated the entries whose squared distance from it is under `reach`.
 pub data Partial { index: Size, position: List<F64>, reach: F64 }
 
 // A squared distance from a point, and the partial pick that's that far away, if one was found.
@@ -10,7 +9,7 @@ pub data Neighbor { squared: F64, index: Size? = none }
 
 // What a node knows about the partial picks under it: a box around them, and their shortest reach.
 // The node's own box would make them seem as near as its waiting entries are.
-data Footprint { bounds: Bounds, reach: F64 }
+data Footprint { bounds: Bounds, shortest_reach: F64 }
 
 // Records a pick in the leaf that the address leads to.
 pub fn Tree.add_partial(edit self, address: Address, take partial: Partial) {
@@ -24,9 +23,12 @@ pub fn Tree.add_partial(edit self, address: Address, take partial: Partial) {
 
   if edit @footprint is some(footprint) {
     footprint.bounds.include(partial.position)
-    footprint.reach = min(footprint.reach, partial.reach)
+    footprint.shortest_reach = min(footprint.shortest_reach, partial.reach)
   } else {
-    @footprint = Footprint { bounds: Bounds.of_point(partial.position), reach: partial.reach }
+    @footprint = Footprint {
+      bounds: Bounds.of_point(partial.position),
+      shortest_reach: partial.reach,
+    }
   }
 
   match edit @contents {
@@ -42,7 +44,7 @@ pub fn Tree.add_partial(edit self, address: Address, take partial: Partial) {
 }
 
 // Looks for the nearest pick that didn't reach an entry at this point, and is nearer than the
-// entry's squared distance says. If it finds none, that distance is true.
+// entry's stored distance says. If it finds none, that distance is true.
 pub fn Tree.nearest_missed(self, point: [F64], squared: F64) -> Neighbor {
   proved require @is_in_space(point) and squared >= 0.0
   claim improves_on(result, Neighbor { squared }, @partials(), point)
@@ -89,7 +91,11 @@ fn Tree.least_missed(self, point: [F64], limit: F64) -> F64 {
   claim is_least_missed(result, @partials(), point, limit)
 
   footprint = @footprint else return F64.infinity()
-  if footprint.reach < limit { footprint.bounds.squared_distance(point) } else { F64.infinity() }
+  if footprint.shortest_reach < limit {
+    footprint.bounds.squared_distance(point)
+  } else {
+    F64.infinity()
+  }
 }
 
 // The claims are written in terms of these definitions, which are never compiled.
@@ -119,8 +125,8 @@ spec fn is_footprint(footprint: Footprint?, partials: [Partial], dimensions: Int
   found = footprint else return partials.is_empty()
   not partials.is_empty()
     and found.bounds.fits(dimensions)
-    and found.reach >= 0.0
+    and found.shortest_reach >= 0.0
     and every partial in partials {
-      found.bounds.holds(partial.position) and found.reach <= partial.reach
+      found.bounds.holds(partial.position) and found.shortest_reach <= partial.reach
     }
 }

@@ -24,15 +24,16 @@ fn Balance.new(items: [Item], ranked: [Size]) -> Balance {
   Balance { tally: Tally.new(states), marked_for: none, addresses }
 }
 
-// Returns the winner among the marked items, and counts it as done. Returns none if none of them
-// ties with the tree's leader.
-fn Picker.marked_winner(edit self, items: [Item], picks: [Pick]) -> (Candidate, Address)? {
+// Returns the winner among the marked items, or none if none of them ties with the tree's leader.
+// It drops the marks that it finds are out of date, but picks nothing.
+fn Picker.find_marked_winner(edit self, items: [Item], picks: [Pick]) -> (Candidate, Address)? {
   proved require @keeps_track(items, picks) and @can_settle(items, picks)
   claim identical(self, Picker { ..old self, balance: @balance }) and @ties() == (old self).ties()
+  claim @can_settle(items, picks)
   claim match result {
     some((winner, address)) =>
-      @has_chosen(winner, address, items, picks) and is_next(items, picks, @ties(), winner.index)
-    none => @can_settle(items, picks) and not (old self).has_marked_a_true_leader(items, picks)
+      @is_waiting(winner, address) and is_next(items, picks, @ties(), winner.index)
+    none => not (old self).has_marked_a_true_leader(items, picks)
   }
 
   spec entries = @waiting.entries()
@@ -54,8 +55,6 @@ fn Picker.marked_winner(edit self, items: [Item], picks: [Pick]) -> (Candidate, 
     prove has_index(entries, @ranked[rank])
     marked = @waiting.find(address) else never
     if marked.ties_with(leader) and has_true_distance(marked, @waiting, items, picks) {
-      balance.tally.set(rank, :done)
-      spec pick = Pick { index: marked.index, worst_distance: 0.0 }
       proof winner_is_next(
         states,
         entries,
@@ -66,7 +65,6 @@ fn Picker.marked_winner(edit self, items: [Item], picks: [Pick]) -> (Candidate, 
         leader,
         marked,
       )
-      proof picking_keeps_the_marks(states, leader, items, @ranked, picks, rank, pick)
       return (marked, address)
     }
 

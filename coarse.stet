@@ -116,7 +116,7 @@ pub fn order(
     invariant picks.size == count and count + picker.left() <= items.size
     invariant count == most or are_done(first, items, picks)
 
-    (best, address) = picker.choose(items, picks) else break
+    (best, address) = picker.find_next(items, picks) else break
     spec earlier = picks
     picker.add_pick(best, address, items, edit picks)
     proof due_pick_extends_the_order(items, earlier, picks, ties, first, best.index)

@@ -24,7 +24,6 @@ fn Picker.pick_named(edit self, items: [Item], first: [Int], most: Size) -> List
     address = addresses[index].take() else continue
     prove has_index(@waiting.entries(), index)
     named = @waiting.find(address) else never
-    if edit @balance is some(balance) { balance.tally.set(address.rank, :done) }
     spec earlier = picks
     @add_pick(named, address, items, edit picks)
     proof due_pick_extends_the_order(items, earlier, picks, @ties(), first, named.index)

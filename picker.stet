@@ -35,7 +35,7 @@ fn Picker.new(items: [Item], ties: Ties) -> Picker {
   Picker { waiting, farthest, balance, ranked: proof_only(ranked) }
 }
 
-// Picks a waiting item, which the tally has to count as done already.
+// Picks a waiting item. Every pick is made here, whether it's named or the best.
 fn Picker.add_pick(
   edit self,
   chosen: Candidate,
@@ -43,11 +43,12 @@ fn Picker.add_pick(
   items: [Item],
   edit picks: List<Pick>,
 ) {
-  proved require @keeps_track(items, picks) and is_worst_covered(@farthest, items, picks)
-  proved require @has_chosen(chosen, address, items, picks)
+  proved require @follows(items, picks) and @is_waiting(chosen, address)
   claim @ties() == (old self).ties() and @left() == (old self).left() - 1
   claim identical(@ranked, old @ranked)
   claim is_one_more(picks, old picks, items, chosen.index) and @follows(items, picks)
+
+  if edit @balance is some(balance) { balance.tally.set(chosen.rank, :done) }
 
   position = items[chosen.index].position
   reach = chosen.squared * (reach_factor * reach_factor)
@@ -110,19 +111,21 @@ fn Picker.add_pick(
   proof worst_is_true(@farthest, items, picks)
 }
 
-// Returns the item to pick next, or none if no item is left.
-fn Picker.choose(edit self, items: [Item], picks: [Pick]) -> (Candidate, Address)? {
+// Returns the item to pick next, or none if no item is left. It corrects distances and marks ties
+// as it looks, but picks nothing.
+fn Picker.find_next(edit self, items: [Item], picks: [Pick]) -> (Candidate, Address)? {
   proved require @keeps_track(items, picks) and @can_settle(items, picks)
-  claim @keeps_track(items, picks) and @left() == (old self).left() and @ties() == (old self).ties()
+  claim @keeps_track(items, picks) and @can_settle(items, picks)
+  claim @left() == (old self).left() and @ties() == (old self).ties()
   claim identical(self, Picker { ..old self, waiting: @waiting, balance: @balance })
   claim match result {
     some((best, address)) =>
-      @has_chosen(best, address, items, picks) and is_next(items, picks, @ties(), best.index)
+      @is_waiting(best, address) and is_next(items, picks, @ties(), best.index)
     none => is_complete(items, picks)
   }
 
   // With balanced ties, one item may lead for many picks, and measuring it at each could be slow.
-  if @marked_winner(items, picks) is some(winner) { return winner }
+  if @find_marked_winner(items, picks) is some(winner) { return winner }
 
   @correct(:best, items, picks)
   spec entries = @waiting.entries()
@@ -145,7 +148,7 @@ fn Picker.choose(edit self, items: [Item], picks: [Pick]) -> (Candidate, Address
     @waiting.partials(),
     leader,
   )
-  @marked_winner(items, picks) else never
+  @find_marked_winner(items, picks) else never
 }
 
 // Corrects one leader after another, until the item that leads has its true distance.

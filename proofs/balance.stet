@@ -69,21 +69,6 @@ proof fn marking_finds_the_ties(
   prove every rank in ranks { rank < ranked.size and is_left(items, picks, ranked[rank]) }
 }
 
-proof fn picking_keeps_the_marks(
-  states: [State],
-  best: Candidate,
-  items: [Item],
-  ranked: [Size],
-  picks: [Pick],
-  rank: Size,
-  pick: Pick,
-) {
-  require is_ranking(ranked, items), rank < ranked.size, pick.index == ranked[rank]
-  require shows_done(states, items, ranked, picks), are_marked(states, best, items, ranked, picks)
-  claim shows_done(states.with_item_at(rank, :done), items, ranked, picks + [pick])
-  claim are_marked(states.with_item_at(rank, :done), best, items, ranked, picks + [pick])
-}
-
 proof fn winner_is_next(
   states: [State],
   entries: [Entry],

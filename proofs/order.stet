@@ -90,17 +90,8 @@ spec fn Picker.can_settle(self, items: [Item], picks: [Pick]) -> Bool {
   identical(@ranked, whole_group(items)) and balance.follows(items, @ranked, picks)
 }
 
-// This is a waiting item and where it is, and the tally already counts it as done.
-spec fn Picker.has_chosen(
-  self,
-  chosen: Candidate,
-  address: Address,
-  items: [Item],
-  picks: [Pick],
-) -> Bool {
-  tree.has_candidate(@waiting.entries(), chosen)
-    and address.rank == chosen.rank
-    and @can_settle(items, picks + [Pick { index: chosen.index, worst_distance: 0.0 }])
+spec fn Picker.is_waiting(self, chosen: Candidate, address: Address) -> Bool {
+  tree.has_candidate(@waiting.entries(), chosen) and address.rank == chosen.rank
 }
 
 spec fn is_estimate(

@@ -36,7 +36,6 @@ fn Picker.find_marked_winner(edit self, items: [Item], picks: [Pick]) -> (Candid
     none => not (old self).has_marked_a_true_leader(items, picks)
   }
 
-  spec entries = @waiting.entries()
   edit balance = @balance else return none
   leader = try @waiting.leader(:best)
 
@@ -52,19 +51,10 @@ fn Picker.find_marked_winner(edit self, items: [Item], picks: [Pick]) -> (Candid
     prove are_marked(states, leader, items, @ranked, picks)
     rank = balance.tally.winner()
     address = balance.addresses[rank]
-    prove has_index(entries, @ranked[rank])
+    prove has_index(@waiting.entries(), @ranked[rank])
     marked = @waiting.find(address) else never
     if marked.ties_with(leader) and has_true_distance(marked, @waiting, items, picks) {
-      proof winner_is_next(
-        states,
-        entries,
-        items,
-        @ranked,
-        picks,
-        @waiting.partials(),
-        leader,
-        marked,
-      )
+      proof winner_is_next(old self, states, items, picks, leader, marked)
       return (marked, address)
     }
 

@@ -49,66 +49,62 @@ fn Picker.add_pick(
   claim is_one_more(picks, old picks, items, chosen.index) and @follows(items, picks)
 
   if edit @balance is some(balance) { balance.tally.set(chosen.rank, :done) }
+  @take_and_cover(chosen, address, items, picks)
+  @update_farthest(chosen.index, items, picks)
+
+  pick = Pick { index: chosen.index, worst_distance: (@farthest?.squared else 0.0).sqrt() }
+  proof distance_is_ignored(self, items, picks, pick)
+  picks.push(pick)
+  proof worst_is_true(@farthest, items, picks)
+}
+
+// Takes the chosen item out of the tree, and lowers the distances of the items within its reach.
+fn Picker.take_and_cover(
+  edit self,
+  chosen: Candidate,
+  address: Address,
+  items: [Item],
+  picks: [Pick],
+) {
+  proved require @keeps_track(items, picks) and is_worst_covered(@farthest, items, picks)
+  proved require @is_waiting(chosen, address)
+  claim @keeps_track(items, with_pick(picks, chosen.index)) and @left() == (old self).left() - 1
+  claim identical(self, Picker { ..old self, waiting: @waiting })
 
   position = items[chosen.index].position
   reach = chosen.squared * (reach_factor * reach_factor)
 
   // A pick that reaches as far as the worst distance misses no item, so no search has to find it.
   worst = @farthest else never
-  spec partials = @waiting.partials()
   if reach < worst.squared {
     @waiting.add_partial(address, Partial { index: chosen.index, position, reach })
   }
 
-  spec earlier = picks
-  spec before = @waiting.entries()
   @waiting.take_entry(address)
   spec others = @waiting.entries()
   @waiting.cover(position, reach)
+  proof picking_keeps_track(old self, others, self, items, picks, chosen, reach)
+}
 
-  // Its worst distance is filled in at the end, since finding that needs this pick in the list.
-  pick = Pick { index: chosen.index, worst_distance: 0.0 }
-  proof picking_keeps_track(
-    before,
-    others,
-    @waiting.entries(),
-    items,
-    @ranked,
-    picks,
-    partials,
-    @waiting.partials(),
-    chosen,
-    pick,
-    reach,
-  )
-  picks.push(pick)
+// Finds the worst covered item, now that item `picked` has followed these picks.
+fn Picker.update_farthest(edit self, picked: Size, items: [Item], picks: [Pick]) {
+  spec after = with_pick(picks, picked)
+  proved require is_left(items, picks, picked) and is_worst_covered(@farthest, items, picks)
+  proved require @keeps_track(items, after)
+  claim @keeps_track(items, after) and is_worst_covered(@farthest, items, after)
+  claim identical(self, Picker { ..old self, waiting: @waiting, farthest: @farthest })
+  claim @left() == (old self).left()
 
-  // The worst distance can only change if this pick takes the farthest item, or comes nearer to it.
-  if worst.index == chosen.index
-      or squared_distance(items[worst.index].position, position) < worst.squared {
-    @correct(:farthest, items, picks)
+  // It can only change if the pick takes the farthest item, or comes nearer to it.
+  worst = @farthest else never
+  if worst.index == picked
+      or squared_distance(items[worst.index].position, items[picked].position) < worst.squared {
+    @correct(:farthest, items, proof_only(after))
     @farthest = @waiting.leader(:farthest)
-    proof farthest_is_worst(
-      @waiting.entries(),
-      items,
-      @ranked,
-      picks,
-      @waiting.partials(),
-      @waiting.landmarks,
-      @farthest,
-    )
+    proof farthest_is_worst(self, items, after)
   } else {
-    proof farthest_stays(worst, items, earlier, pick)
+    proof farthest_stays(worst, items, picks, picked)
   }
-
-  worst_distance = (@farthest?.squared else 0.0).sqrt()
-  picks[picks.size - 1].worst_distance = worst_distance
-  proof distance_is_ignored(self, items, earlier, pick, Pick {
-    index: chosen.index,
-    worst_distance,
-  })
-
-  proof worst_is_true(@farthest, items, picks)
 }
 
 // Returns the item to pick next, or none if no item is left. It corrects distances and marks ties
@@ -127,32 +123,21 @@ fn Picker.find_next(edit self, items: [Item], picks: [Pick]) -> (Candidate, Addr
   // With balanced ties, one item may lead for many picks, and measuring it at each could be slow.
   if @find_marked_winner(items, picks) is some(winner) { return winner }
 
-  @correct(:best, items, picks)
-  spec entries = @waiting.entries()
+  @correct(:best, items, proof_only(picks))
   leader = try @waiting.leader(:best)
+  spec corrected = self
   edit balance = @balance else {
-    proof best_is_next(entries, items, @ranked, picks, @waiting.partials(), leader)
+    proof best_is_next(corrected, items, picks, leader)
     return (leader, Address { rank: leader.rank })
   }
 
-  spec unmarked = balance.tally.states()
   balance.mark_tied(@waiting)
-  spec marked = balance.tally.states()
-  proof marking_finds_the_ties(
-    unmarked,
-    marked,
-    entries,
-    items,
-    @ranked,
-    picks,
-    @waiting.partials(),
-    leader,
-  )
+  proof marking_finds_the_tied(corrected, balance.tally.states(), items, picks, leader)
   @find_marked_winner(items, picks) else never
 }
 
 // Corrects one leader after another, until the item that leads has its true distance.
-fn Picker.correct(edit self, lead: Lead, items: [Item], picks: [Pick]) {
+fn Picker.correct(edit self, lead: Lead, items: [Item], picks: ProofOnly<List<Pick>>) {
   proved require @keeps_track(items, picks)
   claim @keeps_track(items, picks) and @left() == (old self).left()
   claim if @waiting.leader(lead) is some(leader) { is_true(leader, items, picks) }
@@ -169,18 +154,9 @@ fn Picker.correct(edit self, lead: Lead, items: [Item], picks: [Pick]) {
     proof search_gives_the_gap(@waiting.partials(), items, picks, leader, nearest)
     missed = nearest.index else return
 
-    spec before = @waiting.entries()
+    spec before = self
     @waiting.correct(lead, items[missed].position)
-    proof correcting_keeps_track(
-      before,
-      @waiting.entries(),
-      items,
-      @ranked,
-      picks,
-      @waiting.partials(),
-      leader,
-      missed,
-    )
+    proof correcting_keeps_track(before, @waiting.entries(), items, picks, leader, missed)
 
     // It has its true distance now, so there's no need to search again.
     if @waiting.leader(lead)?.rank == leader.rank { return }
@@ -188,17 +164,9 @@ fn Picker.correct(edit self, lead: Lead, items: [Item], picks: [Pick]) {
     // Ceilings don't stop a crowd that missed one pick from leading as the best, and it's quicker
     // to let that pick reach them all.
     if (count + 1) % patience == 0 {
-      spec corrected = @waiting.entries()
+      spec corrected = self
       @waiting.cover(items[missed].position, F64.infinity())
-      proof lowering_keeps_track(
-        corrected,
-        @waiting.entries(),
-        items,
-        @ranked,
-        picks,
-        @waiting.partials(),
-        missed,
-      )
+      proof lowering_keeps_track(corrected, @waiting.entries(), items, picks, missed)
     }
   }
 }

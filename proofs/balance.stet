@@ -49,42 +49,43 @@ spec fn is_marking(after: [State], before: [State], ranks: [Size]) -> Bool {
   }
 }
 
-proof fn marking_finds_the_ties(
-  before: [State],
-  after: [State],
-  entries: [Entry],
+proof fn marking_finds_the_tied(
+  picker: Picker,
+  marked: [State],
   items: [Item],
-  ranked: [Size],
   picks: [Pick],
-  partials: [Partial],
   best: Candidate,
 ) {
-  require is_ranking(ranked, items), tracks(entries, items, ranked, picks, partials)
-  require tree.is_best(best, entries), shows_done(before, items, ranked, picks)
-  require is_marking(after, before, tree.tied_ranks(entries, best))
-  claim shows_done(after, items, ranked, picks)
-  claim are_marked(after, best, items, ranked, picks)
-
+  spec (entries, ranked) = (picker.waiting.entries(), picker.ranked)
   spec ranks = tree.tied_ranks(entries, best)
+
+  require items.size <= Size.max_items(), picker.keeps_track(items, picks)
+  require picker.can_settle(items, picks), tree.is_best(best, entries)
+  require picker.balance is some(balance) and is_marking(marked, balance.tally.states(), ranks)
+
+  claim shows_done(marked, items, ranked, picks)
+  claim are_marked(marked, best, items, ranked, picks)
+
   prove every rank in ranks { rank < ranked.size and is_left(items, picks, ranked[rank]) }
 }
 
 proof fn winner_is_next(
+  picker: Picker,
   states: [State],
-  entries: [Entry],
   items: [Item],
-  ranked: [Size],
   picks: [Pick],
-  partials: [Partial],
   best: Candidate,
   winner: Candidate,
 ) {
-  require is_ranking(ranked, items), identical(ranked, whole_group(items))
-  require tracks(entries, items, ranked, picks, partials)
+  spec (entries, ranked) = (picker.waiting.entries(), picker.ranked)
+
+  require items.size <= Size.max_items(), picker.keeps_track(items, picks)
+  require identical(ranked, whole_group(items))
   require tree.is_best(best, entries), tree.has_candidate(entries, winner)
   require winner.ties_with(best), is_true(winner, items, picks)
   require shows_done(states, items, ranked, picks), are_marked(states, best, items, ranked, picks)
   require tally.is_winner(states, winner.rank)
+
   claim is_next(items, picks, :balanced, winner.index)
 
   equal_distances_weigh_the_same(

@@ -62,6 +62,11 @@ spec fn tracks(
     }
 }
 
+// These entries could stand in for the tree's.
+spec fn Picker.tracks(self, entries: [Entry], items: [Item], picks: [Pick]) -> Bool {
+  tracks(entries, items, @ranked, picks, @waiting.partials())
+}
+
 spec fn Picker.left(self) -> Int { @waiting.entries().size }
 
 spec fn Picker.keeps_track(self, items: [Item], picks: [Pick]) -> Bool {
@@ -69,7 +74,7 @@ spec fn Picker.keeps_track(self, items: [Item], picks: [Pick]) -> Bool {
     and is_ranking(@ranked, items)
     and @left() <= items.size
     and (every item in items { @waiting.is_in_space(item.position) })
-    and tracks(@waiting.entries(), items, @ranked, picks, @waiting.partials())
+    and @tracks(@waiting.entries(), items, picks)
     and are_picks(@waiting.partials(), items, picks)
     and are_at_picks(@waiting.landmarks, items, picks)
 }
@@ -117,6 +122,11 @@ spec fn is_true(candidate: Candidate, items: [Item], picks: [Pick]) -> Bool {
 
 spec fn untrue(entries: [Entry], items: [Item], picks: [Pick]) -> Int {
   entries.count(entry => not is_true(entry.candidate, items, picks))
+}
+
+// These picks and then this item, before its worst distance is known. No rule depends on that.
+spec fn with_pick(picks: [Pick], index: Size) -> [Pick] {
+  picks + [Pick { index, worst_distance: 0.0 }]
 }
 
 // The picks are the earlier ones, and then this item with its true worst distance.
@@ -211,17 +221,12 @@ proof fn equal_distances_weigh_the_same(importance: F64, a: F64, b: F64) {
   }
 }
 
-proof fn best_is_next(
-  entries: [Entry],
-  items: [Item],
-  ranked: [Size],
-  picks: [Pick],
-  partials: [Partial],
-  best: Candidate,
-) {
-  require is_ranking(ranked, items), is_by_position(ranked, items)
-  require tracks(entries, items, ranked, picks, partials)
+proof fn best_is_next(picker: Picker, items: [Item], picks: [Pick], best: Candidate) {
+  spec entries = picker.waiting.entries()
+
+  require picker.keeps_track(items, picks), is_by_position(picker.ranked, items)
   require tree.is_best(best, entries), is_true(best, items, picks)
+
   claim is_next(items, picks, :lowest, best.index)
 
   equal_distances_weigh_the_same(
@@ -260,63 +265,63 @@ spec fn is_recorded(
       }))
 }
 
+// `others` has the entries once the chosen one is taken out, and before they're covered.
 proof fn picking_keeps_track(
-  before: [Entry],
+  before: Picker,
   others: [Entry],
-  after: [Entry],
+  after: Picker,
   items: [Item],
-  ranked: [Size],
   picks: [Pick],
-  partials: [Partial],
-  recorded: [Partial],
-  best: Candidate,
-  pick: Pick,
+  chosen: Candidate,
   reach: F64,
 ) {
-  require tracks(before, items, ranked, picks, partials), tree.has_candidate(before, best)
-  require pick.index == best.index, best.index < items.size, reach >= 0.0
-  require are_picks(partials, items, picks)
-  require is_recorded(recorded, partials, items, picks, pick.index, reach)
-  require tree.is_removed(others, before, best.rank)
-  require tree.is_covered(after, others, items[best.index].position, reach)
-  claim tracks(after, items, ranked, picks + [pick], recorded)
-  claim are_picks(recorded, items, picks + [pick])
+  spec (entries, covered) = (before.waiting.entries(), after.waiting.entries())
+  spec (partials, recorded) = (before.waiting.partials(), after.waiting.partials())
 
-  prove every at in 0..before.size {
-    if before[at].candidate.rank == best.rank and identical(others, before.without(at)) {
-      tracks(after, items, ranked, picks + [pick], recorded)
+  require before.keeps_track(items, picks), identical(after.ranked, before.ranked)
+  require tree.has_candidate(entries, chosen), chosen.index < items.size, reach >= 0.0
+  require is_recorded(recorded, partials, items, picks, chosen.index, reach)
+  require tree.is_removed(others, entries, chosen.rank)
+  require tree.is_covered(covered, others, items[chosen.index].position, reach)
+
+  claim after.tracks(covered, items, with_pick(picks, chosen.index))
+  claim are_picks(recorded, items, with_pick(picks, chosen.index))
+
+  prove every at in 0..entries.size {
+    if entries[at].candidate.rank == chosen.rank and identical(others, entries.without(at)) {
+      after.tracks(covered, items, with_pick(picks, chosen.index))
     }
   } by {
-    covering_keeps_track(others, after, items, ranked, picks, partials, recorded, pick, reach)
+    covering_keeps_track(others, partials, after, items, picks, chosen.index, reach)
   }
 }
 
 proof fn covering_keeps_track(
   others: [Entry],
-  after: [Entry],
-  items: [Item],
-  ranked: [Size],
-  picks: [Pick],
   partials: [Partial],
-  recorded: [Partial],
-  pick: Pick,
+  after: Picker,
+  items: [Item],
+  picks: [Pick],
+  picked: Size,
   reach: F64,
 ) {
-  require pick.index < items.size, is_point(items[pick.index].position), reach >= 0.0
-  require is_recorded(recorded, partials, items, picks, pick.index, reach)
-  require tree.is_covered(after, others, items[pick.index].position, reach), are_distinct(others)
+  spec covered = after.waiting.entries()
+
+  require picked < items.size, is_point(items[picked].position), reach >= 0.0
+  require is_recorded(after.waiting.partials(), partials, items, picks, picked, reach)
+  require tree.is_covered(covered, others, items[picked].position, reach), are_distinct(others)
   require every entry in others {
-    stands_for_item(entry, items, ranked)
-      and entry.candidate.index != pick.index
+    stands_for_item(entry, items, after.ranked)
+      and entry.candidate.index != picked
       and is_left(items, picks, entry.candidate.index)
       and is_estimate(entry.candidate, items, picks, partials)
   }
 
   require every index in 0..items.size {
-    if is_left(items, picks, index) and index != pick.index { has_index(others, index) }
+    if is_left(items, picks, index) and index != picked { has_index(others, index) }
   }
 
-  claim tracks(after, items, ranked, picks + [pick], recorded)
+  claim after.tracks(covered, items, with_pick(picks, picked))
 }
 
 proof fn search_gives_the_gap(
@@ -345,16 +350,16 @@ proof fn search_gives_the_gap(
 }
 
 proof fn correcting_keeps_track(
-  before: [Entry],
+  picker: Picker,
   after: [Entry],
   items: [Item],
-  ranked: [Size],
   picks: [Pick],
-  partials: [Partial],
   leader: Candidate,
   missed: Size,
 ) {
-  require are_acceptable(items), tracks(before, items, ranked, picks, partials)
+  spec before = picker.waiting.entries()
+
+  require are_acceptable(items), picker.tracks(before, items, picks)
   require tree.has_candidate(before, leader), not is_true(leader, items, picks)
   require leader.index < items.size, missed < items.size, is_picked(picks, missed)
 
@@ -365,28 +370,29 @@ proof fn correcting_keeps_track(
   require tree.is_lowered(after, before, point),
     tree.is_corrected(after, before, leader.rank, point)
 
-  claim tracks(after, items, ranked, picks, partials)
+  claim picker.tracks(after, items, picks)
   claim untrue(after, items, picks) < untrue(before, items, picks)
   claim every entry in after {
     if entry.candidate.rank == leader.rank { is_true(entry.candidate, items, picks) }
   }
 
-  lowering_keeps_track(before, after, items, ranked, picks, partials, missed)
+  lowering_keeps_track(picker, after, items, picks, missed)
 }
 
 proof fn lowering_keeps_track(
-  before: [Entry],
+  picker: Picker,
   after: [Entry],
   items: [Item],
-  ranked: [Size],
   picks: [Pick],
-  partials: [Partial],
   index: Size,
 ) {
-  require are_acceptable(items), tracks(before, items, ranked, picks, partials)
+  spec before = picker.waiting.entries()
+
+  require are_acceptable(items), picker.tracks(before, items, picks)
   require index < items.size, is_picked(picks, index)
   require tree.is_lowered(after, before, items[index].position)
-  claim tracks(after, items, ranked, picks, partials)
+
+  claim picker.tracks(after, items, picks)
   claim every at in 0..after.size {
     if is_true(before[at].candidate, items, picks) { is_true(after[at].candidate, items, picks) }
   }
@@ -394,7 +400,7 @@ proof fn lowering_keeps_track(
   claim untrue(after, items, picks) <= untrue(before, items, picks)
 
   prove every at in 0..after.size {
-    is_estimate(after[at].candidate, items, picks, partials)
+    is_estimate(after[at].candidate, items, picks, picker.waiting.partials())
       and if is_true(before[at].candidate, items, picks) {
         is_true(after[at].candidate, items, picks)
       }
@@ -403,19 +409,13 @@ proof fn lowering_keeps_track(
   }
 }
 
-proof fn farthest_is_worst(
-  entries: [Entry],
-  items: [Item],
-  ranked: [Size],
-  picks: [Pick],
-  partials: [Partial],
-  landmarks: [List<F64>],
-  farthest: Candidate?,
-) {
-  require are_acceptable(items), tracks(entries, items, ranked, picks, partials)
-  require tree.is_leader(farthest, :farthest, entries, landmarks),
-    are_at_picks(landmarks, items, picks)
+proof fn farthest_is_worst(picker: Picker, items: [Item], picks: [Pick]) {
+  spec (entries, farthest) = (picker.waiting.entries(), picker.farthest)
+
+  require picker.keeps_track(items, picks)
+  require tree.is_leader(farthest, :farthest, entries, picker.waiting.landmarks)
   require if farthest is some(worst) { is_true(worst, items, picks) }
+
   claim is_worst_covered(farthest, items, picks)
 
   if farthest is some(worst) {
@@ -427,20 +427,19 @@ proof fn farthest_is_worst(
   }
 }
 
-proof fn farthest_stays(worst: Candidate, items: [Item], picks: [Pick], pick: Pick) {
+proof fn farthest_stays(worst: Candidate, items: [Item], picks: [Pick], picked: Size) {
   require are_acceptable(items), is_worst_covered(worst, items, picks)
-  require pick.index < items.size, pick.index != worst.index
-  require not (squared_apart(items[worst.index].position, items[pick.index].position)
-    < worst.squared)
-  claim is_worst_covered(worst, items, picks + [pick])
+  require picked < items.size, picked != worst.index
+  require not (squared_apart(items[worst.index].position, items[picked].position) < worst.squared)
+  claim is_worst_covered(worst, items, with_pick(picks, picked))
 }
 
 // No rule depends on the distance that a pick reported.
-proof fn distance_is_ignored(picker: Picker, items: [Item], picks: [Pick], a: Pick, b: Pick) {
-  require items.size <= Size.max_items(), picker.follows(items, picks + [a]), a.index == b.index
-  claim picker.follows(items, picks + [b])
+proof fn distance_is_ignored(picker: Picker, items: [Item], picks: [Pick], pick: Pick) {
+  require items.size <= Size.max_items(), picker.follows(items, with_pick(picks, pick.index))
+  claim picker.follows(items, picks + [pick])
 
-  prove are_alike(items, picks + [a], picks + [b])
+  prove are_alike(items, with_pick(picks, pick.index), picks + [pick])
 }
 
 proof fn worst_is_true(farthest: Candidate?, items: [Item], picks: [Pick]) {

@@ -53,7 +53,7 @@ fn Picker.find_marked_winner(edit self, items: [Item], picks: [Pick]) -> (Candid
     address = balance.addresses[rank]
     prove has_index(@waiting.entries(), @ranked[rank])
     marked = @waiting.find(address) else never
-    if marked.ties_with(leader) and has_true_distance(marked, @waiting, items, picks) {
+    if marked.ties_with(leader) and has_missed_no_pick(marked, @waiting, items, picks) {
       proof winner_is_next(old self, states, items, picks, leader, marked)
       return (marked, address)
     }
@@ -83,12 +83,13 @@ fn Balance.mark_tied(edit self, waiting: Tree) {
   @marked_for = waiting.leader(:best)
 }
 
-fn has_true_distance(candidate: Candidate, waiting: Tree, items: [Item], picks: [Pick]) -> Bool {
+// Whether the candidate's stored distance is true.
+fn has_missed_no_pick(candidate: Candidate, waiting: Tree, items: [Item], picks: [Pick]) -> Bool {
   proved require are_acceptable(items) and candidate.index < items.size
   proved require waiting.is_in_space(items[candidate.index].position)
   proved require are_picks(waiting.partials(), items, picks)
     and is_estimate(candidate, items, picks, waiting.partials())
-  claim result == is_true(candidate, items, picks)
+  claim result == has_true_distance(candidate, items, picks)
 
   nearest = waiting.nearest_missed(items[candidate.index].position, candidate.squared)
 

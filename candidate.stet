@@ -3,8 +3,8 @@
 pub data Candidate {
   index: Size,
 
-  // Its place among the items when they're sorted by position and then by index, or by halves if
-  // ties are balanced.
+  // Where it comes among the items when they're sorted by position and then by index, or by halves
+  // if ties are balanced.
   rank: Size,
   importance: F64,
 
@@ -57,13 +57,13 @@ pub proof fn order_is_consistent(a: Candidate, b: Candidate, c: Candidate) {
 }
 
 // Only a candidate that ties with both can come between two that tie.
-pub proof fn ties_stay_together(first: Candidate, between: Candidate, last: Candidate) {
-  require first.is_valid(), between.is_valid(), last.is_valid(), last.ties_with(first)
-  require not between.goes_before(first), not last.goes_before(between)
-  claim between.ties_with(first)
+pub proof fn ties_stay_together(ahead: Candidate, between: Candidate, behind: Candidate) {
+  require ahead.is_valid(), between.is_valid(), behind.is_valid(), behind.ties_with(ahead)
+  require not between.goes_before(ahead), not behind.goes_before(between)
+  claim between.ties_with(ahead)
 
-  farther_is_more_urgent(first, last)
-  farther_is_more_urgent(between, first)
+  farther_is_more_urgent(ahead, behind)
+  farther_is_more_urgent(between, ahead)
 }
 
 proof fn farther_is_more_urgent(a: Candidate, b: Candidate) {

@@ -202,7 +202,7 @@ pub fn rounds(picks: [Pick], size: RoundSize) -> List<Round> {
 
 fn items_of_keys(keys: [F64], finished: [Int], importance: [F64]?) -> List<Item> fails Problem {
   claim succeeds == lists_fit(keys.size, finished, importance)
-  claim if fails problem { is_first_misfit(problem, keys.size, finished) }
+  claim if fails problem { is_earliest_misfit(problem, keys.size, finished) }
   claim if succeeds { identical(result, keyed_items(keys, finished, importance)) }
 
   var items = keys.map(key => Item { position: [key] })
@@ -274,7 +274,7 @@ fn waiting_tree(items: [Item], ranked: [Size]) -> Tree {
 
 fn entries_of(items: [Item], ranked: [Size], are_finished: Bool) -> List<Entry> {
   proved require are_acceptable(items) and is_ranking(ranked, items)
-  claim lists(result, items, ranked, are_finished) and result.size <= items.size
+  claim are_entries_of(result, items, ranked, are_finished) and result.size <= items.size
 
   var entries = List<Entry>()
   for rank, index in ranked {
@@ -299,7 +299,7 @@ fn entries_of(items: [Item], ranked: [Size], are_finished: Bool) -> List<Entry> 
 
 fn check_items(items: [Item]) fails Problem {
   claim succeeds == are_acceptable(items)
-  claim if fails problem { is_first_problem(problem, items) }
+  claim if fails problem { is_earliest_item_problem(problem, items) }
 
   for index, item in items {
     if item.position.size != items[0].position.size { fail :mixed_dimensions(index) }

@@ -1,9 +1,12 @@
 // Divides the items into the halves that balanced ties go by.
+//
+// An item's *place* is where it comes by position and then by index, and `places` has that for each
+// index. Its *rank* is where it comes by halves, and `ranked` has the index for each rank.
 part of coarse
 
 // An item in a group that's being lined up. Sorting these is much quicker than looking up
 // positions.
-data Member { coordinate: F64, rank: Size, index: Size }
+data Member { coordinate: F64, place: Size, index: Size }
 
 // Lists every index, so that each group is a run, with its lower half first.
 fn indexes_by_halves(items: [Item]) -> List<Size> {
@@ -11,37 +14,36 @@ fn indexes_by_halves(items: [Item]) -> List<Size> {
   claim is_ranking(result, items) and identical(result, whole_group(items))
 
   by_position = indexes_by_position(items)
-  var ranks = List.filled(items.size, Size(0))
-  for rank, index in by_position { ranks[index] = rank }
+  var places = List.filled(items.size, Size(0))
+  for place, index in by_position { places[index] = place }
 
-  proof inverse_has_the_order(by_position, ranks, items)
+  proof inverse_has_the_order(by_position, places, items)
   all = List.filled_by(items.size, index => Size(index))
   prove identical(all, every_index(items.size))
   var ranked = List<Size>()
-  add_halves(items, ranks, all, edit ranked)
+  add_halves(items, places, all, edit ranked)
   prove is_permutation(ranked, all)
   ranked
 }
 
-// `ranks` has each item's place by position, and then by index.
-fn add_halves(items: [Item], ranks: [Size], group: [Size], edit ranked: List<Size>) {
-  proved require are_acceptable(items) and are_places(ranks, items) and is_group(group, items)
+fn add_halves(items: [Item], places: [Size], group: [Size], edit ranked: List<Size>) {
+  proved require are_acceptable(items) and are_places(places, items) and is_group(group, items)
   claim identical(ranked, old ranked + by_halves(positions_of(items), group))
   claim is_permutation(by_halves(positions_of(items), group), group)
   decreases group.size
 
   if group.size < 2 { return ranked.extend(group) }
 
-  line = line_up(items, ranks, group)
+  line = line_up(items, places, group)
 
   // Slicing by the group's own size lets the compiler see how deep the recursion goes.
   middle = lower_size(group.size)
-  add_halves(items, ranks, line[..middle], edit ranked)
-  add_halves(items, ranks, line[middle..group.size], edit ranked)
+  add_halves(items, places, line[..middle], edit ranked)
+  add_halves(items, places, line[middle..group.size], edit ranked)
 }
 
-fn line_up(items: [Item], ranks: [Size], group: [Size]) -> List<Size> {
-  proved require are_acceptable(items) and are_places(ranks, items) and is_group(group, items)
+fn line_up(items: [Item], places: [Size], group: [Size]) -> List<Size> {
+  proved require are_acceptable(items) and are_places(places, items) and is_group(group, items)
   proved require not group.is_empty()
   spec points = positions_of(items)
   claim is_permutation(result, group) and is_group(result, items)
@@ -49,21 +51,21 @@ fn line_up(items: [Item], ranks: [Size], group: [Size]) -> List<Size> {
 
   axis = widest_axis(items, group)
   var members = group.map(index => Member {
-    // Items with no coordinates have only their ranks to go by.
+    // Items with no coordinates have only their places to go by.
     coordinate: items[index].position.get(axis) else 0.0,
-    rank: ranks[index],
+    place: places[index],
     index,
   })
 
   spec unsorted = members
-  prove every member in unsorted { is_member(member, items, ranks, axis) }
+  prove every member in unsorted { is_member(member, items, places, axis) }
   members.sort_with(is_ahead)
   line = members.map(member => member.index)
-  proof sorting_lines_up(members, unsorted, line, group, items, ranks, axis)
+  proof sorting_lines_up(members, unsorted, line, group, items, places, axis)
   line
 }
 
-// If the items are all in one place, every axis is as wide as the first.
+// If the items are all at one position, every axis is as wide as the first.
 fn widest_axis(items: [Item], group: [Size]) -> Size {
   proved require are_acceptable(items) and is_group(group, items) and not group.is_empty()
   claim result == widest_axis_of(positions_of(items), group)
@@ -82,5 +84,5 @@ fn widest_axis(items: [Item], group: [Size]) -> Size {
 }
 
 fn is_ahead(a: Member, b: Member) -> Bool {
-  a.coordinate < b.coordinate or (a.coordinate == b.coordinate and a.rank < b.rank)
+  a.coordinate < b.coordinate or (a.coordinate == b.coordinate and a.place < b.place)
 }

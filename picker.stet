@@ -55,7 +55,7 @@ fn Picker.add_pick(
   pick = Pick { index: chosen.index, worst_distance: (@farthest?.squared else 0.0).sqrt() }
   proof distance_is_ignored(self, items, picks, pick)
   picks.push(pick)
-  proof worst_is_true(@farthest, items, picks)
+  proof worst_distance_is_true(@farthest, items, picks)
 }
 
 // Takes the chosen item out of the tree, and lowers the distances of the items within its reach.
@@ -140,13 +140,13 @@ fn Picker.find_next(edit self, items: [Item], picks: [Pick]) -> (Candidate, Addr
 fn Picker.correct(edit self, lead: Lead, items: [Item], picks: ProofOnly<List<Pick>>) {
   proved require @keeps_track(items, picks)
   claim @keeps_track(items, picks) and @left() == (old self).left()
-  claim if @waiting.leader(lead) is some(leader) { is_true(leader, items, picks) }
+  claim if @waiting.leader(lead) is some(leader) { has_true_distance(leader, items, picks) }
   claim identical(self, Picker { ..old self, waiting: @waiting })
 
   patience = items.size / correction_cost + 1
   for count in 0..items.size {
     // No item needs correcting twice.
-    invariant count + untrue(@waiting.entries(), items, picks) <= items.size
+    invariant count + count_stale_entries(@waiting.entries(), items, picks) <= items.size
     invariant @keeps_track(items, picks) and @left() == (old self).left()
 
     leader = @waiting.leader(lead) else return

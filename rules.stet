@@ -14,22 +14,23 @@ pub spec fn is_measurable(position: [F64]) -> Bool {
   every x in position { x == 0.0 or 1e-130 <= x.abs() <= 1e130 }
 }
 
-// The problem names the first bad item, and the first thing that's wrong with it.
-pub spec fn is_first_problem(problem: Problem, items: [Item]) -> Bool {
+// The problem names the earliest bad item. Of its faults, the number of coordinates is reported
+// before the position, and that before the importance.
+pub spec fn is_earliest_item_problem(problem: Problem, items: [Item]) -> Bool {
   match problem {
     :mixed_dimensions(at) =>
-      is_first_bad(items, at) and items[at].position.size != items[0].position.size
-    :bad_position(at) => is_first_bad(items, at)
+      is_earliest_bad_item(items, at) and items[at].position.size != items[0].position.size
+    :bad_position(at) => is_earliest_bad_item(items, at)
       and items[at].position.size == items[0].position.size
       and not is_measurable(items[at].position)
-    :bad_importance(at) => is_first_bad(items, at)
+    :bad_importance(at) => is_earliest_bad_item(items, at)
       and items[at].position.size == items[0].position.size
       and is_measurable(items[at].position)
     else => false
   }
 }
 
-pub spec fn is_first_bad(items: [Item], at: Int) -> Bool {
+pub spec fn is_earliest_bad_item(items: [Item], at: Int) -> Bool {
   0 <= at < items.size and are_acceptable(items[..at]) and not are_acceptable(items[..at + 1])
 }
 
@@ -42,7 +43,7 @@ pub spec fn is_order_problem(problem: Problem, items: [Item], first: [Int]) -> B
   if are_acceptable(items) {
     is_earliest_stray(problem, first, items.size)
   } else {
-    is_first_problem(problem, items)
+    is_earliest_item_problem(problem, items)
   }
 }
 
@@ -285,7 +286,7 @@ pub spec fn lists_fit(count: Int, finished: [Int], importance: [F64]?) -> Bool {
   are_indexes(finished, count) and if importance is some(weights) { weights.size == count }
 }
 
-// The finished indexes are checked first, then the number of importances, and then the rest.
+// The finished indexes are checked before the number of importances, and that before the rest.
 pub spec fn is_keyed_problem(
   problem: Problem,
   items: [Item],
@@ -296,11 +297,11 @@ pub spec fn is_keyed_problem(
   if lists_fit(items.size, finished, importance) {
     is_order_problem(problem, items, first)
   } else {
-    is_first_misfit(problem, items.size, finished)
+    is_earliest_misfit(problem, items.size, finished)
   }
 }
 
-pub spec fn is_first_misfit(problem: Problem, count: Int, finished: [Int]) -> Bool {
+pub spec fn is_earliest_misfit(problem: Problem, count: Int, finished: [Int]) -> Bool {
   match finished.find_where(index => not (0 <= index < count)) {
     some(at) => problem is :no_such_item(index) and index == finished[at]
     none => problem is :wrong_importance_count

@@ -15,7 +15,7 @@ spec fn Balance.has_addresses(self) -> Bool {
 
 spec fn Picker.has_marked_a_true_leader(self, items: [Item], picks: [Pick]) -> Bool {
   @waiting.leader(:best) is some(leader)
-    and is_true(leader, items, picks)
+    and has_true_distance(leader, items, picks)
     and @balance?.marked_for is some(marked)
     and marked.ties_with(leader)
 }
@@ -82,7 +82,7 @@ proof fn winner_is_next(
   require items.size <= Size.max_items(), picker.keeps_track(items, picks)
   require identical(ranked, whole_group(items))
   require tree.is_best(best, entries), tree.has_candidate(entries, winner)
-  require winner.ties_with(best), is_true(winner, items, picks)
+  require winner.ties_with(best), has_true_distance(winner, items, picks)
   require shows_done(states, items, ranked, picks), are_marked(states, best, items, ranked, picks)
   require tally.is_winner(states, winner.rank)
 

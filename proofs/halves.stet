@@ -1,11 +1,11 @@
 // Why the code's halves are those of the rules: a group has only one order that lines it up.
 part of coarse
 
-// `ranks` has a number for each item, and they're in order of position and index.
-spec fn are_places(ranks: [Size], items: [Item]) -> Bool {
-  ranks.size == items.size and every a in 0..items.size {
+// `places` has a number for each item, and they're in order of position and index.
+spec fn are_places(places: [Size], items: [Item]) -> Bool {
+  places.size == items.size and every a in 0..items.size {
     every b in 0..items.size {
-      (ranks[a] < ranks[b]) == is_lower(items, a, b) and (ranks[a] == ranks[b]) == (a == b)
+      (places[a] < places[b]) == is_lower(items, a, b) and (places[a] == places[b]) == (a == b)
     }
   }
 }
@@ -16,9 +16,9 @@ spec fn is_group(group: [Size], items: [Item]) -> Bool {
   }
 }
 
-spec fn is_member(member: Member, items: [Item], ranks: [Size], axis: Int) -> Bool {
-  member.index < ranks.size
-    and member.rank == ranks[member.index]
+spec fn is_member(member: Member, items: [Item], places: [Size], axis: Int) -> Bool {
+  member.index < places.size
+    and member.place == places[member.index]
     and identical(member.coordinate, coordinate_of(positions_of(items), member.index, axis))
     and -1e130 <= member.coordinate <= 1e130
 }
@@ -39,14 +39,14 @@ spec fn is_in_line(line: [Size], points: [List<F64>], axis: Int) -> Bool {
   }
 }
 
-proof fn inverse_has_the_order(ranked: [Size], ranks: [Size], items: [Item]) {
-  require are_acceptable(items), is_ranking(ranked, items), is_by_position(ranked, items)
-  require ranks.size == items.size, every rank, index in ranked { ranks[index] == rank }
-  claim are_places(ranks, items)
+proof fn inverse_has_the_order(by_position: [Size], places: [Size], items: [Item]) {
+  require are_acceptable(items), is_ranking(by_position, items), is_by_position(by_position, items)
+  require places.size == items.size, every place, index in by_position { places[index] == place }
+  claim are_places(places, items)
 
-  prove every a in 0..items.size { ranks[a] < items.size and ranked[ranks[a]] == a }
+  prove every a in 0..items.size { places[a] < items.size and by_position[places[a]] == a }
   prove every a in 0..items.size {
-    every b in 0..items.size { (ranks[a] < ranks[b]) == is_lower(items, a, b) }
+    every b in 0..items.size { (places[a] < places[b]) == is_lower(items, a, b) }
   }
 }
 
@@ -58,9 +58,9 @@ proof fn box_has_the_widths(bounds: Bounds, points: [List<F64>], group: [Size], 
   spec widths = range_list(0, bounds.low.size)
     .map(axis => highest(points, group, axis) - lowest(points, group, axis))
   prove every axis, width in widths { identical(width, bounds.width(axis)) }
-  spec first = widest else 0
+  spec chosen = widest else 0
   if bounds.low.size > 0 {
-    prove every other in widths { other <= widths[first] }
+    prove every other in widths { other <= widths[chosen] }
   }
 }
 
@@ -70,11 +70,11 @@ proof fn sorting_lines_up(
   line: [Size],
   group: [Size],
   items: [Item],
-  ranks: [Size],
+  places: [Size],
   axis: Int,
 ) {
-  require are_places(ranks, items), is_group(group, items)
-  require every member in unsorted { is_member(member, items, ranks, axis) }
+  require are_places(places, items), is_group(group, items)
+  require every member in unsorted { is_member(member, items, places, axis) }
   require is_permutation(members, unsorted)
   require every later in 0..members.size {
     every earlier in 0..later { not is_ahead(members[later], members[earlier]) }

@@ -31,7 +31,12 @@ spec fn are_distinct(entries: [Entry]) -> Bool {
 }
 
 // The entries are the finished items, or else the unfinished ones.
-spec fn lists(entries: [Entry], items: [Item], ranked: [Size], are_finished: Bool) -> Bool {
+spec fn are_entries_of(
+  entries: [Entry],
+  items: [Item],
+  ranked: [Size],
+  are_finished: Bool,
+) -> Bool {
   are_distinct(entries)
     and (every entry in entries {
       stands_for_item(entry, items, ranked)
@@ -116,12 +121,12 @@ spec fn squared_to(partial: Partial, items: [Item], index: Size) -> F64 {
   if index < items.size { squared_apart(items[index].position, partial.position) } else { 0.0 }
 }
 
-spec fn is_true(candidate: Candidate, items: [Item], picks: [Pick]) -> Bool {
+spec fn has_true_distance(candidate: Candidate, items: [Item], picks: [Pick]) -> Bool {
   candidate.squared == squared_gap(items, picks, candidate.index)
 }
 
-spec fn untrue(entries: [Entry], items: [Item], picks: [Pick]) -> Int {
-  entries.count(entry => not is_true(entry.candidate, items, picks))
+spec fn count_stale_entries(entries: [Entry], items: [Item], picks: [Pick]) -> Int {
+  entries.count(entry => not has_true_distance(entry.candidate, items, picks))
 }
 
 // These picks and then this item, before its worst distance is known. No rule depends on that.
@@ -160,7 +165,7 @@ spec fn is_picked(picks: [Pick], index: Size) -> Bool {
 spec fn is_worst_covered(farthest: Candidate?, items: [Item], picks: [Pick]) -> Bool {
   worst = farthest else return is_complete(items, picks)
   is_left(items, picks, worst.index)
-    and is_true(worst, items, picks)
+    and has_true_distance(worst, items, picks)
     and every index in 0..items.size {
       if is_left(items, picks, index) { 0.0 <= squared_gap(items, picks, index) <= worst.squared }
     }
@@ -173,8 +178,8 @@ proof fn order_is_ignored(
   ranked: [Size],
   are_finished: Bool,
 ) {
-  require is_permutation(shuffled, entries), lists(entries, items, ranked, are_finished)
-  claim lists(shuffled, items, ranked, are_finished)
+  require is_permutation(shuffled, entries), are_entries_of(entries, items, ranked, are_finished)
+  claim are_entries_of(shuffled, items, ranked, are_finished)
 }
 
 proof fn finished_gap_is_least(items: [Item], point: [F64]) {
@@ -200,7 +205,7 @@ proof fn nearest_is_the_gap(
   index: Size,
   squared: F64,
 ) {
-  require are_acceptable(items), lists(finished, items, ranked, true), index < items.size
+  require are_acceptable(items), are_entries_of(finished, items, ranked, true), index < items.size
   require tree.is_nearest(squared, finished, items[index].position, F64.infinity())
   claim squared == squared_gap(items, [], index)
 
@@ -225,7 +230,7 @@ proof fn best_is_next(picker: Picker, items: [Item], picks: [Pick], best: Candid
   spec entries = picker.waiting.entries()
 
   require picker.keeps_track(items, picks), is_by_position(picker.ranked, items)
-  require tree.is_best(best, entries), is_true(best, items, picks)
+  require tree.is_best(best, entries), has_true_distance(best, items, picks)
 
   claim is_next(items, picks, :lowest, best.index)
 
@@ -339,7 +344,7 @@ proof fn search_gives_the_gap(
   require tree.improves_on(nearest, Neighbor { squared: leader.squared }, partials, point)
 
   claim nearest.squared == squared_gap(items, picks, leader.index)
-  claim (nearest.index is none) == is_true(leader, items, picks)
+  claim (nearest.index is none) == has_true_distance(leader, items, picks)
   claim if nearest.index is some(index) {
     index < items.size
       and is_picked(picks, index)
@@ -360,7 +365,7 @@ proof fn correcting_keeps_track(
   spec before = picker.waiting.entries()
 
   require are_acceptable(items), picker.tracks(before, items, picks)
-  require tree.has_candidate(before, leader), not is_true(leader, items, picks)
+  require tree.has_candidate(before, leader), not has_true_distance(leader, items, picks)
   require leader.index < items.size, missed < items.size, is_picked(picks, missed)
 
   spec point = items[missed].position
@@ -371,9 +376,9 @@ proof fn correcting_keeps_track(
     tree.is_corrected(after, before, leader.rank, point)
 
   claim picker.tracks(after, items, picks)
-  claim untrue(after, items, picks) < untrue(before, items, picks)
+  claim count_stale_entries(after, items, picks) < count_stale_entries(before, items, picks)
   claim every entry in after {
-    if entry.candidate.rank == leader.rank { is_true(entry.candidate, items, picks) }
+    if entry.candidate.rank == leader.rank { has_true_distance(entry.candidate, items, picks) }
   }
 
   lowering_keeps_track(picker, after, items, picks, missed)
@@ -394,15 +399,17 @@ proof fn lowering_keeps_track(
 
   claim picker.tracks(after, items, picks)
   claim every at in 0..after.size {
-    if is_true(before[at].candidate, items, picks) { is_true(after[at].candidate, items, picks) }
+    if has_true_distance(before[at].candidate, items, picks) {
+      has_true_distance(after[at].candidate, items, picks)
+    }
   }
 
-  claim untrue(after, items, picks) <= untrue(before, items, picks)
+  claim count_stale_entries(after, items, picks) <= count_stale_entries(before, items, picks)
 
   prove every at in 0..after.size {
     is_estimate(after[at].candidate, items, picks, picker.waiting.partials())
-      and if is_true(before[at].candidate, items, picks) {
-        is_true(after[at].candidate, items, picks)
+      and if has_true_distance(before[at].candidate, items, picks) {
+        has_true_distance(after[at].candidate, items, picks)
       }
   } by {
     gap_is_least(items, picks, before[at].candidate.index)
@@ -414,7 +421,7 @@ proof fn farthest_is_worst(picker: Picker, items: [Item], picks: [Pick]) {
 
   require picker.keeps_track(items, picks)
   require tree.is_leader(farthest, :farthest, entries, picker.waiting.landmarks)
-  require if farthest is some(worst) { is_true(worst, items, picks) }
+  require if farthest is some(worst) { has_true_distance(worst, items, picks) }
 
   claim is_worst_covered(farthest, items, picks)
 
@@ -442,7 +449,7 @@ proof fn distance_is_ignored(picker: Picker, items: [Item], picks: [Pick], pick:
   prove are_alike(items, with_pick(picks, pick.index), picks + [pick])
 }
 
-proof fn worst_is_true(farthest: Candidate?, items: [Item], picks: [Pick]) {
+proof fn worst_distance_is_true(farthest: Candidate?, items: [Item], picks: [Pick]) {
   require is_worst_covered(farthest, items, picks)
   claim is_worst_distance(items, picks, (farthest?.squared else 0.0).sqrt())
 

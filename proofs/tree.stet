@@ -6,17 +6,17 @@ proof fn merging_describes_both(a: Summary?, of_a: [Entry], b: Summary?, of_b: [
   require every entry in of_a { entry.is_valid() }, every entry in of_b { entry.is_valid() }
   claim describes(merged(a, b), of_a + of_b)
 
-  if a?.best is some(first) and b?.best is some(second) {
+  if a?.best is some(one) and b?.best is some(other) {
     prove every entry in of_a {
-      if second.goes_before(first) { not entry.candidate.goes_before(second) }
+      if other.goes_before(one) { not entry.candidate.goes_before(other) }
     } by {
-      order_is_consistent(second, entry.candidate, first)
+      order_is_consistent(other, entry.candidate, one)
     }
 
     prove every entry in of_b {
-      if not second.goes_before(first) { not entry.candidate.goes_before(first) }
+      if not other.goes_before(one) { not entry.candidate.goes_before(one) }
     } by {
-      order_is_consistent(entry.candidate, second, first)
+      order_is_consistent(entry.candidate, other, one)
     }
   }
 }

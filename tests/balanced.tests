@@ -67,8 +67,8 @@ test "the first pick is a tie too, and the widest axis settles it" {
 
 test "a stopped sweep has as many picks in each quarter" {
   picks = coarse.order_by_index(1025, limit: 48, ties: :balanced)
-  (first, last) = each((0, 256), (257, 512), (513, 768), (769, 1024))
-  expect picks.count(pick => first <= pick.index <= last) == 12
+  (low, high) = each((0, 256), (257, 512), (513, 768), (769, 1024))
+  expect picks.count(pick => low <= pick.index <= high) == 12
   expect picks.last() == Pick { index: 976, worst_distance: 16.0 }
 }
 

@@ -28,12 +28,12 @@ fn problem_of(items: [Item], limit: Size? = none) -> Problem? {
 }
 
 test "the first of two bad items is reported, whatever is wrong with each" {
-  first = each(1..4)
+  earlier = each(1..4)
   (fault, later_fault) = (each(Fault.all), each(Fault.all))
   var items = good_items()
-  spoil(edit items[first], fault)
-  spoil(edit items[each(first + 1..5)], later_fault)
-  expect problem_of(items) == problem_for(fault, first)
+  spoil(edit items[earlier], fault)
+  spoil(edit items[each(earlier + 1..5)], later_fault)
+  expect problem_of(items) == problem_for(fault, earlier)
 }
 
 test "a bad item is reported even if it's finished, or no pick is asked for" {

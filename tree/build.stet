@@ -85,8 +85,8 @@ fn bounds_of(entries: [Entry]) -> Bounds {
   claim every entry in entries { result.holds(entry.position) }
   claim result.low.size == dimensions_of(entries)
 
-  first = entries.first() else return Bounds.of_point([])
-  var bounds = Bounds.of_point(first.position)
+  start = entries.first() else return Bounds.of_point([])
+  var bounds = Bounds.of_point(start.position)
   for entry in entries { bounds.include(entry.position) }
 
   bounds

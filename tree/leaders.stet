@@ -55,18 +55,18 @@ fn summary_of(contents: Contents) -> Summary? {
 }
 
 fn merged(a: Summary?, b: Summary?) -> Summary? {
-  first = a else return b
-  second = b else return a
-  is_second_higher = second.ceiling > first.ceiling
+  one = a else return b
+  other = b else return a
+  is_other_higher = other.ceiling > one.ceiling
   Summary {
-    best: if second.best.goes_before(first.best) { second.best } else { first.best },
-    greatest_stored: if second.greatest_stored > first.greatest_stored {
-      second.greatest_stored
+    best: if other.best.goes_before(one.best) { other.best } else { one.best },
+    greatest_stored: if other.greatest_stored > one.greatest_stored {
+      other.greatest_stored
     } else {
-      first.greatest_stored
+      one.greatest_stored
     },
-    ceiling: if is_second_higher { second.ceiling } else { first.ceiling },
-    farthest: if is_second_higher { second.farthest } else { first.farthest },
+    ceiling: if is_other_higher { other.ceiling } else { one.ceiling },
+    farthest: if is_other_higher { other.farthest } else { one.farthest },
   }
 }
 

@@ -6,10 +6,12 @@ pub module
 must not panic
 must terminate
 
+part arguments
 part balance
 part halves
 part named
 part picker
+part setup
 part rules
 part promises
 part proofs/balance
@@ -198,114 +200,4 @@ pub fn rounds(picks: [Pick], size: RoundSize) -> List<Round> {
   }
 
   grouped
-}
-
-fn items_of_keys(keys: [F64], finished: [Int], importance: [F64]?) -> List<Item> fails Problem {
-  claim succeeds == lists_fit(keys.size, finished, importance)
-  claim if fails problem { is_earliest_misfit(problem, keys.size, finished) }
-  claim if succeeds { identical(result, keyed_items(keys, finished, importance)) }
-
-  var items = keys.map(key => Item { position: [key] })
-  for at, index in finished {
-    // `stet add` proves this again with only a short search, which needs both loops' invariants.
-    invariant identical(items, keyed_items(keys, finished[..at], none))
-
-    edit item = items.get(index) else fail :no_such_item(index)
-    item.is_finished = true
-  }
-
-  if importance is some(weights) {
-    if weights.size != items.size { fail :wrong_importance_count }
-    for index, weight in weights {
-      // The items before `index` have their importance.
-      invariant identical(items, keyed_items(keys, finished, weights[..index]))
-
-      items[index].importance = weight
-    }
-  }
-
-  items
-}
-
-fn indexes_by_position(items: [Item]) -> List<Size> {
-  proved require are_acceptable(items)
-  claim is_ranking(result, items) and is_by_position(result, items)
-
-  var ranked = List.filled_by(items.size, index => Size(index))
-  ranked.sort_with((a, b) => items[a].position < items[b].position)
-
-  prove every later in 0..ranked.size {
-    every earlier in 0..later { is_lower(items, ranked[earlier], ranked[later]) }
-  } by {
-    positions_compare(items[ranked[earlier]].position, items[ranked[later]].position)
-  }
-
-  ranked
-}
-
-// Returns the unfinished items, each with its distance from the nearest finished one.
-fn waiting_tree(items: [Item], ranked: [Size]) -> Tree {
-  proved require are_acceptable(items) and is_ranking(ranked, items)
-  claim tracks(result.entries(), items, ranked, [], [])
-  claim result.entries().size <= items.size and result.partials().is_empty()
-  claim result.landmarks.is_empty()
-  claim every item in items { result.is_in_space(item.position) }
-
-  done = entries_of(items, ranked, are_finished: true)
-  finished = Tree.new(done)
-
-  var entries = entries_of(items, ranked, are_finished: false)
-  spec start = entries
-  for at in 0..entries.size {
-    invariant every i in 0..at {
-      entries[i].candidate.squared == squared_gap(items, [], entries[i].candidate.index)
-    }
-
-    squared = finished.nearest(entries[at].position, F64.infinity())
-    proof nearest_is_the_gap(finished.entries(), items, ranked, start[at].candidate.index, squared)
-    entries[at].candidate.squared = squared
-  }
-
-  spec measured = entries
-  waiting = Tree.new(entries)
-  proof order_is_ignored(waiting.entries(), measured, items, ranked, false)
-  waiting
-}
-
-fn entries_of(items: [Item], ranked: [Size], are_finished: Bool) -> List<Entry> {
-  proved require are_acceptable(items) and is_ranking(ranked, items)
-  claim are_entries_of(result, items, ranked, are_finished) and result.size <= items.size
-
-  var entries = List<Entry>()
-  for rank, index in ranked {
-    invariant every entry in entries {
-      stands_for_item(entry, items, ranked)
-        and entry.candidate.rank < rank
-        and items[entry.candidate.index].is_finished == are_finished
-    }
-
-    invariant every earlier in 0..rank {
-      if items[ranked[earlier]].is_finished == are_finished { has_index(entries, ranked[earlier]) }
-    }
-
-    item = items[index]
-    if item.is_finished != are_finished { continue }
-    candidate = Candidate { index, rank, importance: item.importance, squared: F64.infinity() }
-    entries.push(Entry { position: item.position, candidate })
-  }
-
-  entries
-}
-
-fn check_items(items: [Item]) fails Problem {
-  claim succeeds == are_acceptable(items)
-  claim if fails problem { is_earliest_item_problem(problem, items) }
-
-  for index, item in items {
-    if item.position.size != items[0].position.size { fail :mixed_dimensions(index) }
-    if not item.position.all(is_coordinate) { fail :bad_position(index) }
-
-    // The upper limit keeps an importance times a distance from overflowing.
-    if not (0.0 <= item.importance <= 1e130) { fail :bad_importance(index) }
-  }
 }

@@ -31,12 +31,3 @@ fn Picker.pick_named(edit self, items: [Item], first: [Int], most: Size) -> List
 
   picks
 }
-
-fn check_first(first: [Int], count: Size) fails Problem {
-  claim succeeds == are_indexes(first, count)
-  claim if fails problem { is_earliest_stray(problem, first, count) }
-
-  for index in first {
-    if not (0 <= index < count) { fail :no_such_first_item(index) }
-  }
-}

@@ -19,22 +19,6 @@ type Picker {
   ranked: ProofOnly<List<Size>>,
 }
 
-fn Picker.new(items: [Item], ties: Ties) -> Picker {
-  proved require are_acceptable(items)
-  claim result.follows(items, []) and result.ties() == ties
-
-  ranked = match ties {
-    :lowest => indexes_by_position(items)
-    :balanced => indexes_by_halves(items)
-  }
-
-  waiting = waiting_tree(items, ranked)
-  farthest = waiting.leader(:farthest)
-  balance = if ties is :balanced { Balance.new(items, ranked) } else { none }
-
-  Picker { waiting, farthest, balance, ranked: proof_only(ranked) }
-}
-
 // Picks a waiting item. Every pick is made here, whether it's named or the best.
 fn Picker.add_pick(
   edit self,

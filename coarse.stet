@@ -15,6 +15,7 @@ part setup
 part rules
 part promises
 part proofs/balance
+part proofs/gaps
 part proofs/halves
 part proofs/named
 part proofs/order

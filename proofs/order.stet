@@ -182,22 +182,6 @@ proof fn order_is_ignored(
   claim are_entries_of(shuffled, items, ranked, are_finished)
 }
 
-proof fn finished_gap_is_least(items: [Item], point: [F64]) {
-  require is_point(point), every item in items { is_point(item.position) }
-
-  spec least = squared_to_finished(items, point)
-  claim least >= 0.0
-  claim every item in items {
-    if item.is_finished { least <= squared_apart(point, item.position) }
-  }
-
-  claim least == F64.infinity() or any item in items {
-    item.is_finished and least == squared_apart(point, item.position)
-  }
-
-  if items.size > 0 { finished_gap_is_least(items[..items.size - 1], point) }
-}
-
 proof fn nearest_is_the_gap(
   finished: [Entry],
   items: [Item],

@@ -1,27 +1,6 @@
 // Why the promises follow from the rules.
 part of coarse
 
-spec fn is_apart_by(a: Item, b: Item, squared: F64) -> Bool {
-  squared == squared_apart(a.position, b.position)
-}
-
-proof fn gap_is_to_the_nearest(items: [Item], picks: [Pick], index: Size) {
-  require are_acceptable(items), index < items.size
-
-  spec gap = squared_gap(items, picks, index)
-  claim gap >= 0.0
-  claim gap == F64.infinity() or any done, item in items {
-    not is_left(items, picks, done) and is_apart_by(items[index], item, gap)
-  }
-
-  prove every item in items { is_point(item.position) }
-  if picks.last() is some(last) {
-    gap_is_to_the_nearest(items, picks[..picks.size - 1], index)
-  } else {
-    finished_gap_is_least(items, items[index].position)
-  }
-}
-
 proof fn hole_is_covered(items: [Item], picks: [Pick], index: Size, worst: F64) {
   require are_acceptable(items),
     is_left(items, picks, index),

@@ -11,19 +11,6 @@ spec fn are_level(items: [Item], picks: [Pick], others: [Item], other_picks: [Pi
   }
 }
 
-proof fn gap_is_least(items: [Item], picks: [Pick], index: Size) {
-  require are_acceptable(items), index < items.size
-  claim every done, item in items {
-    if not is_left(items, picks, done) {
-      squared_gap(items, picks, index) <= squared_apart(items[index].position, item.position)
-    }
-  }
-
-  prove every item in items { is_point(item.position) }
-
-  if picks.last() is some(last) { gap_is_least(items, picks[..picks.size - 1], index) }
-}
-
 proof fn level_gaps_are_equal(items: [Item], picks: [Pick], others: [Item], other_picks: [Pick]) {
   require are_acceptable(items),
     are_acceptable(others),

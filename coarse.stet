@@ -17,6 +17,7 @@ part promises
 part proofs/balance
 part proofs/gaps
 part proofs/halves
+part proofs/level
 part proofs/named
 part proofs/order
 part proofs/promises

@@ -430,7 +430,14 @@ proof fn distance_is_ignored(picker: Picker, items: [Item], picks: [Pick], pick:
   require items.size <= Size.max_items(), picker.follows(items, with_pick(picks, pick.index))
   claim picker.follows(items, picks + [pick])
 
-  prove are_alike(items, with_pick(picks, pick.index), picks + [pick])
+  prove are_level(items, with_pick(picks, pick.index), items, picks + [pick])
+
+  prove every index in 0..items.size {
+    identical(
+      squared_gap(items, with_pick(picks, pick.index), index),
+      squared_gap(items, picks + [pick], index),
+    )
+  }
 }
 
 proof fn worst_distance_is_true(farthest: Candidate?, items: [Item], picks: [Pick]) {

@@ -75,7 +75,7 @@ proof fn orders_agree(items: [Item], ties: Ties, first: [Int], a: [Pick], b: [Pi
     a[at].index == b[at].index and a[at].worst_distance == b[at].worst_distance
   }
 
-  claim are_alike(items, a[..count], b[..count])
+  claim are_level(items, a[..count], items, b[..count])
   decreases count
 
   if count > 0 {
@@ -83,15 +83,8 @@ proof fn orders_agree(items: [Item], ties: Ties, first: [Int], a: [Pick], b: [Pi
     orders_agree(items, ties, first, a, b, at)
     only_one_is_due(items, ties, first, a[..at], b[..at], a[at].index, b[at].index)
 
-    prove are_alike(items, a[..count], b[..count])
-  }
-}
-
-// Both lists of picks leave the same items, at the same distances.
-spec fn are_alike(items: [Item], a: [Pick], b: [Pick]) -> Bool {
-  every index in 0..items.size {
-    is_left(items, a, index) == is_left(items, b, index)
-      and identical(squared_gap(items, a, index), squared_gap(items, b, index))
+    prove are_level(items, a[..count], items, b[..count])
+    level_distances_agree(items, a[..count], items, b[..count], a[at].worst_distance)
   }
 }
 
@@ -105,12 +98,12 @@ proof fn only_one_is_due(
   after_b: Size,
 ) {
   require are_acceptable(items),
-    are_alike(items, a, b),
+    are_level(items, a, items, b),
     is_due(items, a, ties, first, after_a),
     is_due(items, b, ties, first, after_b)
   claim after_a == after_b
 
-  level_ties_agree(items, a, items, b, whole_group(items), after_a, after_b)
+  level_due_picks_agree(items, a, items, b, ties, first, after_a)
   only_one_is_favored(items, b, whole_group(items), after_a, after_b)
 }
 

@@ -1,9 +1,6 @@
 // Balanced ties, on cases that were worked out by hand.
 import coarse { Item, Pick }
-
-fn indexes(picks: [Pick]) -> List<Int> { picks.map(pick => Int(pick.index)) }
-
-fn distances(picks: [Pick]) -> List<F64> { picks.map(pick => pick.worst_distance) }
+import ./helpers { distances, indexes }
 
 fn picture(width: Size, height: Size) -> List<Item> {
   List.filled_by(width * height, at => Item { position: [F64(at % width), F64(at / width)] })

@@ -1,9 +1,6 @@
 // Naming the items to do first, on cases that were worked out by hand.
 import coarse { Item, Pick, Problem, Round, Ties }
-
-fn indexes(picks: [Pick]) -> List<Int> { picks.map(pick => Int(pick.index)) }
-
-fn distances(picks: [Pick]) -> List<F64> { picks.map(pick => pick.worst_distance) }
+import ./helpers { distances, indexes }
 
 test "a named item goes first, and covers its surroundings" {
   picks = coarse.order_by_index(9, first: [3])

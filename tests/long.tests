@@ -1,18 +1,8 @@
 // Long lists that importance or named items could make slow, with orders that were worked out
-// elsewhere. The limits on CPU time count steps, which take a fraction of that time in a build.
+// elsewhere.
 import coarse { Item, Pick }
-import tasks
 import /bench/lists
-
-// Also expects every item to be picked once.
-fn order_within(time: Duration, items: [Item], first: [Int] = []) -> List<Pick> {
-  limits = tasks.Limits { cpu: :total(time) }
-  picks = tasks.isolated(limits: limits, () => coarse.order(items, first: first))
-  expect indexes(picks).sorted() == lists.opening(items.size)
-  picks
-}
-
-fn indexes(picks: [Pick]) -> List<Int> { picks.map(pick => Int(pick.index)) }
+import ./helpers { indexes, order_within }
 
 fn expect_near(picks: [Pick], distances: [F64], tolerance: F64) {
   for at, distance in distances {
@@ -37,7 +27,7 @@ test "a grid of magnitudes and angles, whose importance grows outward" {
 test "naming the coarse end of a log-spaced sweep" {
   set_time_limit(120s)
   first = lists.opening(2500)
-  picks = order_within(5s, lists.log_spaced(250_000), first)
+  picks = order_within(5s, lists.log_spaced(250_000), first: first)
   expect indexes(picks[..2502]) == first + [249999, 15042]
   expect_near(picks[2499..], [0.871011, 0.435503], 0.0000005)
 }
@@ -45,7 +35,7 @@ test "naming the coarse end of a log-spaced sweep" {
 test "naming the opening of a shot that moves and then stands still" {
   set_time_limit(120s)
   first = lists.opening(2500)
-  picks = order_within(5s, lists.shot(250_000), first)
+  picks = order_within(5s, lists.shot(250_000), first: first)
   expect indexes(picks[..2503]) == first + [125000, 63749, 33124]
   expect picks[0].worst_distance == 125000.0
   expect_near(picks[2499..], [122501.0, 61250.0, 30625.0, 30625.0], 0.0)
@@ -56,5 +46,5 @@ test "naming the opening of a shot that moves and then stands still" {
 // With none named, this counts as 12 s.
 test "naming a baseline and a near copy, among 20,000 points in 12 dimensions" {
   set_time_limit(120s)
-  expect indexes(order_within(20s, lists.near_copy(20_000), [0, 1])[..2]) == [0, 1]
+  expect indexes(order_within(20s, lists.near_copy(20_000), first: [0, 1])[..2]) == [0, 1]
 }

@@ -1,9 +1,8 @@
-// Long lists have to be ordered in about n log n time, whatever their importances are. A test
-// counts CPU time in steps, so these limits don't depend on the machine.
+// Long lists have to be ordered in about n log n time, whatever their importances are.
 import coarse { Item, Ties }
 import math { tau }
 import random
-import tasks
+import ./helpers { order_within }
 
 const side = 250
 const count = side * side
@@ -12,10 +11,7 @@ const count = side * side
 const time_per_item = 120us
 
 fn expect_quick(items: [Item], first: [Int] = [], time: Duration = time_per_item) {
-  ties = each(Ties.all)
-  left = items.count(item => not item.is_finished)
-  limits = tasks.Limits { cpu: :total(time * left) }
-  expect tasks.isolated(limits: limits, () => coarse.order(items, none, ties, first).size) == left
+  order_within(time * items.count(item => not item.is_finished), items, each(Ties.all), first)
 }
 
 test "a picture that matters most at its center" {
@@ -145,8 +141,7 @@ test "naming a few dozen items, close together or in a sweep, at most doubles th
   (layout, ties) = (each(Layout.picture, Layout.even_line, Layout.half_repeated), each(Ties.all))
   step = each(1, count / 48)
   (items, first) = (landscape(layout, :level, 0, 1.0), List.filled_by(48, at => at * step))
-  limits = tasks.Limits { cpu: :total(usual_time(layout, ties) * count * 2) }
-  expect tasks.isolated(limits: limits, () => coarse.order(items, none, ties, first).size) == count
+  order_within(usual_time(layout, ties) * count * 2, items, ties, first)
 }
 
 test "naming every item twice over, from one side to the other" {
@@ -221,6 +216,5 @@ test "in many dimensions, naming items and near copies of them at most doubles t
   }
 
   first = List.filled_by(2 * pairs, at => at)
-  limits = tasks.Limits { cpu: :total(space.usual_time * items.size * 2) }
-  expect tasks.isolated(limits: limits, () => coarse.order(items, none, ties, first).size) == 2000
+  order_within(space.usual_time * items.size * 2, items, ties, first)
 }

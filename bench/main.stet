@@ -1,7 +1,6 @@
 // Times the package on large inputs, including shapes that would be slow for a simpler design.
 import coarse { Item, Ties }
-import random
-import ./lists
+import ./inputs { cloud, line, picture }
 
 fn time(name: Str, items: [Item], first: [Int] = []) {
   for ties in Ties.all {
@@ -10,17 +9,6 @@ fn time(name: Str, items: [Item], first: [Int] = []) {
     elapsed = Clock.monotonic() - start
     Console.print("{name}, {ties.name}: {picks.size.with_commas()} picks in {elapsed.ms()} ms")
   }
-}
-
-fn line(count: Size) -> List<Item> { List.filled_by(count, at => Item { position: [F64(at)] }) }
-
-fn picture(width: Size, height: Size) -> List<Item> {
-  List.filled_by(width * height, at => Item { position: [F64(at % width), F64(at / width)] })
-}
-
-fn cloud(count: Size, dimensions: Size) -> List<Item> {
-  var rng = random.new(1)
-  List.filled_by(count, _ => Item { position: List.filled_by(dimensions, _ => rng.float()) })
 }
 
 fn half_finished(take items: List<Item>) -> List<Item> {
@@ -59,14 +47,18 @@ fn main() {
   time("random points in 8 dimensions", cloud(100_000, 8))
   time("random points in 30 dimensions", cloud(20_000, 30))
 
-  level = lists.sweep(25, 24).map(item => Item { position: item.position })
+  level = inputs.sweep(25, 24).map(item => Item { position: item.position })
   time("a sweep of 4 parameters", level)
-  time("a sweep of 4 parameters, with halving importance", lists.sweep(25, 24))
-  time("a sweep of 4 parameters, with halving importance and a far value", lists.sweep(25, 1000))
-  time("rings, with importance that grows outward", lists.rings(600))
-  time("log-spaced keys, with 1% named", lists.log_spaced(1_000_000), lists.opening(10_000))
-  time("a shot that comes to rest, with 1% named", lists.shot(1_000_000), lists.opening(10_000))
-  time("1000 by 1000 pixels, all named", picture(1000, 1000), lists.opening(1_000_000))
-  time("random points in 12 dimensions", lists.near_copy(50_000))
-  time("random points in 12 dimensions, with a near copy named", lists.near_copy(50_000), [0, 1])
+  time("a sweep of 4 parameters, with halving importance", inputs.sweep(25, 24))
+  time("a sweep of 4 parameters, with halving importance and a far value", inputs.sweep(25, 1000))
+  time("rings, with importance that grows outward", inputs.rings(600 * 600, angles: 600))
+  time("log-spaced keys, with 1% named", inputs.log_spaced(1_000_000), inputs.indexes_below(10_000))
+  time(
+    "a shot that comes to rest, with 1% named",
+    inputs.shot(1_000_000),
+    inputs.indexes_below(10_000),
+  )
+  time("1000 by 1000 pixels, all named", picture(1000, 1000), inputs.indexes_below(1_000_000))
+  time("random points in 12 dimensions", inputs.near_copy(50_000))
+  time("random points in 12 dimensions, with a near copy named", inputs.near_copy(50_000), [0, 1])
 }

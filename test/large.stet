@@ -1,5 +1,6 @@
 // Orders lists that are too long for a plain scan, and checks what can be checked at that size.
 import coarse { Item, Ties }
+import /bench/inputs
 
 data Broken { rule: Text }
 
@@ -38,7 +39,7 @@ fn check(items: [Item], ties: Ties, first: [Int], last_gap: F64) {
 fn main() {
   count = 200_000
   line = List.filled_by(count, at => Item { position: [F64(at)], is_finished: at < count / 2 })
-  picture = List.filled_by(count, at => Item { position: [F64(at % 500), F64(at / 500)] })
+  picture = inputs.picture(500, count / 500)
   for ties in Ties.all {
     for named_count in [0, 48] {
       first = List.filled_by(named_count, at => at * count / 48)

@@ -1,10 +1,7 @@
 // Balanced ties, on cases that were worked out by hand.
 import coarse { Item, Pick }
+import /bench/inputs { picture }
 import ./helpers { distances, indexes }
-
-fn picture(width: Size, height: Size) -> List<Item> {
-  List.filled_by(width * height, at => Item { position: [F64(at % width), F64(at / width)] })
-}
 
 test "each level of an even line is filled from its two halves in turn" {
   picks = coarse.order_by_index(9, ties: :balanced)

@@ -2,6 +2,7 @@
 import coarse { Item, Ties }
 import math { tau }
 import random
+import /bench/inputs
 import ./helpers { order_within }
 
 const side = 250
@@ -15,8 +16,8 @@ fn expect_quick(items: [Item], first: [Int] = [], time: Duration = time_per_item
 }
 
 test "a picture that matters most at its center" {
-  expect_quick(List.filled_by(count, at => {
-    (x, y) = (F64(at % side - side / 2), F64(at / side - side / 2))
+  expect_quick(inputs.picture(side, side).map(pixel => {
+    (x, y) = (pixel.position[0] - F64(side / 2), pixel.position[1] - F64(side / 2))
     Item { position: [x, y], importance: (-(x * x + y * y) / 100.0).exp() }
   }))
 }
@@ -36,7 +37,7 @@ type Doublings = Int where 0 <= it <= 8
 fn position_in(layout: Layout, at: Int) -> List<F64> {
   beyond_half = F64(at - count / 2)
   match layout {
-    :picture => [F64(at % side), F64(at / side)]
+    :picture => inputs.pixel_position(at, side)
     :even_line => [F64(at)]
     :decades => [F64(10).pow(9.0 * F64(at) / F64(count))]
     :zoomed => [max(beyond_half, beyond_half / F64(count))]
@@ -150,24 +151,12 @@ test "naming every item twice over, from one side to the other" {
   expect_quick(items, List.filled_by(2 * count, at => at % count))
 }
 
-// Magnitudes over four decades, each at this many angles.
-fn on_rings(at: Int, angles: Int) -> List<F64> {
-  radius = F64(10).pow(4.0 * F64(at / angles * angles) / F64(count))
-  angle = tau * F64(at % angles) / F64(angles)
-  [radius * angle.cos(), radius * angle.sin()]
-}
-
 // Each pick comes nearer to about half of the middle, where the worst distance is. Measuring an
 // item there means visiting a whole ring, so an item takes up to 145us.
 test "rings that importance fills in from the outside" {
   set_time_limit(240s)
   (angles, steepness) = (each(100, 250, 1000), each(200.0, 700.0))
-  items = List.filled_by(count, at => Item {
-    position: on_rings(at, angles),
-    importance: (steepness * (F64(at) / F64(count) - 1.0)).exp(),
-  })
-
-  expect_quick(items, time: 180us)
+  expect_quick(inputs.rings(count, angles, steepness), time: 180us)
 }
 
 // Each of these ends in a crowd.
@@ -178,7 +167,7 @@ fn position_along(approach: Approach, at: Int, edit rng: random.Rng) -> List<F64
   match approach {
     :log_line => position_in(:decades, count - at)
     :log_picture => position_in(:picture, at).map(x => F64(0.95).pow(x))
-    :inward_rings => on_rings(count - 1 - at, side)
+    :inward_rings => inputs.ring_position(count - 1 - at, count, side)
     :still_shot => [moved]
     :shaky_shot => [moved + rng.float(), 0.7 * moved + rng.float(), -0.4 * moved + rng.float()]
     :helix => [100.0 * (moved / 50.0).cos(), 100.0 * (moved / 50.0).sin(), moved]

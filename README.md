@@ -141,6 +141,23 @@ The proofs stop here:
 - That each `Problem` has the right message.
 - That rounding moves a distance by at most 1e-15 of itself, in three dimensions, and that scaling the coordinates or the importances by a power of two doesn't change the order.
 - That where all positions differ, shuffling the list doesn't alter which positions are picked, or their order, so long as the same items are named.
-- The speed. tests/work.tests limits the steps for several layouts and shapes of importance, and for named items, with both kinds of ties. tests/long.tests does so for five long lists, and test/long.stet times four of them at full size. tree.tests checks that the tree which finds the picks is split evenly. The times and the memory above were measured by hand.
+- The speed. tests/speed.tests limits the steps for several layouts and shapes of importance, and for named items, with both kinds of ties. tests/hard_lists.tests does so for five long lists, and test/time_hard_lists.stet times four of them at full size. tree.tests checks that the tree which finds the picks is split evenly. The times and the memory above were measured by hand.
 
 The tests also compare the order with a whole-number model of the spec, whose distances are exact, and with a plain scan on floats. test/install.sh adds the package to a new program, and runs the examples above.
+
+## Working on the package
+coarse.stet has the public calls and types, and is the place to start.
+
+| Where | What belongs there |
+|-|-|
+| arguments.stet, setup.stet, picker.stet and named.stet | The steps of a call. They check its arguments, rank and measure the items, and make the picks. |
+| halves.stet, balance.stet and tally.stet | Balanced ties. |
+| tree.stet and tree/ | The tree of waiting items. The top of tree.stet says when a stored distance can be trusted. |
+| candidate.stet and geometry.stet | How items are compared, and how distances are measured. |
+| rules.stet, promises.stet and proofs/ | What a right order is, what follows from that, and the lemmas that prove it. |
+| A .tests file at the top | Tests of the module with that name, which need its private names or its own calls. |
+| tests/ | Tests that use only the public calls, and their helpers. `stet test` runs these and those at the top. |
+| test/ | Scripts, for what needs an optimized build, a real clock or a second project. `stet test --scripts` runs them too. |
+| bench/ | The benchmark, and inputs.stet, which builds the lists that it shares with the tests and the scripts. |
+
+The definitions in rules.stet, the other spec functions and the slow models in tests/model.tests and tests/scan.tests may look like copies of the code. Keep them separate from it and from each other, or one slip would change both sides of a check.

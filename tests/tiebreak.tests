@@ -1,4 +1,5 @@
-// Who wins a tie, in the ticket's own steps, for the slow models to use.
+// Who wins a tie, for the slow models to use. It follows the steps that README.md gives under
+// "Balanced ties", and shares no code with the package.
 import coarse { Ties }
 
 // `tied` has the indexes of the best items, and `left` of all those that aren't done.

@@ -1,5 +1,5 @@
-// Orders the lists of tests/long.tests at full size. The longest takes about 10 s, and each would
-// take several minutes in quadratic time.
+// Times four of the lists of tests/hard_lists.tests at full size. The longest takes about 10 s, and
+// each would take several minutes in quadratic time.
 import coarse { Item }
 import /bench/inputs
 

@@ -1,4 +1,5 @@
-// Long lists have to be ordered in about n log n time, whatever their importances are.
+// Limits the steps for whole families of layouts, importances and named items, with both kinds of
+// ties. Long lists have to be ordered in about n log n time.
 import coarse { Item, Ties }
 import math { tau }
 import random

@@ -13,7 +13,7 @@ These hold for every call, with either kind of `ties` and any `first`. An item i
 9. **Rounds.** Grouping picks into rounds loses none, repeats none and keeps their order.
 10. **Refusals.** Every item and every index in `first` is checked, even if the item is finished or the limit is 0. The earliest bad item is reported. The earliest index in `first` that doesn't fit the list is reported only if the call has no other fault.
 11. **No panics.** No input that fits the parameters' types makes a call panic or hang, unless memory runs out.
-12. **Time.** Neither importance nor naming many items makes a long list take quadratic time, except in the two layouts that README.md lists under Time. In a sweep with a far value, a grid of magnitudes and angles, log-spaced keys or a shot that comes to rest, four times the items take at most about eight times as long. Naming a few dozen items, however near each other, makes a long list take at most about twice as long. Balanced ties take about n log n time wherever lowest ties do.
+12. **Time.** Neither importance nor naming many items makes a long list take quadratic time, except in the two layouts that README.md lists under "Time and memory". In a sweep with a far value, a grid of magnitudes and angles, log-spaced keys or a shot that comes to rest, four times the items take at most about eight times as long. Naming a few dozen items, however near each other, makes a long list take at most about twice as long. Balanced ties take about n log n time wherever lowest ties do.
 
 ## Other rules
 - If an item has several faults, its number of coordinates is reported first, then its position, and then its importance.

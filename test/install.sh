@@ -13,7 +13,7 @@ cd "$scratch/caller"
 stet add "$package" local/coarse > ../report 2>&1 || { cat ../report; exit 1; }
 if grep -E 'panic|guard|terminate' ../report; then exit 1; fi
 
-for example in 1 2 3; do
+for example in 1 2 3 4; do
   awk -v wanted=$example '/^```/ { fences++; next } fences == 2 * wanted - 1' "$package/README.md" \
     > src/main.stet
   stet run src/main.stet >> ../printed
@@ -21,6 +21,7 @@ done
 
 diff - ../printed <<'END'
 a, i, e, c, g, b, d, f, h
+After three picks, the worst distance is 2.
 [4, 3] leaves 2
 [2, 1] leaves 0
 2 leaves 5

@@ -67,7 +67,7 @@ It's proved that every unfinished item appears exactly once, and that without im
 - **Ties** go to the lowest position, comparing the first coordinate first, and then to the lowest index, unless you pass `ties: :balanced`. Gaps tie only if they're equal as F64s compute them, so with 0.3 finished, 0.4 goes before 0.2.
 - **Importance** multiplies an item's distance when picks are compared. It's 1 unless you say otherwise, and items with 0 come last. If two products are equal, the more important item goes first, then the farther one, and only then does `ties` decide. With nothing finished or listed in `first`, every item is infinitely far away, so the most important items tie for the first pick.
 - **To resume** a stopped run, call again with the same items, `ties` and `first`, and mark those that were done as finished.
-- **A call fails** with a `Problem` if the positions differ in length, or if a finished index, an index in `first` or the list of importances doesn't fit the list. It also fails if a number is out of range. A coordinate must be 0 or between 1e-130 and 1e130 in size, so that squared distances fit an F64, and an importance must be from 0 to 1e130.
+- **A call fails** with a `Problem` if the positions differ in length, or if a finished index, an index in `first` or the list of importances doesn't fit the list. It also fails if a number is out of range. A coordinate must be 0 or between 1e-130 and 1e130 in size, so that squared distances fit an F64, and an importance must be from 0 to 1e130. One such item fails the whole call, so keys that decay toward 0, such as exp(-i²), are refused once one of them falls under 1e-130.
 
 ## Balanced ties
 On evenly spaced items most picks are ties, so the default, `:lowest`, sweeps in each level of detail from one side. Choose `:balanced` if such a run may be stopped partway and shouldn't be lopsided, as with a preview that should be equally sharp all over, or an average over a sweep.
@@ -93,6 +93,7 @@ Distance and importance still decide first. But other ties lead to other later p
 
 - **The halves are made from the positions.** All the items, finished or not, form one group. A group is lined up along its widest axis, or the first of several that are equally wide, then by position, and then by index. The first half of that line, with the middle item if there is one, is its lower half, and the rest is its upper half. Each half is a group in turn.
 - **The half with fewer items done wins.** From the whole group down to one item, the pick comes from the half that has a tied item. If both have one, it comes from the half with fewer items finished or picked, or from the lower half if they have equally many.
+- **The balance isn't always exact,** even on whole numbers. After the first 40 picks of a line, one quarter has been measured with about 1.1 times as many picks as another. After the first 200 of a picture, it was about 1.4 times.
 - **Time** grows about as it does with `:lowest`, but is up to several times as long. The table under **Time and memory** has both.
 
 ## Items to do first
@@ -117,7 +118,7 @@ The named items go in the order listed, whatever their distance or importance. I
 ## Time and memory
 A call usually takes about n log n time for n items in a few dimensions, and nears n² in dozens. Importance and named items can add to that.
 
-A call needs about 250 bytes for each item in one or two dimensions, even with a small `limit`. So a huge `count` can run out of memory, however few picks you ask for.
+**A small `limit` doesn't bound the time or the memory,** since every item is sorted and measured before the first pick. A call needs about 250 to 300 bytes for each item in one or two dimensions. So a huge `count` can run out of memory, however few picks you ask for.
 
 These times are from one run of bench/main.stet, on a modest machine.
 
@@ -139,7 +140,7 @@ These times are from one run of bench/main.stet, on a modest machine.
 **Even mild importance costs time in four or more dimensions.** In the sweep it spans only 7 decades, and takes about five times as long as equal importance. There, and on the grid of magnitudes and angles, the time grows about as n^1.3.
 
 **Two layouts can still take n² time,** even in a plane. In each, a large part of the list is almost equally far from the same picks.
-- **A tight cluster inside a ring or a shell** of very many items that are done, whether they're finished, named or more important.
+- **A tight cluster inside a ring or a shell** of very many items that are done, whether they're finished, named or more important. Just one pick from 100,000 items inside a finished ring of 100,000 can take a minute.
 - **A row or a layer that's slanted to the axes,** and waits while importance or `first` sends many picks to items that face it squarely from far away. Examples are two diagonal rows that are far apart, with one of them named, and a sweep with a far value whose coordinates have been rotated. Two such rows of 20,000 items took 5 s. Choose axes that follow the layer, if you can.
 
 ## What's proved

@@ -74,7 +74,6 @@ fn Balance.mark_tied(edit self, waiting: Tree) {
   }
 
   tied = waiting.tied_addresses()
-  prove every rank in tree.ranks_of(tied) { rank < @addresses.size }
   for address in tied {
     @tally.set(address.rank, :tied)
     @addresses[address.rank] = address

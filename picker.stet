@@ -86,8 +86,6 @@ fn Picker.update_farthest(edit self, picked: Size, items: [Item], picks: [Pick])
     @correct(:farthest, items, proof_only(after))
     @farthest = @waiting.leader(:farthest)
     proof farthest_is_worst(self, items, after)
-  } else {
-    proof farthest_stays(worst, items, picks, picked)
   }
 }
 

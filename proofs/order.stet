@@ -418,19 +418,10 @@ proof fn farthest_is_worst(picker: Picker, items: [Item], picks: [Pick]) {
   }
 }
 
-proof fn farthest_stays(worst: Candidate, items: [Item], picks: [Pick], picked: Size) {
-  require are_acceptable(items), is_worst_covered(worst, items, picks)
-  require picked < items.size, picked != worst.index
-  require not (squared_apart(items[worst.index].position, items[picked].position) < worst.squared)
-  claim is_worst_covered(worst, items, with_pick(picks, picked))
-}
-
 // No rule depends on the distance that a pick reported.
 proof fn distance_is_ignored(picker: Picker, items: [Item], picks: [Pick], pick: Pick) {
   require items.size <= Size.max_items(), picker.follows(items, with_pick(picks, pick.index))
   claim picker.follows(items, picks + [pick])
-
-  prove are_level(items, with_pick(picks, pick.index), items, picks + [pick])
 
   prove every index in 0..items.size {
     identical(

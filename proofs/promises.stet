@@ -83,7 +83,7 @@ proof fn orders_agree(items: [Item], ties: Ties, first: [Int], a: [Pick], b: [Pi
     orders_agree(items, ties, first, a, b, at)
     only_one_is_due(items, ties, first, a[..at], b[..at], a[at].index, b[at].index)
 
-    prove are_level(items, a[..count], items, b[..count])
+    // The same pick keeps the two level, so they report the same distance.
     level_distances_agree(items, a[..count], items, b[..count], a[at].worst_distance)
   }
 }

@@ -18,5 +18,3 @@ These hold for every call, with either kind of `ties` and any `first`. An item i
 ## Other rules
 - If an item has several faults, its number of coordinates is reported first, then its position, and then its importance.
 - Listing an index as finished twice is the same as listing it once.
-- The worst remaining distance is a plain distance, without importance.
-- Two of a group's axes are equally wide only if their widths are equal as F64s compute them.

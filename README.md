@@ -65,9 +65,9 @@ It's proved that every unfinished item appears exactly once, and that without im
 ## The rules in detail
 - **Distances** are straight lines, and are computed in F64. Scale the dimensions to match, and pass logarithms for a parameter that spans several decades.
 - **Ties** go to the lowest position, comparing the first coordinate first, and then to the lowest index, unless you pass `ties: :balanced`. Gaps tie only if they're equal as F64s compute them, so with 0.3 finished, 0.4 goes before 0.2.
-- **Importance** multiplies an item's distance when picks are compared. It's 1 unless you say otherwise, and items with 0 come last. If two products are equal, the more important item goes first, then the farther one, and only then does `ties` decide. With nothing finished or listed in `first`, every item is infinitely far away, so the most important items tie for the first pick.
+- **Importance** multiplies an item's distance when picks are compared, but `worst_distance` is a plain distance. Importance is 1 unless you say otherwise, and items with 0 come last. If two products are equal, the more important item goes first, then the farther one, and only then does `ties` decide. With nothing finished or listed in `first`, every item is infinitely far away, so the most important items tie for the first pick.
 - **To resume** a stopped run, call again with the same items, `ties` and `first`, and mark those that were done as finished.
-- **A call fails** with a `Problem` if the positions differ in length, or if a finished index, an index in `first` or the list of importances doesn't fit the list. It also fails if a number is out of range. A coordinate must be 0 or between 1e-130 and 1e130 in size, so that squared distances fit an F64, and an importance must be from 0 to 1e130. One such item fails the whole call, so keys that decay toward 0, such as exp(-i²), are refused once one of them falls under 1e-130.
+- **A call fails** with a `Problem` if the positions differ in length, or if a finished index, an index in `first` or the list of importances doesn't fit the list. It also fails if a number is out of range. A coordinate must be 0 or between 1e-130 and 1e130 in size, so that squared distances fit an F64, and an importance must be from 0 to 1e130. One bad item fails the whole call, so keys that decay toward 0, such as exp(-i²), are refused once one of them falls under 1e-130.
 
 ## Balanced ties
 On evenly spaced items most picks are ties, so the default, `:lowest`, sweeps in each level of detail from one side. Choose `:balanced` if such a run may be stopped partway and shouldn't be lopsided, as with a preview that should be equally sharp all over, or an average over a sweep.
@@ -91,7 +91,7 @@ fn main() {
 
 Distance and importance still decide first. But other ties lead to other later picks, so the worst distance at a given stop may be better or worse than with `:lowest`.
 
-- **The halves are made from the positions.** All the items, finished or not, form one group. A group is lined up along its widest axis, or the first of several that are equally wide, then by position, and then by index. The first half of that line, with the middle item if there is one, is its lower half, and the rest is its upper half. Each half is a group in turn.
+- **The halves are made from the positions.** All the items, finished or not, form one group. A group is lined up along its widest axis, or the first of several that are equally wide as F64s compute them, then by position, and then by index. The first half of that line, with the middle item if there is one, is its lower half, and the rest is its upper half. Each half is a group in turn.
 - **The half with fewer items done wins.** From the whole group down to one item, the pick comes from the half that has a tied item. If both have one, it comes from the half with fewer items finished or picked, or from the lower half if they have equally many.
 - **The balance isn't always exact,** even on whole numbers. After the first 40 picks of a line, one quarter has been measured with about 1.1 times as many picks as another. After the first 200 of a picture, it was about 1.4 times.
 - **Time** grows about as it does with `:lowest`, but is up to several times as long. The table under **Time and memory** has both.
@@ -184,7 +184,7 @@ coarse.stet has the public calls and types, and is the place to start.
 | tree.stet and tree/ | The tree of waiting items. The top of tree.stet says when a stored distance can be trusted. |
 | candidate.stet and geometry.stet | How items are compared, and how distances are measured. |
 | rules.stet, promises.stet and proofs/ | What a right order is, what follows from that, and the lemmas that prove it. |
-| A .tests file at the top | Tests of the module with that name, which need its private names or its own calls. |
+| A .tests file at the top | Tests of what a caller can't reach, in the module with that name. |
 | tests/ | Tests that use only the public calls, and their helpers. `stet test` runs these and those at the top. |
 | test/ | Scripts, for what needs an optimized build, a real clock or a second project. `stet test --scripts` runs them too. |
 | bench/ | The benchmark, and inputs.stet, which builds the lists that it shares with the tests and the scripts. |
